@@ -1,0 +1,51 @@
+test "a name has one key however it was typed" {
+  expect key(each("Zoë-Ann", "zoe ann", " ZOE\u{308}ANN ", "Zoe\u{200b}ann")) == "zoeann"
+  expect key(each("O'Brien", "O’Brien", "OʼBrien", "OBrien")) == "obrien"
+  expect key("Bjørn Łukasz") == "bjornlukasz"
+  expect key("राम") != key("रमा")
+  expect key("House 12") != key("House 13")
+}
+
+test "a fingerprint tells where each name ends, and never changes" {
+  expect fingerprint(["Ann", "Alee"]) != fingerprint(["Anna", "Lee"])
+  expect fingerprint(["MIA", "Jones"]) == "bfe779c6939eb179adf38a8430fe0717"
+}
+
+expect tidy(" Hip\thip\r\n hoo\u{200b}ray!🎂\u{1b}") == "Hip hip hooray!"
+expect is_name(each("Mia", "Mary-Jane", "D’Arcy", "小明"))
+expect not is_name(each("", "-", "Mia (Jones)", "Mia2"))
+
+test "a surname is found in a first name" {
+  expect includes_surname(each("Mia Jones", "jones", "Mia-Smith", "Smithjones"), "Smith-Jones")
+  expect includes_surname(each("Mia O'Brien", "Mia Obrien"), "O’Brien")
+  expect includes_surname("王小明", "王")
+  expect not includes_surname("Paula", "Paul")
+  expect not includes_surname("D'Arcy", "D'Souza")
+}
+
+test "the child's surname is found in any case or form" {
+  message = each("from the joneses", "JONES", "jónes's girl", "go miajones", "love, the smiths")
+  expect may_reveal_surname(message, "Smith-Jones", "Mia Jones")
+  expect may_reveal_surname(each("from the lis", "mia li"), "Li", "Mia")
+  expect may_reveal_surname("Love from Mum", "Love", "Mia")
+}
+
+test "a word that could be someone else's surname is found" {
+  message = each(
+    "Love from Granny Patel",
+    "Patel family says hi",
+    "from mrs patel",
+    "from @patel",
+    "from 王奶奶",
+  )
+  expect may_reveal_surname(message, "Jones", "Mia")
+}
+
+test "an ordinary message passes" {
+  message = each(
+    "",
+    "Happy Birthday, Mia! We're so proud of our little dinosaur.",
+    "Love from Mum, Dad and Leo. We miss you! XXX",
+  )
+  expect not may_reveal_surname(message, each("Jones", "Li"), "Mia Leo")
+}
