@@ -1,0 +1,101 @@
+// Turns what a family wrote into a card that's safe to read from. Surnames go no further than this.
+import json { Json }
+import time { Date }
+import ./names
+
+pub const near_days = 3
+
+// A card as it was typed in. `other_names` has first names that the message may use.
+pub data Form {
+  first_name: Text,
+  surname: Text,
+  born: Text,
+  family: Text = "",
+  message: Text = "",
+  other_names: Text = "",
+}
+
+// One birthday of one child, who is known by a fingerprint.
+pub data Birthday { child: Text, year: time.Year }
+
+pub data Card {
+  number: Int,
+  birthday: Birthday,
+  born: Date,
+  first_name: Text,
+  family: Text?,  // A fingerprint, which siblings share.
+  message: Text,
+  is_message_withheld: Bool,
+}
+
+pub Birthday is Json
+pub Card is Json
+
+pub table Flaw          | message: Str {
+  bad_first_name        | "first_name has to be a name, in letters"
+  no_surname            | "surname is missing, and is needed to spot repeats"
+  bad_born              | "born has to be a date such as 2021-03-09, and not in the future"
+  surname_in_first_name | "first_name includes the surname"
+}
+
+// Returns the birthday that the form is for, which is the child's nearest.
+pub fn Form.birthday(self, today: Date) -> Birthday {
+  if not names.is_name(names.tidy(@first_name)) { fail Flaw.bad_first_name }
+  if names.key(@surname).is_empty() { fail Flaw.no_surname }
+  born = @birth_date(today)
+
+  // The year of birth is left out, since relatives often get it wrong.
+  child = names.fingerprint([@first_name, @surname, "{born.month}", "{born.day}"])
+  Birthday { child, year: nearest_birthday_year(born, today) else fail Flaw.bad_born }
+}
+
+fn Form.birth_date(self, today: Date) -> Date {
+  born = Date.parse(@born) else fail Flaw.bad_born
+  if born > today { fail Flaw.bad_born }
+  born
+}
+
+pub fn Form.to_card(self, number: Int, today: Date) -> Card {
+  birthday = @birthday(today)
+  first_name = names.tidy(@first_name)
+  if names.includes_surname(first_name, @surname) { fail Flaw.surname_in_first_name }
+
+  message = names.tidy(@message)
+  is_withheld = names.may_reveal_surname(message, @surname, "{first_name} {@other_names}")
+  Card {
+    number,
+    birthday,
+    born: @birth_date(today),
+    first_name,
+    family: if names.key(@family).is_empty() { none } else { names.fingerprint([@family]) },
+    message: if is_withheld { "" } else { message },
+    is_message_withheld: is_withheld,
+  }
+}
+
+fn nearest_birthday_year(born: Date, today: Date) -> time.Year? {
+  years = [today.year + 1, today.year, today.year - 1].filter_map(year => time.Year.of(year))
+  years
+    .filter(year => year > born.year)
+    .min_by(year => time.days_between(today, birthday_in(born, year)).abs())
+}
+
+// A child who was born on 29 February has a birthday on the 28th in other years.
+fn birthday_in(born: Date, year: time.Year) -> Date {
+  Date { year, month: born.month, day: 1 }.with_day(born.day)
+}
+
+pub fn Birthday.year_before(self) -> Birthday? {
+  Birthday { child: @child, year: try time.Year.of(@year - 1) }
+}
+
+pub fn Card.date(self) -> Date { birthday_in(@born, @birthday.year) }
+
+pub fn Card.age(self) -> Int { @birthday.year - @born.year }
+
+// This is negative before the birthday.
+pub fn Card.days_late(self, day: Date) -> Int { time.days_between(@date(), day) }
+
+pub fn Card.is_near(self, day: Date) -> Bool { @days_late(day).abs() <= near_days }
+
+pub fn Card.is_too_late(self, today: Date) -> Bool { @days_late(today) > near_days }

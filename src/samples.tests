@@ -1,0 +1,18 @@
+// Values that the tests of several modules start from.
+import time { Date }
+import ./cards { Card, Form }
+
+pub fn date(text: Str) -> Date { Date.parse(text) else panic("a test's date is valid") }
+
+// This is a Thursday.
+pub fn today() -> Date { date("2027-01-07") }
+
+pub fn card(
+  number: Int,
+  first_name: Str,
+  born: Str = "2022-01-07",
+  family: Str = "",
+  message: Str = "",
+) -> Card {
+  Form { first_name, surname: "Jones", born, family, message }.to_card(number, today())
+}
