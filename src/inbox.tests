@@ -1,0 +1,51 @@
+import ./cards { Form }
+import ./samples { card, date }
+
+fn mia() -> Birthday { card(1, "Mia").birthday }
+
+fn inbox_with_repeat() -> Inbox {
+  var inbox = Inbox.new()
+  expect inbox.add(card(2, "Mia")) == :added
+  expect inbox.add(card(1, "MIA")) == :repeats(2)
+  inbox
+}
+
+test "the lowest number is read, and a repeat only if that loses its permission" {
+  var inbox = inbox_with_repeat()
+  expect inbox.card_for(mia())?.number == 1
+  inbox.remove(1)
+  expect inbox.card_for(mia())?.number == 2
+  inbox.remove(2)
+  expect inbox.card_for(mia()) is none
+  expect inbox.add(card(2, "Mia")) == :added
+}
+
+test "a card can be corrected, but not given to another child" {
+  var inbox = inbox_with_repeat()
+  expect inbox.add(card(1, "MIA")) == :unchanged
+  expect inbox.add(card(1, "Mia", message: "Hooray!")) == :corrected
+  expect inbox.add(card(1, "Mai")) == :number_taken
+  expect inbox.card_for(mia()) == card(1, "Mia", message: "Hooray!")
+}
+
+test "an old card that's read again isn't a card for the next birthday" {
+  var inbox = inbox_with_repeat()
+  form = Form { first_name: "Mia", surname: "Jones", born: "2022-01-07" }
+  expect inbox.add(form.to_card(2, date("2028-01-01"))) == :unchanged
+  expect inbox.add(form.to_card(3, date("2028-01-01"))) == :added
+}
+
+test "a withdrawal covers repeats and later cards" {
+  var inbox = inbox_with_repeat()
+  expect inbox.withdraw(each(1, 2), each(none, some(mia())))
+  expect inbox.add(card(each(1, 3), "Mia")) == :withdrawn
+  expect inbox.card_for(mia()) is none
+}
+
+test "a withdrawal under the wrong number still covers the child that it names" {
+  var inbox = inbox_with_repeat()
+  _ = inbox.add(card(3, "Leo"))
+  expect not inbox.withdraw(9, none)
+  expect inbox.withdraw(each(3, 9), mia())
+  expect inbox.card_for(mia()) is none
+}
