@@ -1,6 +1,7 @@
 // Values that the tests of several modules start from.
 import time { Date }
 import ./cards { Card, Form }
+import ./start { Start }
 
 pub fn date(text: Str) -> Date { Date.parse(text) else panic("a test's date is valid") }
 
@@ -15,4 +16,9 @@ pub fn card(
   message: Str = "",
 ) -> Card {
   Form { first_name, surname: "Jones", born, family, message }.to_card(number, today())
+}
+
+// Returns the start of a break in January 2027.
+pub fn at(day: Int, clock: Str = "08:00") -> Start {
+  Start.read("2027-01-{day.zero_pad(2)} {clock}") else panic("a test's time is valid")
 }

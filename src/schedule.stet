@@ -1,0 +1,160 @@
+// Remembers the breaks, and how far each birthday's greeting has got.
+import json { Json }
+import ./cards { Birthday }
+import ./start { Start }
+
+// A greeting's place. Its number counts from 1 within the break, and never changes.
+pub data Slot { start: Start, number: Int }
+
+pub type Stage = scripted(Slot) | dropped | aired(Start)
+pub data Greeting { birthdays: List<Birthday>, has_messages: Bool }
+pub data Break { seconds: Size, greetings: List<Greeting> = [], is_logged: Bool = false }
+
+pub type Schedule {
+  pub readonly breaks: Map<Start, Break> = Map(),
+  pub readonly stages: Map<Birthday, Stage> = Map(),  // It lacks those that never had a slot.
+}
+  // A birthday's slot is a real one, so its break's log will settle it.
+  claim every birthday, stage in @stages {
+    if stage is :scripted(slot) {
+      @breaks.get(slot.start) is some(found) and found.greets(birthday, slot.number)
+    }
+  }
+
+  // A birthday that has aired stays aired, so it's never free again.
+  claim every method {
+    every birthday: Birthday {
+      if (old self).has_aired(birthday) { @has_aired(birthday) }
+    }
+  }
+
+  // Only the log makes a greeting count, or takes a birthday out of its slot. Until then, a printed
+  // script with that greeting may be on the announcer's desk.
+  claim every method except [record_log] {
+    every birthday: Birthday {
+      @has_aired(birthday) == (old self).has_aired(birthday)
+        and if (old self).slot_of(birthday) is some(slot) { @slot_of(birthday) == slot }
+    }
+  }
+
+pub Schedule is Json
+
+fn Break.greets(self, birthday: Birthday, number: Int) -> Bool {
+  1 <= number <= @greetings.size and @greetings[number - 1].birthdays.has(birthday)
+}
+
+pub fn Schedule.new() -> Schedule { Schedule {} }
+
+pub fn Schedule.has_aired(self, birthday: Birthday) -> Bool {
+  @stages.get(birthday) is some(:aired(_))
+}
+
+// Returns the one slot in which this birthday may be greeted.
+pub fn Schedule.slot_of(self, birthday: Birthday) -> Slot? {
+  if @stages.get(birthday) is some(:scripted(slot)) { slot } else { none }
+}
+
+pub fn Schedule.was_dropped(self, birthday: Birthday) -> Bool {
+  @stages.get(birthday) is some(:dropped)
+}
+
+pub fn Schedule.is_free(self, birthday: Birthday) -> Bool {
+  claim result == (not @has_aired(birthday) and @slot_of(birthday) is none)
+
+  @stages.get(birthday) is none | some(:dropped)
+}
+
+// Adds a break, or changes its length.
+pub fn Schedule.set_break(edit self, start: Start, seconds: Size) {
+  claim @breaks.get(start)?.seconds == seconds
+
+  @breaks.get_or_insert(start, Break { seconds }).seconds = seconds
+}
+
+// Adds a greeting to the end of a break.
+pub fn Schedule.book(edit self, start: Start, take greeting: Greeting) {
+  require @breaks.get(start) is some(found) and not found.is_logged
+  require greeting.birthdays.all(birthday => @is_free(birthday))
+
+  slot = Slot { start, number: @breaks[start].greetings.size + 1 }
+  for birthday in greeting.birthdays { @stages[birthday] = :scripted(slot) }
+  @breaks[start].greetings.push(greeting)
+}
+
+pub type LogError = no_such_break | no_such_greeting(Int)
+
+// Records that these greetings aired in a break, and drops its others. A later line for the same
+// break can add to what aired. Returns the birthdays that were dropped.
+pub fn Schedule.record_log(edit self, start: Start, aired: [Int]) -> List<Birthday> {
+  claim if fails { identical(self, old self) }
+
+  // Just the children in the logged greetings come to count as greeted.
+  claim if succeeds {
+    every birthday: Birthday {
+      @has_aired(birthday)
+        == ((old self).has_aired(birthday)
+          or any number in aired { (old self).breaks[start].greets(birthday, number) })
+    }
+  }
+
+  // Anyone else in this break is free again, and no other break's slot is touched.
+  claim if succeeds {
+    every birthday: Birthday {
+      if not @has_aired(birthday) and (old self).slot_of(birthday) is some(slot) {
+        if slot.start == start { @is_free(birthday) } else { @slot_of(birthday) == slot }
+      }
+    }
+  }
+
+  edit logged = @breaks.get(start) else fail LogError.no_such_break
+  if aired.first_where(number => not 1 <= number <= logged.greetings.size) is some(number) {
+    fail LogError.no_such_greeting(number)
+  }
+
+  logged.is_logged = true
+  mark_aired(edit @stages, aired.flat_map(number => logged.greetings[number - 1].birthdays), start)
+  drop_scripted(edit @stages, logged.greetings.flat_map(greeting => greeting.birthdays), start)
+}
+
+fn mark_aired(edit stages: Map<Birthday, Stage>, greeted: [Birthday], start: Start) {
+  claim every birthday: Birthday {
+    if greeted.has(birthday) {
+      stages.get(birthday) is some(:aired(_))
+    } else {
+      stages.get(birthday) == (old stages).get(birthday)
+    }
+  }
+
+  for birthday in greeted {
+    if stages.get(birthday) is not some(:aired(_)) { stages[birthday] = :aired(start) }
+  }
+}
+
+// Drops those of the birthdays that still have a slot in this break, and returns them.
+fn drop_scripted(
+  edit stages: Map<Birthday, Stage>,
+  birthdays: [Birthday],
+  start: Start,
+) -> List<Birthday> {
+  claim every birthday: Birthday {
+    if birthdays.has(birthday) and is_scripted_in((old stages).get(birthday), start) {
+      stages.get(birthday) is some(:dropped)
+    } else {
+      stages.get(birthday) == (old stages).get(birthday)
+    }
+  }
+
+  var dropped = List<Birthday>()
+  for birthday in birthdays {
+    if is_scripted_in(stages.get(birthday), start) {
+      stages[birthday] = :dropped
+      dropped.push(birthday)
+    }
+  }
+
+  dropped
+}
+
+fn is_scripted_in(stage: Stage?, start: Start) -> Bool {
+  stage is some(:scripted(slot)) and slot.start == start
+}
