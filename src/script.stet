@@ -1,0 +1,103 @@
+// Works out a break's script. It's never stored, so a shorter break, a lost permission or a
+// corrected log changes it at once.
+import zone
+import unicode/wrapping
+import ./cards { Card }
+import ./desk { Desk }
+import ./schedule { Greeting, Slot }
+import ./start { Start }
+import ./wording
+
+const page_columns = 72.0
+
+pub data Line { number: Int, cards: List<Card>, text: Text, seconds: Int }
+
+// Returns the greetings to read in a break, in order.
+pub fn lines(desk: Desk, start: Start) -> List<Line> {
+  require desk.schedule.breaks.has(start)
+  claim result.sum(line => line.seconds) <= desk.schedule.breaks[start].seconds
+  claim every line in result { line.seconds == wording.speaking_seconds(line.text) }
+  claim every line in result { may_be_read(desk, start, line) }
+  claim every i in 0..result.size {
+    every j in 0..i { result[j].number < result[i].number }
+  }
+
+  booked = desk.schedule.breaks[start]
+  var script = List<Line>(), room: Int = booked.seconds
+  for at, greeting in booked.greetings {
+    line = line_for(desk, Slot { start, number: at + 1 }, greeting) else continue
+    if line.seconds > room { continue }
+    room -= line.seconds
+    script.push(line)
+  }
+
+  script
+}
+
+spec fn may_be_read(desk: Desk, start: Start, line: Line) -> Bool {
+  every card in line.cards {
+    desk.inbox.allows(card)
+      and card.is_near(start.date)
+      and not desk.schedule.has_aired(card.birthday)
+      and desk.schedule.slot_of(card.birthday) == Slot { start, number: line.number }
+  }
+}
+
+// Returns none if nobody in the greeting may be greeted any more.
+fn line_for(desk: Desk, slot: Slot, greeting: Greeting) -> Line? {
+  claim if result is some(line) {
+    line.number == slot.number
+      and may_be_read(desk, slot.start, line)
+      and line.text == wording.greeting(line.cards, slot.start.date, greeting.has_messages)
+      and line.seconds == wording.speaking_seconds(line.text)
+  }
+
+  var cards = List<Card>()
+  for birthday in greeting.birthdays {
+    card = desk.inbox.card_for(birthday) else continue
+    if desk.schedule.slot_of(birthday) == slot and card.is_near(slot.start.date) {
+      cards.push(card)
+    }
+  }
+
+  if cards.is_empty() { return none }
+  text = wording.greeting(cards, slot.start.date, greeting.has_messages)
+  Line { number: slot.number, cards, text, seconds: wording.speaking_seconds(text) }
+}
+
+pub proof fn no_birthday_is_in_two_greetings(desk: Desk, first: Start, second: Start) {
+  require desk.schedule.breaks.has(first), desk.schedule.breaks.has(second)
+  claim every one in lines(desk, first) {
+    every other in lines(desk, second) {
+      if any a in one.cards {
+        any b in other.cards { a.birthday == b.birthday }
+      } {
+        first == second and one.number == other.number
+      }
+    }
+  }
+}
+
+// Returns the page for the announcer.
+pub fn page(desk: Desk, start: Start) -> Text {
+  script = lines(desk, start)
+  day = zone.format("%A %-d %B %Y", start.date.start_of_day())
+  length = desk.schedule.breaks[start].seconds
+  var text = "BIRTHDAY GREETINGS\n{day}, {start.clock_text()}\n", elapsed = 0
+  text.add("Break {timecode(length)}, script {timecode(script.sum(line => line.seconds))}\n")
+  if script.is_empty() { text.add("\nNo greetings for this break.\n") }
+
+  for at, line in script {
+    text.add("\n#{line.number}  {timecode(elapsed)}-{timecode(elapsed + line.seconds)}")
+    text.add(if at == script.size - 1 { "  OPTIONAL: leave out if time is short\n" } else { "\n" })
+    for row in wrapping.at_spaces(line.text, page_columns, word => F64(word.char_count())) {
+      text.add("{row}\n")
+    }
+
+    elapsed += line.seconds
+  }
+
+  text
+}
+
+fn timecode(seconds: Int) -> Text { "{seconds / 60}:{(seconds % 60).zero_pad(2)}" }

@@ -1,0 +1,47 @@
+import ./samples { at, card }
+
+// Ada's greeting takes 10 seconds, and the twins' takes 6.
+fn ada_then_twins(seconds: Size) -> Desk {
+  var desk = Desk.new()
+  desk.schedule.set_break(at(7), seconds)
+  message = "Have a roaring day, our little dinosaur. Lots of love from Mum and Dad."
+  for party in [[card(1, "Ada", message: message)][..], [card(2, "Mia"), card(3, "Leo")][..]] {
+    for child in party { _ = desk.inbox.add(child) }
+    birthdays = party.map(child => child.birthday)
+    desk.schedule.book(at(7), Greeting { birthdays, has_messages: true })
+  }
+
+  desk
+}
+
+fn numbers(desk: Desk) -> List<Int> { lines(desk, at(7)).map(line => line.number) }
+
+test "a page is timed, and its last greeting is optional" {
+  expect page(ada_then_twins(65), at(7)) == """
+    BIRTHDAY GREETINGS
+    Thursday 7 January 2027, 08:00
+    Break 1:05, script 0:16
+
+    #1  0:00-0:10
+    Happy birthday to Ada, who is 5 today! Have a roaring day, our little
+    dinosaur. Lots of love from Mum and Dad.
+
+    #2  0:10-0:16  OPTIONAL: leave out if time is short
+    Happy birthday to Mia and Leo, who are both 5 today!
+
+    """
+}
+
+test "a shortened break loses what doesn't fit, and the rest keep their numbers" {
+  expect numbers(ada_then_twins(16)) == [1, 2]
+  expect numbers(ada_then_twins(15)) == [1]
+  expect numbers(ada_then_twins(9)) == [2]
+  expect page(ada_then_twins(5), at(7)).ends_with("script 0:00\n\nNo greetings for this break.\n")
+}
+
+test "a child who loses permission leaves the script" {
+  var desk = ada_then_twins(30)
+  desk.inbox.remove(1)
+  expect desk.inbox.withdraw(2, none)
+  expect lines(desk, at(7)).map(line => line.text) == ["Happy birthday to Leo, who is 5 today!"]
+}
