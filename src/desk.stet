@@ -1,7 +1,17 @@
 // All that the program remembers between runs.
+import time { Date }
+import ./cards { Card }
 import ./inbox { Inbox }
 import ./schedule { Schedule }
 
 pub data Desk { inbox: Inbox, schedule: Schedule }
 
 pub fn Desk.new() -> Desk { Desk { inbox: Inbox.new(), schedule: Schedule.new() } }
+
+// Returns the cards that have no slot and still could air, in order of their numbers.
+pub fn Desk.waiting(self, today: Date) -> List<Card> {
+  @inbox.permitted
+    .filter_map((birthday, _) => @inbox.card_for(birthday))
+    .filter(card => @schedule.is_free(card.birthday) and not card.is_too_late(today))
+    .sorted_by(card => card.number)
+}

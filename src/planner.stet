@@ -1,0 +1,53 @@
+// Finds places for waiting cards. It only ever adds to the end of a script.
+import time { Date }
+import ./cards { Card }
+import ./desk { Desk }
+import ./schedule { Greeting }
+import ./script
+import ./start { Start }
+import ./wording
+
+// The days to try, counted from the birthday. Late days come before early ones, since a child whose
+// birthday is still to come has more chances left.
+const preferred_days = [0, 1, 2, 3, -1, -2, -3]
+
+data Opening { start: Start, room: Int }
+
+pub fn fill_breaks(edit desk: Desk, now: Start) {
+  var openings = openings_by_day(desk, now)
+  queue = desk.waiting(now.date)
+  for days_late in preferred_days {
+    for card in queue {
+      if not desk.schedule.is_free(card.birthday) { continue }
+      day = card.date().plus_days(days_late) else continue
+      edit that_day = openings.get(day) else continue
+      _ = place(edit desk, edit that_day, [card], day)
+    }
+  }
+}
+
+fn openings_by_day(desk: Desk, now: Start) -> Map<Date, List<Opening>> {
+  var openings = List<Opening>()
+  for start, booked in desk.schedule.breaks {
+    if start <= now or booked.is_logged { continue }
+    used = script.lines(desk, start).sum(line => line.seconds)
+    openings.push(Opening { start, room: booked.seconds - used })
+  }
+
+  openings.sorted_by(opening => opening.start).group_by(opening => opening.start.date)
+}
+
+// Books one greeting in the day's first break with room. If there's none, it tries again without
+// the messages. Returns false if that doesn't fit either.
+fn place(edit desk: Desk, edit openings: [Opening], party: [Card], day: Date) -> Bool {
+  for has_messages in [true, false] {
+    seconds = wording.speaking_seconds(wording.greeting(party, day, has_messages))
+    edit opening = openings.first_where(each => seconds <= each.room) else continue
+    opening.room -= seconds
+    birthdays = party.map(card => card.birthday)
+    desk.schedule.book(opening.start, Greeting { birthdays, has_messages })
+    return true
+  }
+
+  false
+}
