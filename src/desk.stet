@@ -1,6 +1,6 @@
 // All that the program remembers between runs.
 import time { Date }
-import ./cards { Card }
+import ./cards { Birthday, Card }
 import ./inbox { Inbox }
 import ./schedule { Schedule }
 
@@ -14,4 +14,10 @@ pub fn Desk.waiting(self, today: Date) -> List<Card> {
     .filter_map((birthday, _) => @inbox.card_for(birthday))
     .filter(card => @schedule.is_free(card.birthday) and not card.is_too_late(today))
     .sorted_by(card => card.number)
+}
+
+// Returns true if the child had a usable card for the birthday before this one, and it never aired.
+pub fn Desk.missed_last_year(self, birthday: Birthday) -> Bool {
+  previous = birthday.year_before() else return false
+  @inbox.card_for(previous) is not none and not @schedule.has_aired(previous)
 }

@@ -11,19 +11,30 @@ import ./wording
 // birthday is still to come has more chances left.
 const preferred_days = [0, 1, 2, 3, -1, -2, -3]
 
+// Each of these chooses its places before the next.
+type Priority = missed_last_year | dropped | ordinary
+
 data Opening { start: Start, room: Int }
 
 pub fn fill_breaks(edit desk: Desk, now: Start) {
   var openings = openings_by_day(desk, now)
-  queue = desk.waiting(now.date)
-  for days_late in preferred_days {
-    for card in queue {
-      if not desk.schedule.is_free(card.birthday) { continue }
-      day = card.date().plus_days(days_late) else continue
-      edit that_day = openings.get(day) else continue
-      _ = place(edit desk, edit that_day, [card], day)
+  waiting = desk.waiting(now.date)
+  for priority in Priority.all {
+    queue = waiting.filter(card => priority_of(desk, card) == priority)
+    for days_late in preferred_days {
+      for card in queue {
+        if not desk.schedule.is_free(card.birthday) { continue }
+        day = card.date().plus_days(days_late) else continue
+        edit that_day = openings.get(day) else continue
+        _ = place(edit desk, edit that_day, [card], day)
+      }
     }
   }
+}
+
+fn priority_of(desk: Desk, card: Card) -> Priority {
+  if desk.missed_last_year(card.birthday) { return :missed_last_year }
+  if desk.schedule.was_dropped(card.birthday) { :dropped } else { :ordinary }
 }
 
 fn openings_by_day(desk: Desk, now: Start) -> Map<Date, List<Opening>> {

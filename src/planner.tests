@@ -1,3 +1,4 @@
+import ./cards { Birthday }
 import ./samples { at, card }
 
 const one_greeting = 5  // This many seconds fit one child with no message.
@@ -57,4 +58,41 @@ test "a card gets another place once the log shows that it was dropped" {
   _ = desk.schedule.record_log(at(7), [1])
   fill_breaks(edit desk, at(8))
   expect lineup(desk, at(10)) == "Leo"
+}
+
+test "a dropped card comes before an ordinary one, even on that child's birthday" {
+  var desk = planned([card(2, "Mia")], [(at(7), 60)])
+  _ = desk.schedule.record_log(at(7), [])
+  _ = desk.inbox.add(card(1, "Leo", "2022-01-08"))
+  desk.schedule.set_break(at(8), one_greeting)
+  fill_breaks(edit desk, at(7))
+  expect lineup(desk, at(8)) == "Mia"
+}
+
+type LastYear = no_place | dropped | never_logged | aired | no_permission
+
+test "a child who missed out last year comes first" {
+  last_year = each(LastYear.all)
+  mia = card(9, "Mia", "2022-01-05")
+  var desk = Desk.new()
+  _ = desk.inbox.add(Card { ..mia, number: 1, birthday: Birthday { ..mia.birthday, year: 2026 } })
+  then = Start.read("2026-01-05 08:00") else panic("it's valid")
+  desk.schedule.set_break(then, if last_year is :no_place | :no_permission { 0 } else { 60 })
+  fill_breaks(edit desk, Start.read("2026-01-01 08:00") else panic("it's valid"))
+  match last_year {
+    :no_place | :never_logged => {}
+    :dropped => _ = desk.schedule.record_log(then, [])
+    :aired => _ = desk.schedule.record_log(then, [1])
+    :no_permission => desk.inbox.remove(1)
+  }
+
+  // Leo has everything else on his side: a lower number, a dropped card and the day itself.
+  _ = desk.inbox.add(card(2, "Leo"))
+  desk.schedule.set_break(at(6), one_greeting)
+  fill_breaks(edit desk, at(1))
+  expect desk.schedule.record_log(at(6), []).size == 1
+  _ = desk.inbox.add(mia)
+  desk.schedule.set_break(at(7), one_greeting + 1)
+  fill_breaks(edit desk, at(6))
+  expect lineup(desk, at(7)) == if last_year is :aired | :no_permission { "Leo" } else { "Mia" }
 }
