@@ -14,11 +14,21 @@ const preferred_days = [0, 1, 2, 3, -1, -2, -3]
 // Each of these chooses its places before the next.
 type Priority = missed_last_year | dropped | ordinary
 
-data Opening { start: Start, room: Int }
+data Opening { start: Start, seconds: Int, room: Int }
 
 pub fn fill_breaks(edit desk: Desk, now: Start) {
   var openings = openings_by_day(desk, now)
-  waiting = desk.waiting(now.date)
+
+  // A child who didn't fit along with a sibling may fit once the sibling has a place on another
+  // day.
+  while place_waiting(edit desk, edit openings, now.date) {}
+}
+
+// Goes through the queue once. Returns true if any card got a place.
+fn place_waiting(edit desk: Desk, edit openings: Map<Date, List<Opening>>, today: Date) -> Bool {
+  waiting = desk.waiting(today)
+  families = waiting.filter(card => card.family is not none).group_by(card => card.family)
+  var has_placed = false
   for priority in Priority.all {
     queue = waiting.filter(card => priority_of(desk, card) == priority)
     for days_late in preferred_days {
@@ -26,10 +36,23 @@ pub fn fill_breaks(edit desk: Desk, now: Start) {
         if not desk.schedule.is_free(card.birthday) { continue }
         day = card.date().plus_days(days_late) else continue
         edit that_day = openings.get(day) else continue
-        _ = place(edit desk, edit that_day, [card], day)
+        siblings = (families.get(card.family) else []).filter(
+          each => desk.schedule.is_free(each.birthday) and each.is_near(day)
+        )
+        party = if can_join(siblings, that_day, day) { siblings } else { [card] }
+        if place(edit desk, edit that_day, party, day) { has_placed = true }
       }
     }
   }
+
+  has_placed
+}
+
+// Siblings wait for room together, unless even an empty break would be too short for them.
+fn can_join(siblings: [Card], openings: [Opening], day: Date) -> Bool {
+  if siblings.size < 2 { return false }
+  seconds = wording.speaking_seconds(wording.greeting(siblings, day, has_messages: false))
+  openings.any(opening => seconds <= opening.seconds)
 }
 
 fn priority_of(desk: Desk, card: Card) -> Priority {
@@ -42,7 +65,7 @@ fn openings_by_day(desk: Desk, now: Start) -> Map<Date, List<Opening>> {
   for start, booked in desk.schedule.breaks {
     if start <= now or booked.is_logged { continue }
     used = script.lines(desk, start).sum(line => line.seconds)
-    openings.push(Opening { start, room: booked.seconds - used })
+    openings.push(Opening { start, seconds: booked.seconds, room: booked.seconds - used })
   }
 
   openings.sorted_by(opening => opening.start).group_by(opening => opening.start.date)

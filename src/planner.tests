@@ -96,3 +96,35 @@ test "a child who missed out last year comes first" {
   fill_breaks(edit desk, at(6))
   expect lineup(desk, at(7)) == if last_year is :aired | :no_permission { "Leo" } else { "Mia" }
 }
+
+fn mia_and_brother(born: Str) -> List<Card> {
+  [card(1, "Mia", family: "F1"), card(2, "Ada", family: "F2"), card(3, "Leo", born, family: "f1")]
+}
+
+test "siblings whose birthdays are both near share a greeting" {
+  breaks: List<(Start, Size)> = [(at(7), 60), (at(10), 60), (at(11), 60)]
+  expect lineup(planned(mia_and_brother("2020-01-10"), breaks), at(7)) == "Mia+Leo Ada"
+  apart = planned(mia_and_brother("2020-01-11"), breaks)
+  expect lineup(apart, at(7)) == "Mia Ada" and lineup(apart, at(11)) == "Leo"
+}
+
+test "a gap that's too small for twins isn't given to one of them" {
+  cards = [
+    card(1, "Ada"),
+    card(2, "Mia", family: "F1"),
+    card(3, "Leo", family: "F1"),
+    card(4, "Sam"),
+  ]
+  expect lineup(planned(cards, [(at(7), 2 * one_greeting)]), at(7)) == "Ada Sam"
+}
+
+test "siblings are greeted apart if no break is long enough for both" {
+  desk = planned(mia_and_brother("2020-01-07"), [(at(7), 5), (at(7, "09:00"), 5), (at(8), 5)])
+  expect [at(7), at(7, "09:00"), at(8)].map(start => lineup(desk, start)) == ["Mia", "Ada", "Leo"]
+}
+
+test "a child goes alone once the sibling has a place elsewhere" {
+  cards = [card(1, "Ada"), card(2, "Mia", family: "F1"), card(3, "Leo", "2020-01-10", family: "F1")]
+  desk = planned(cards, [(at(7), 2 * one_greeting), (at(11), 60)])
+  expect lineup(desk, at(7)) == "Ada Mia" and lineup(desk, at(11)) == "Leo"
+}
