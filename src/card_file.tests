@@ -1,0 +1,50 @@
+import ./samples { card, today }
+
+const header = "card,first_name,surname,born,permission,message\n"
+const mia = "1,Mia,Jones,2022-01-07,Yes,\n"
+
+// Returns the notices, and the number of the card that would be read for Mia.
+fn outcome(lines: Str) -> (List<Text>, Int?) {
+  var inbox = Inbox.new()
+  notices = take_in(edit inbox, header + lines, today())
+  (
+    notices.map(notice => "{notice.card} {notice.text}"),
+    inbox.card_for(card(1, "Mia").birthday)?.number,
+  )
+}
+
+expect outcome(mia + mia) == ([], 1)
+
+test "only yes is permission" {
+  expect outcome("1,Mia,Jones,2022-01-07,{each("", "no", "y", "yes?", "pending")},\n")
+    == (["1 isn't used: no permission is recorded"], none)
+}
+
+test "a card loses its permission even if the rest of the line is blank" {
+  expect outcome(mia + "1,,,,{each("no", "", "Withdrawn")},\n").1 is none
+}
+
+test "a repeat without permission leaves the first card alone, but a withdrawal doesn't" {
+  expect outcome(mia + "2,Mia,Jones,2022-01-07,no,\n").1 == 1
+  expect outcome(mia + "2,Mia,Jones,2022-01-07,withdrawn,\n" + mia).1 is none
+}
+
+test "each card that isn't read as it was sent gets a notice" {
+  (line, notice) = each(
+    ("2,mia,JONES,2021-01-07,yes,", "2 repeats card 1, so only one of them is read"),
+    ("2,Leo,Jones,2022-01-03,yes,", "2 came too late for the birthday on 2027-01-03"),
+    ("2,Leo Jones,Jones,2022-01-07,yes,", "2 was set aside: first_name includes the surname"),
+    ("1,Leo,Jones,2022-01-07,yes,", "1 was set aside: its number belongs to another child's card"),
+    (
+      "2,Leo,Jones,2022-01-07,yes,From the Joneses",
+      "2 has a message that may reveal a surname, so the message is left out",
+    ),
+    (
+      "2,,,,withdrawn,",
+      "2 was set aside: the withdrawal needs a known card number, or first_name, surname and born",
+    ),
+  )
+  expect outcome(mia + line) == ([notice], 1)
+}
+
+expect outcome(mia + "x,,,,no,") fails sheet.Mistake { line: 3, reason: "card has to be a number" }
