@@ -1,10 +1,13 @@
 // All that the program remembers between runs.
+import json { Json }
 import time { Date }
 import ./cards { Birthday, Card }
 import ./inbox { Inbox }
 import ./schedule { Schedule }
 
 pub data Desk { inbox: Inbox, schedule: Schedule }
+
+pub Desk is Json { is_saved = true }
 
 pub fn Desk.new() -> Desk { Desk { inbox: Inbox.new(), schedule: Schedule.new() } }
 

@@ -1,0 +1,73 @@
+// Keeps a desk in a folder: desk.json is its memory, and scripts/ has the pages still in use.
+import error
+import io
+import json
+import ./desk { Desk }
+import ./schedule { Break }
+import ./script
+import ./start { Start }
+
+pub data Written { name: Text, is_revised: Bool }
+
+pub fn create(folder: Path) {
+  io.make_folders("{folder}/scripts")
+  io.save_new("{folder}/desk.json", json.encode(Desk.new()))
+}
+
+// Waits for any other run on this desk to finish.
+pub fn lock(folder: Path) -> io.Lock {
+  io.lock("{folder}/") catch io.Error { reason: :missing, .. } { fail no_desk() }
+}
+
+// A missing desk isn't taken for an empty one, which would greet everyone again.
+pub fn load(folder: Path) -> Desk {
+  saved = io.read("{folder}/desk.json") catch io.Error { reason: :missing, .. } { fail no_desk() }
+  json.decode_saved<Desk>(saved) catch e { fail error.other("desk.json is damaged: {e}") }
+}
+
+fn no_desk() -> error.Error {
+  error.other("there's no desk in that folder (`greetings init` starts a new one)")
+}
+
+// Saves the desk, and brings scripts/ up to date with it. If this is cut short, a page may be
+// missing until the next run, but none disagrees with the saved desk. The caller holds the lock.
+pub fn save(folder: Path, desk: Desk, now: Start) -> List<Written> {
+  // No greeting is handed to the announcer until the desk remembers it.
+  claim before write_page(_, _, _) { write_desk(folder, desk) returned _ }
+
+  io.make_folders("{folder}/scripts")
+  existing = Set.of(io.list_names("{folder}/scripts"))
+  var pages = List<(Written, Text)>()
+  for start in desk.schedule.breaks.keys().sorted() {
+    name = page_name(start)
+    page = if needs_page(desk.schedule.breaks[start], start, now) {
+      some(script.page(desk, start))
+    } else {
+      none
+    }
+
+    if existing.has(name) {
+      if page is some(text) and io.read("{folder}/scripts/{name}") == text.bytes { continue }
+      io.remove("{folder}/scripts/{name}")
+    }
+
+    if page is some(text) {
+      pages.push((Written { name, is_revised: existing.has(name) }, text))
+    }
+  }
+
+  write_desk(folder, desk)
+  for (written, text) in pages { write_page(folder, written.name, text) }
+  pages.map(((written, _)) => written)
+}
+
+// A page stays until its break is logged, since the log goes by its numbers.
+fn needs_page(booked: Break, start: Start, now: Start) -> Bool {
+  not booked.is_logged and (start > now or not booked.greetings.is_empty())
+}
+
+fn page_name(start: Start) -> Text { "{start.date}_{start.clock_text().replace(":", "")}.txt" }
+
+fn write_desk(folder: Path, desk: Desk) { io.save("{folder}/desk.json", json.encode(desk)) }
+
+fn write_page(folder: Path, name: Str, text: Str) { io.save("{folder}/scripts/{name}", text) }
