@@ -63,7 +63,7 @@ pub fn save(folder: Path, desk: Desk, now: Start) -> List<Written> {
 
 // A page stays until its break is logged, since the log goes by its numbers.
 fn needs_page(booked: Break, start: Start, now: Start) -> Bool {
-  not booked.is_logged and (start > now or not booked.greetings.is_empty())
+  booked.needs_log() or (start > now and not booked.is_logged)
 }
 
 fn page_name(start: Start) -> Text { "{start.date}_{start.clock_text().replace(":", "")}.txt" }

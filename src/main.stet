@@ -8,13 +8,15 @@ import ./card_file
 import ./folder
 import ./planner
 import ./playout
+import ./report
 import ./sheet
 import ./start { Start }
 
 // Fills a children's channel's short breaks with viewers' birthday greetings.
 type Command =
-  | init(desk: cli.File)         // start a new desk in a folder
-  | run(desk: cli.File, Inputs)  // take in new files, and write the scripts
+  | init(desk: cli.File)          // start a new desk in a folder
+  | run(desk: cli.File, Inputs)   // take in new files, and write the scripts
+  | status(desk: cli.File, View)  // list every card, and where it stands
 
 data Inputs {
   cards: cli.File?,   // a CSV file of new cards
@@ -23,8 +25,13 @@ data Inputs {
   now: Start?,        // the channel's time, as in "2027-01-07 06:00", if not this machine's
 }
 
+data View {
+  now: Start?,  // the channel's time, if not this machine's
+}
+
 Command is cli.Cli
 Inputs is cli.Cli { now as "--now TIME" }
+View is cli.Cli { now as "--now TIME" }
 
 const cards_need_fixing: u8 = 1
 const run_failed: u8 = 2
@@ -40,6 +47,9 @@ fn execute(command: Command) -> u8 {
   match command {
     :init(desk) => folder.create(desk.path())
     :run(desk, inputs) => return run(desk.path(), inputs)
+    :status(desk, view) => {
+      Console.print(report.status(folder.load(desk.path()), view.now else local_time()))
+    }
   }
 
   0
@@ -50,17 +60,23 @@ fn run(path: Path, inputs: Inputs) -> u8 {
   var desk = folder.load(path)
   now = inputs.now else local_time()
 
-  _ = take_file(inputs.breaks, text => playout.take_breaks(edit desk.schedule, text, now))
-  _ = take_file(inputs.aired, text => playout.take_log(edit desk.schedule, text, now))
+  late_breaks = take_file(inputs.breaks, text => playout.take_breaks(edit desk.schedule, text, now))
+  dropped = take_file(inputs.aired, text => playout.take_log(edit desk.schedule, text, now))
   notices = take_file(inputs.cards, text => card_file.take_in(edit desk.inbox, text, now.date))
   planner.fill_breaks(edit desk, now)
   pages = folder.save(path, desk, now)
 
+  for start in late_breaks {
+    Console.print("The break at {start} is too late for a script.")
+  }
+
   for notice in notices { Console.print("Card {notice.card} {notice.text}.") }
+  for line in report.dropped_cards(desk, dropped, now) { Console.print(line) }
   for page in pages {
     Console.print("{if page.is_revised { "Revised" } else { "Wrote" }} scripts/{page.name}")
   }
 
+  Console.print(report.summary(desk, now))
   if notices.any(notice => notice.needs_fixing) { cards_need_fixing } else { 0 }
 }
 

@@ -36,6 +36,7 @@ test "a run writes a script for each break, and the log moves a dropped card" wi
         Card 4 isn't used: no permission is recorded.
         Wrote scripts/2027-01-07_0800.txt
         Wrote scripts/2027-01-08_0800.txt
+        0 cards are waiting for a place.
 
         """,
     }
@@ -53,7 +54,15 @@ test "a run writes a script for each break, and the log moves a dropped card" wi
 
       """
 
-    expect run_command(log_run) == CommandResult { stdout: "Revised scripts/2027-01-08_0800.txt\n" }
+    expect run_command(log_run) == CommandResult {
+      stdout: """
+        Card 3 was dropped. Now: scripted as #1 at 2027-01-08 08:00.
+        Revised scripts/2027-01-08_0800.txt
+        0 cards are waiting for a place.
+
+        """,
+    }
+
     expect read_file(thursday) is none
     expect read_file(friday)?.ends_with("to Ada, who was 4 yesterday! Love from Dad.\n") == true
   })
@@ -83,5 +92,45 @@ test "a desk is never started afresh by accident" with scenarios {
     write_file("desk/desk.json", "\{")
     expect run_command("run desk").stderr.contains("desk.json is damaged")
     expect run_command("init desk").exit_code == 2 and read_file("desk/desk.json") == "\{"
+  })
+}
+
+test "status says where each card stands" with scenarios {
+  with_desk(() => {
+    _ = run_command(first_run)
+    write_file(
+      "cards.csv",
+      """
+        card,first_name,surname,born,permission
+        2,,,,no
+        5,Mia,Jones,2022-01-07,yes
+        6,Ivy,Chen,2022-01-01,yes
+        7,Max,Chen,2022-02-01,yes
+        8,Sam,Patel,2021-01-07,withdrawn
+        9,Zak,Amin,2021-01-08,yes
+        """,
+    )
+    _ = run_command(first_run)
+    write_file("breaks.csv", "break,seconds\n2027-01-08 08:00,0\n2027-01-06 08:00,9\n")
+    expect run_command("run desk --breaks breaks.csv --now 2027-01-07T06:00").stdout
+      .starts_with("The break at 2027-01-06 08:00 is too late for a script.\n")
+    expect run_command("status desk --now 2027-01-07T09:00").stdout == """
+      Card  Child  Birthday    Status
+         1  Mia    2027-01-07  awaiting the log for #1 at 2027-01-07 08:00
+         2                     no permission
+         3  Ada    2027-01-07  awaiting the log for #2 at 2027-01-07 08:00
+         5  Mia    2027-01-07  repeats card 1
+         6  Ivy    2027-01-01  missed out
+         7  Max    2027-02-01  waiting
+         8                     withdrawn
+         9  Zak    2027-01-08  cut from #1 at 2027-01-08 08:00, and held until its log
+      The break at 2027-01-07 08:00 needs its log.
+      1 card is waiting for a place.
+
+      """
+
+    _ = run_command(log_run)
+    expect run_command("status desk").stdout
+      .contains("1  Mia    2027-01-07  aired at 2027-01-07 08:00")
   })
 }

@@ -39,6 +39,8 @@ pub type Schedule {
 
 pub Schedule is Json
 
+pub fn Break.needs_log(self) -> Bool { not @is_logged and not @greetings.is_empty() }
+
 fn Break.greets(self, birthday: Birthday, number: Int) -> Bool {
   1 <= number <= @greetings.size and @greetings[number - 1].birthdays.has(birthday)
 }
