@@ -116,7 +116,7 @@ test "status says where each card stands" with scenarios {
       .starts_with("The break at 2027-01-06 08:00 is too late for a script.\n")
     expect run_command("status desk --now 2027-01-07T09:00").stdout == """
       Card  Child  Birthday    Status
-         1  Mia    2027-01-07  awaiting the log for #1 at 2027-01-07 08:00
+         1  Mia    2027-01-07  awaiting the log for #3 at 2027-01-07 08:00
          2                     no permission
          3  Ada    2027-01-07  awaiting the log for #2 at 2027-01-07 08:00
          5  Mia    2027-01-07  repeats card 1

@@ -2,7 +2,7 @@
 import time { Date }
 import ./cards { Card }
 import ./desk { Desk }
-import ./schedule { Greeting }
+import ./schedule { Greeting, Slot }
 import ./script
 import ./start { Start }
 import ./wording
@@ -17,7 +17,10 @@ type Priority = missed_last_year | dropped | ordinary
 data Opening { start: Start, seconds: Int, room: Int }
 
 pub fn fill_breaks(edit desk: Desk, now: Start) {
-  var openings = openings_by_day(desk, now)
+  starts = open_breaks(desk, now)
+  for start in starts { rebook_siblings(edit desk, start) }
+  var openings =
+    starts.map(start => opening_at(desk, start)).group_by(opening => opening.start.date)
 
   // A child who didn't fit along with a sibling may fit once the sibling has a place on another
   // day.
@@ -60,15 +63,28 @@ fn priority_of(desk: Desk, card: Card) -> Priority {
   if desk.schedule.was_dropped(card.birthday) { :dropped } else { :ordinary }
 }
 
-fn openings_by_day(desk: Desk, now: Start) -> Map<Date, List<Opening>> {
-  var openings = List<Opening>()
-  for start, booked in desk.schedule.breaks {
-    if start <= now or booked.is_logged { continue }
-    used = script.lines(desk, start).sum(line => line.seconds)
-    openings.push(Opening { start, seconds: booked.seconds, room: booked.seconds - used })
-  }
+fn open_breaks(desk: Desk, now: Start) -> List<Start> {
+  desk.schedule.breaks.keys()
+    .filter(start => start > now and not desk.schedule.breaks[start].is_logged)
+    .sorted()
+}
 
-  openings.sorted_by(opening => opening.start).group_by(opening => opening.start.date)
+fn opening_at(desk: Desk, start: Start) -> Opening {
+  seconds = desk.schedule.breaks[start].seconds
+  Opening { start, seconds, room: seconds - script.lines(desk, start).sum(line => line.seconds) }
+}
+
+// If a joined greeting has lost one of its children, the others get a new one in the same break.
+fn rebook_siblings(edit desk: Desk, start: Start) {
+  for at, greeting in copy desk.schedule.breaks[start].greetings {
+    remaining = script.usable_cards(desk, Slot { start, number: at + 1 }, greeting)
+    if 0 < remaining.size < greeting.birthdays.size {
+      desk.schedule.book(start, Greeting {
+        ..greeting,
+        birthdays: remaining.map(card => card.birthday),
+      })
+    }
+  }
 }
 
 // Books one greeting in the day's first break with room. If there's none, it tries again without

@@ -128,3 +128,16 @@ test "a child goes alone once the sibling has a place elsewhere" {
   desk = planned(cards, [(at(7), 2 * one_greeting), (at(11), 60)])
   expect lineup(desk, at(7)) == "Ada Mia" and lineup(desk, at(11)) == "Leo"
 }
+
+test "a twin who was cut from a greeting doesn't count as greeted, unless the old page was read" {
+  var desk = planned(mia_and_brother("2022-01-07"), [(at(7), 60)])
+  desk.inbox.remove(1)
+  fill_breaks(edit desk, at(1))
+  expect lineup(desk, at(7)) == "Ada Leo"
+
+  // The twins were #1, and Leo alone is #3.
+  read_out = each(1, 3)
+  _ = desk.schedule.record_log(at(7), [read_out])
+  expect desk.schedule.has_aired(card(3, "Leo").birthday)
+  expect desk.schedule.has_aired(card(1, "Mia").birthday) == (read_out == 1)
+}

@@ -3,7 +3,8 @@ import json { Json }
 import ./cards { Birthday }
 import ./start { Start }
 
-// A greeting's place. Its number counts from 1 within the break, and never changes.
+// A greeting's place. Its number counts from 1 within the break, and always means the same
+// children.
 pub data Slot { start: Start, number: Int }
 
 pub type Stage = scripted(Slot) | dropped | aired(Start)
@@ -28,12 +29,14 @@ pub type Schedule {
     }
   }
 
-  // Only the log makes a greeting count, or takes a birthday out of its slot. Until then, a printed
-  // script with that greeting may be on the announcer's desk.
+  // Only the log makes a greeting count, or takes a birthday out of its break. Until then, a
+  // printed script with that greeting may be on the announcer's desk.
   claim every method except [record_log] {
     every birthday: Birthday {
       @has_aired(birthday) == (old self).has_aired(birthday)
-        and if (old self).slot_of(birthday) is some(slot) { @slot_of(birthday) == slot }
+        and if (old self).slot_of(birthday) is some(slot) {
+          @slot_of(birthday)?.start == slot.start
+        }
     }
   }
 
@@ -73,10 +76,12 @@ pub fn Schedule.set_break(edit self, start: Start, seconds: Size) {
   @breaks.get_or_insert(start, Break { seconds }).seconds = seconds
 }
 
-// Adds a greeting to the end of a break.
+// Adds a greeting to the end of a break. A birthday may move to it from within the same break.
 pub fn Schedule.book(edit self, start: Start, take greeting: Greeting) {
   require @breaks.get(start) is some(found) and not found.is_logged
-  require greeting.birthdays.all(birthday => @is_free(birthday))
+  require greeting.birthdays.all(
+    birthday => @is_free(birthday) or @slot_of(birthday)?.start == start
+  )
 
   slot = Slot { start, number: @breaks[start].greetings.size + 1 }
   for birthday in greeting.birthdays { @stages[birthday] = :scripted(slot) }

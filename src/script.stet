@@ -43,26 +43,28 @@ spec fn may_be_read(desk: Desk, start: Start, line: Line) -> Bool {
   }
 }
 
-// Returns none if nobody in the greeting may be greeted any more.
+// A greeting is read whole or not at all, so that its number in the log says just who was greeted.
 fn line_for(desk: Desk, slot: Slot, greeting: Greeting) -> Line? {
   claim if result is some(line) {
     line.number == slot.number
+      and line.cards.size == greeting.birthdays.size
       and may_be_read(desk, slot.start, line)
       and line.text == wording.greeting(line.cards, slot.start.date, greeting.has_messages)
       and line.seconds == wording.speaking_seconds(line.text)
   }
 
-  var cards = List<Card>()
-  for birthday in greeting.birthdays {
-    card = desk.inbox.card_for(birthday) else continue
-    if desk.schedule.slot_of(birthday) == slot and card.is_near(slot.start.date) {
-      cards.push(card)
-    }
-  }
-
-  if cards.is_empty() { return none }
+  cards = usable_cards(desk, slot, greeting)
+  if cards.is_empty() or cards.size != greeting.birthdays.size { return none }
   text = wording.greeting(cards, slot.start.date, greeting.has_messages)
   Line { number: slot.number, cards, text, seconds: wording.speaking_seconds(text) }
+}
+
+// Returns the cards of those in a greeting who may still be greeted in its slot.
+pub fn usable_cards(desk: Desk, slot: Slot, greeting: Greeting) -> List<Card> {
+  greeting.birthdays
+    .filter(birthday => desk.schedule.slot_of(birthday) == slot)
+    .filter_map(birthday => desk.inbox.card_for(birthday))
+    .filter(card => card.is_near(slot.start.date))
 }
 
 pub proof fn no_birthday_is_in_two_greetings(desk: Desk, first: Start, second: Start) {

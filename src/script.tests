@@ -39,9 +39,10 @@ test "a shortened break loses what doesn't fit, and the rest keep their numbers"
   expect page(ada_then_twins(5), at(7)).ends_with("script 0:00\n\nNo greetings for this break.\n")
 }
 
-test "a child who loses permission leaves the script" {
+test "a greeting leaves the script if any of its children loses permission" {
   var desk = ada_then_twins(30)
   desk.inbox.remove(1)
+  expect numbers(desk) == [2]
   expect desk.inbox.withdraw(2, none)
-  expect lines(desk, at(7)).map(line => line.text) == ["Happy birthday to Leo, who is 5 today!"]
+  expect numbers(desk) == []
 }
