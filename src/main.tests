@@ -1,5 +1,7 @@
 // These tests run the real main on a simulated machine.
-import server/scenarios { CommandResult, read_file, run_command, write_file }
+import server/scenarios {
+  CommandResult, check_all_or_nothing, check_concurrent, read_file, run_command, write_file,
+}
 
 const cards = """
   card,first_name,surname,born,family,permission,message
@@ -132,5 +134,34 @@ test "status says where each card stands" with scenarios {
     _ = run_command(log_run)
     expect run_command("status desk").stdout
       .contains("1  Mia    2027-01-07  aired at 2027-01-07 08:00")
+  })
+}
+
+const status = "status desk --now 2027-01-07T09:00"
+
+test "running again with the same files changes nothing" with scenarios {
+  with_desk(() => {
+    _ = run_command(first_run)
+    _ = run_command(log_run)
+    before = (read_file("desk/desk.json"), read_file(friday))
+    expect run_command("{log_run} --cards cards.csv --breaks breaks.csv").exit_code == 0
+    expect (read_file("desk/desk.json"), read_file(friday)) == before
+  })
+}
+
+test "a run that's cut short is all or nothing, and running it again finishes it" with scenarios {
+  set_time_limit(120s)
+  with_desk(() => {
+    _ = run_command(first_run)
+    check_all_or_nothing(log_run, reads: [status])
+  })
+}
+
+test "two runs at once act as if one ran after the other" with scenarios {
+  set_time_limit(120s)
+  with_desk(() => {
+    _ = run_command(first_run)
+    write_file("more.csv", "card,first_name,surname,born,permission\n5,Ivy,Chen,2022-01-08,yes")
+    check_concurrent(log_run, "run desk --cards more.csv --now 2027-01-07T09:00")
   })
 }
