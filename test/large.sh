@@ -1,0 +1,46 @@
+#!/bin/sh
+# Takes 100,000 cards for one month through two runs, and checks the pages that come out.
+set -eu
+
+awk 'function name(n,  text) {
+  for (text = "Q"; n > 0; n = int(n / 26)) text = text sprintf("%c", 97 + n % 26)
+  return text
+}
+BEGIN {
+  print "card,first_name,surname,born,family,permission,message"
+  for (card = 1; card <= 100000; card++) {
+    child = card % 90000 + 1
+    printf "%d,%s,Zimmer,2022-03-%02d,F%d,%s,%s\n", card, name(child), child % 28 + 1, child / 2,
+      child % 10 ? "yes" : "no", child % 3 ? "Lots of love from Mum and Dad" : "from the zimmers"
+  }
+}' > cards.csv
+
+awk 'BEGIN {
+  print "break,seconds"
+  for (day = 8; day <= 14; day++) for (hour = 6; hour <= 18; hour++)
+    printf "2027-03-%02d %02d:00,%d\n", day, hour, hour * 10
+}' > breaks.csv
+
+"$PROGRAM" init desk
+"$PROGRAM" run desk --cards cards.csv --breaks breaks.csv --now '2027-03-07 20:00' > first.out
+test "$(ls desk/scripts | wc -l)" = 91
+
+# On the 8th, only the first greeting of each break airs. The next breaks are added afterward.
+echo break,aired > aired.csv
+for hour in $(seq -w 6 18); do
+  echo "2027-03-08 $hour:00,1" >> aired.csv
+  echo "2027-03-09 $hour:30,240" >> breaks.csv
+done
+sed -sn '/^#1 /,/^$/p' desk/scripts/2027-03-08_* > heard
+"$PROGRAM" run desk --cards cards.csv --breaks breaks.csv --aired aired.csv \
+  --now '2027-03-08 20:00' > second.out
+"$PROGRAM" status desk --now '2027-03-08 20:00' > status.out
+
+grep -q 'was dropped. Now: scripted' second.out
+test "$(grep 'was dropped' second.out | grep -vc 'Now: scripted')" = 0
+
+# A name after "For" only says whose message follows.
+cat heard desk/scripts/* | tr '\n' ' ' | sed 's/For Q[a-z]*//g' | grep -o 'Q[a-z]*' > greeted
+test "$(wc -l < greeted)" -gt 1000
+test -z "$(sort greeted | uniq -d)"
+test -z "$(grep -il zimmer ./*.out desk/desk.json desk/scripts/*)"
