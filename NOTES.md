@@ -5,7 +5,7 @@ SPEC.md is a brief, so these were decided here. Each leans toward a missed greet
 
 - **How near is "near"?** Up to three days before or after the birthday.
 - **When are two cards for the same child?** When the first name, the surname and the day and month of birth agree, whoever sent them. So two children who share all of those get one greeting, and "Tom" and "Thomas" are taken for two children, since they can't be told from twins.
-- **How is a surname recognized in a message?** The child's own is known. Anyone else's can only be guessed, so a message with an unexplained capitalized word isn't read. Someone else's surname gets through if it's typed in lower case or is an everyday word, such as Love. Should messages be read at all?
+- **How is a surname recognized in a message?** The child's own is known. Anyone else's can only be guessed, so a message isn't read if it has a title such as Mrs, an address or handle, or a capitalized word that's neither a listed first name nor an everyday word. Someone else's surname gets through if it's in lower case, is an everyday word such as Love, or was typed in as a first name. Should messages be read at all?
 - **What if a break's log never comes?** Its greetings may have aired, so they get no other place. They don't count as aired either.
 - **Does the optional greeting count toward the break's length?** Yes. The script fits even if all of it is read.
 
@@ -16,4 +16,30 @@ SPEC.md is a brief, so these were decided here. Each leans toward a missed greet
 4. A card without recorded parental permission is never used.
 5. Surnames never appear.
 6. A dropped card goes back in the queue, and is only ever read while the birthday is near.
-7. A child who missed out last year gets a place before one who didn't.
+7. Among waiting children, those who missed out last year get first choice of places.
+
+## Other rules
+### Cards
+- A card is for the child's nearest birthday when it first comes in. 29 February is kept on the 28th in other years.
+- Of several cards for one birthday, the lowest number with permission is read.
+- A card's number stays with its child. To mend a name or a birthday, stop that card with `no` and use a new number. The desk takes that for another child, so check first that the old card hasn't aired.
+- A card whose first name includes the surname is set aside, even if that's the child's real name.
+- A `withdrawn` line covers the birthday filed under its number, and the nearest birthday of the child that it names.
+- A card that has never had permission isn't kept, so `status` doesn't list it.
+- Emoji are removed from messages.
+- The desk keeps first names, dates of birth and messages, and never forgets them. Surnames and family references are kept only as hashes, which someone with the file could guess.
+
+### Places
+- Children who missed out last year choose first, then dropped cards, and then the rest. Missing out means having had a card with permission that never aired, even one that came too late.
+- In each of those groups, the birthday itself is tried first, then the three days after, then the three before. Ties go to the lower card number, and a card takes the day's first break with room.
+- A greeting that has a place is never displaced by a later card. Later runs add to the end of a script until its break starts.
+- Waiting siblings share a greeting if both birthdays are near the break. They wait for room together, unless none of the day's breaks could hold them even if it were empty.
+- Messages are left out if no break that day has room for them.
+
+### Scripts and the log
+- Speech is 150 words a minute, rounded up, plus a second for each greeting. A word counts once for every eight letters or part of that, and each digit counts as a word.
+- A script's last greeting is always the optional one, even if it's the only one.
+- A greeting is cut if it no longer fits or loses its permission. It gets no other break until this one is logged, since an old page may be read.
+- If a joined greeting loses a child, the others move to the end of that script under a new number.
+- A later log line can add to what aired, which takes those children out of other scripts. Nothing can take back what aired.
+- A script's file is removed once its break is logged.
