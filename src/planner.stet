@@ -1,8 +1,8 @@
-// Finds places for waiting cards. It only ever adds to the end of a script.
+// Finds places for waiting cards. It never takes a place away.
 import time { Date }
 import ./cards { Card }
 import ./desk { Desk }
-import ./schedule { Greeting, Slot }
+import ./schedule { Greeting, Priority, Slot }
 import ./script
 import ./start { Start }
 import ./wording
@@ -10,9 +10,6 @@ import ./wording
 // The days to try, counted from the birthday. Late days come before early ones, since a child whose
 // birthday is still to come has more chances left.
 const preferred_days = [0, 1, 2, 3, -1, -2, -3]
-
-// Each of these chooses its places before the next.
-type Priority = missed_last_year | dropped | ordinary
 
 data Opening { start: Start, seconds: Int, room: Int }
 
@@ -43,7 +40,7 @@ fn place_waiting(edit desk: Desk, edit openings: Map<Date, List<Opening>>, today
           each => desk.schedule.is_free(each.birthday) and each.is_near(day)
         )
         party = if can_join(siblings, that_day, day) { siblings } else { [card] }
-        if place(edit desk, edit that_day, party, day) { has_placed = true }
+        if place(edit desk, edit that_day, party, day, priority) { has_placed = true }
       }
     }
   }
@@ -89,13 +86,19 @@ fn rebook_siblings(edit desk: Desk, start: Start) {
 
 // Books one greeting in the day's first break with room. If there's none, it tries again without
 // the messages. Returns false if that doesn't fit either.
-fn place(edit desk: Desk, edit openings: [Opening], party: [Card], day: Date) -> Bool {
+fn place(
+  edit desk: Desk,
+  edit openings: [Opening],
+  party: [Card],
+  day: Date,
+  priority: Priority,
+) -> Bool {
   for has_messages in [true, false] {
     seconds = wording.speaking_seconds(wording.greeting(party, day, has_messages))
     edit opening = openings.first_where(each => seconds <= each.room) else continue
     opening.room -= seconds
     birthdays = party.map(card => card.birthday)
-    desk.schedule.book(opening.start, Greeting { birthdays, has_messages })
+    desk.schedule.book(opening.start, Greeting { birthdays, has_messages, priority })
     return true
   }
 

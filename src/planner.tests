@@ -141,3 +141,12 @@ test "a twin who was cut from a greeting doesn't count as greeted, unless the ol
   expect desk.schedule.has_aired(card(3, "Leo").birthday)
   expect desk.schedule.has_aired(card(1, "Mia").birthday) == (read_out == 1)
 }
+
+test "a dropped card that joins a script isn't the one that's optional, or cut first" {
+  var desk = planned([card(1, "Mia"), card(2, "Leo", "2022-01-08")], [(at(7), 5), (at(8), 10)])
+  _ = desk.schedule.record_log(at(7), [])
+  fill_breaks(edit desk, at(7))
+  expect lineup(desk, at(8)) == "Mia Leo"
+  desk.schedule.set_break(at(8), one_greeting)
+  expect lineup(desk, at(8)) == "Mia"
+}

@@ -7,8 +7,11 @@ import ./start { Start }
 // children.
 pub data Slot { start: Start, number: Int }
 
+// Each of these gets its places before the next, and is read before it.
+pub type Priority = missed_last_year | dropped | ordinary
+
 pub type Stage = scripted(Slot) | dropped | aired(Start)
-pub data Greeting { birthdays: List<Birthday>, has_messages: Bool }
+pub data Greeting { birthdays: List<Birthday>, has_messages: Bool, priority: Priority = :ordinary }
 pub data Break { seconds: Size, greetings: List<Greeting> = [], is_logged: Bool = false }
 
 pub type Schedule {

@@ -4,7 +4,7 @@ import zone
 import unicode/wrapping
 import ./cards { Card }
 import ./desk { Desk }
-import ./schedule { Greeting, Slot }
+import ./schedule { Break, Greeting, Priority, Slot }
 import ./start { Start }
 import ./wording
 
@@ -12,26 +12,41 @@ const page_columns = 72.0
 
 pub data Line { number: Int, cards: List<Card>, text: Text, seconds: Int }
 
-// Returns the greetings to read in a break, in order.
+// Returns the greetings to read in a break. Those with priority come first, so they're the last
+// to be cut or made optional.
 pub fn lines(desk: Desk, start: Start) -> List<Line> {
   require desk.schedule.breaks.has(start)
   claim result.sum(line => line.seconds) <= desk.schedule.breaks[start].seconds
   claim every line in result { line.seconds == wording.speaking_seconds(line.text) }
   claim every line in result { may_be_read(desk, start, line) }
   claim every i in 0..result.size {
-    every j in 0..i { result[j].number < result[i].number }
+    every j in 0..i { result[j].number != result[i].number }
   }
 
   booked = desk.schedule.breaks[start]
   var script = List<Line>(), room: Int = booked.seconds
-  for at, greeting in booked.greetings {
-    line = line_for(desk, Slot { start, number: at + 1 }, greeting) else continue
-    if line.seconds > room { continue }
-    room -= line.seconds
-    script.push(line)
+  for rank in 0..Priority.all.size {
+    invariant every line in script { is_before(booked, line.number, rank, 0) }
+
+    for at, greeting in booked.greetings {
+      invariant every line in script { is_before(booked, line.number, rank, at) }
+
+      if Int(greeting.priority) != rank { continue }
+      line = line_for(desk, Slot { start, number: at + 1 }, greeting) else continue
+      if line.seconds > room { continue }
+      room -= line.seconds
+      script.push(line)
+    }
   }
 
   script
+}
+
+// Whether the greeting with this number is read before the one with this rank and position.
+spec fn is_before(booked: Break, number: Int, rank: Int, at: Int) -> Bool {
+  if not 1 <= number <= booked.greetings.size { return false }
+  own_rank = Int(booked.greetings[number - 1].priority)
+  own_rank < rank or (own_rank == rank and number <= at)
 }
 
 spec fn may_be_read(desk: Desk, start: Start, line: Line) -> Bool {
