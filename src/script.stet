@@ -26,8 +26,6 @@ pub fn lines(desk: Desk, start: Start) -> List<Line> {
   booked = desk.schedule.breaks[start]
   var script = List<Line>(), room: Int = booked.seconds
   for rank in 0..Priority.all.size {
-    invariant every line in script { is_before(booked, line.number, rank, 0) }
-
     for at, greeting in booked.greetings {
       invariant every line in script { is_before(booked, line.number, rank, at) }
 
