@@ -7,39 +7,77 @@ import ./sheet
 // A card that `needs_fixing` was set aside, and has to be typed in again.
 pub data Notice { card: Int, text: Text, needs_fixing: Bool = false }
 
+// One line of the file. Its permission is in lower case.
+data Entry { number: Int, permission: Text, form: Form }
+
 pub fn take_in(edit inbox: Inbox, text: Str, today: Date) -> List<Notice> {
+  claim if fails { identical(inbox, old inbox) }
+  claim if read_entries(text) returns entries {
+    succeeds
+      and needs_latest_yes(old inbox, entries, inbox)
+      and honors_withdrawals(old inbox, entries, today, inbox)
+  }
+
+  entries = read_entries(text)
   var notices = List<Notice>()
-  for row in sheet.rows(text, ["card", "first_name", "surname", "born", "permission"]) {
-    number = row.cell("card").parse_digits(10) else fail row.mistake("card has to be a number")
-    form = Form {
+  for at, entry in entries {
+    invariant needs_latest_yes(old inbox, entries[..at], inbox)
+    invariant honors_withdrawals(old inbox, entries[..at], today, inbox)
+
+    notices.append(take_card(edit inbox, entry, today))
+  }
+
+  notices
+}
+
+// A card is usable only if its last line says yes, or if it has no line and was usable before.
+spec fn needs_latest_yes(before: Inbox, entries: [Entry], after: Inbox) -> Bool {
+  every card: Card {
+    if after.allows(card) {
+      match entries.last_where(entry => entry.number == card.number) {
+        some(latest) => latest.permission == "yes"
+        none => before.allows(card)
+      }
+    }
+  }
+}
+
+// No line undoes a withdrawal, whether that came in this file or in an earlier one.
+spec fn honors_withdrawals(before: Inbox, entries: [Entry], today: Date, after: Inbox) -> Bool {
+  (every birthday in before.withdrawn { after.withdrawn.has(birthday) })
+    and every entry in entries {
+      if entry.permission == "withdrawn" and entry.form.birthday(today) returns named {
+        after.withdrawn.has(named)
+      }
+    }
+}
+
+fn read_entries(text: Str) -> List<Entry> {
+  sheet.rows(text, ["card", "first_name", "surname", "born", "permission"]).map(row => Entry {
+    number: row.cell("card").parse_digits(10) else fail row.mistake("card has to be a number"),
+    permission: row.cell("permission").lower_ascii(),
+    form: Form {
       first_name: row.cell("first_name"),
       surname: row.cell("surname"),
       born: row.cell("born"),
       family: row.cell("family"),
       message: row.cell("message"),
       other_names: row.cell("other_names"),
-    }
-
-    notices.append(take_card(edit inbox, number, row.cell("permission").lower_ascii(), form, today))
-  }
-
-  notices
+    },
+  })
 }
 
-fn take_card(
-  edit inbox: Inbox,
-  number: Int,
-  permission: Str,
-  form: Form,
-  today: Date,
-) -> List<Notice> {
+fn take_card(edit inbox: Inbox, entry: Entry, today: Date) -> List<Notice> {
   // Only a yes makes a card usable. Anything else stops this card, however flawed its line is.
   claim every card: Card {
     if inbox.allows(card) {
-      if card.number == number { permission == "yes" } else { (old inbox).allows(card) }
+      if card.number == entry.number { entry.permission == "yes" } else { (old inbox).allows(card) }
     }
   }
 
+  claim honors_withdrawals(old inbox, [entry], today, inbox)
+
+  Entry { number, permission, form } = entry
   if permission == "withdrawn" { return [withdraw(edit inbox, number, form, today)] }
   if permission != "yes" {
     inbox.remove(number)

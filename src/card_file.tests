@@ -48,3 +48,19 @@ test "each card that isn't read as it was sent gets a notice" {
 }
 
 expect outcome(mia + "x,,,,no,") fails sheet.Mistake { line: 3, reason: "card has to be a number" }
+
+test "a file with two permission columns is refused" {
+  var inbox = Inbox.new()
+  text = "card,first_name,surname,born,permission,Permission\n1,Mia,Jones,2022-01-07,no,yes"
+  expect take_in(edit inbox, text, today()) fails sheet.Mistake { line: 1, .. }
+}
+
+type Permission = yes | no | withdrawn
+type Number = Int where 1 <= it <= 3
+
+test "the lowest card whose last line says yes is read" (sent: List<(Number, Permission)>) {
+  lines = sent.map(((number, said)) => "{number},Mia,Jones,2022-01-07,{said.name},\n").join("")
+  usable = [1, 2, 3].filter(number => sent.last_where(line => line.0 == number)?.1 == :yes)
+  is_withdrawn = sent.any(line => line.1 == :withdrawn)
+  expect outcome(lines).1 == if is_withdrawn { none } else { usable.first() }
+}
