@@ -23,7 +23,7 @@ SPEC.md is a brief, so these were decided here. Each leans toward a missed greet
 - A card is for the child's nearest birthday when it first comes in. 29 February is kept on the 28th in other years.
 - Of several cards for one birthday, the lowest number with permission is read.
 - A card's number stays with its child. To mend a name or a birthday, stop that card with `no` and use a new number. The desk takes that for another child, so check first that the old card hasn't aired.
-- A card whose first name includes the surname is set aside, even if that's the child's real name.
+- A card whose first name includes the surname is set aside, even if that's the child's real name. A surname of up to three letters has to be a word of its own or start at a capital, as in EdLi, so Olivia Li is greeted. So is Paula Paul, whose name only adds an A.
 - A `withdrawn` line covers the birthday filed under its number, and the nearest birthday of the child that it names.
 - A card that has never had permission isn't kept, so `status` doesn't list it.
 - Emoji are removed from messages.

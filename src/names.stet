@@ -52,40 +52,92 @@ pub fn is_name(text: Str) -> Bool {
     and text.chars.all(c => is_word_char(c) or c is ' ' | '-' | '.' | '\'' | '’')
 }
 
-// A first name only has to avoid the surname's whole words, so that Paula Paul can be greeted.
 pub fn includes_surname(first_name: Str, surname: Str) -> Bool {
-  surname_parts(surname).any(part => {
-    key(first_name) == part
-      or words(first_name).any(word => key(word) == part)
-      or (is_caseless(part) and key(first_name).contains(part))
-  })
+  surname_parts(surname).any(part => spellings_in_first_name(first_name, part.size).has(part))
 }
 
 // Returns true if the message has this surname, or a word that could be someone else's.
 pub fn may_reveal_surname(message: Str, surname: Str, first_names: Str) -> Bool {
-  parts = surname_parts(surname)
-  known_names = words(first_names).map(name => key(name))
+  spoken = word_keys(message)
+  known_names = word_keys(first_names)
   message.chars.any(c => c is '@' | '#' | '/' | '_')  // An address or a handle can hide a surname.
-    or words(message).any(word => {
-      plain = key(word)
-      is_explained = known_names.has(plain) or everyday_words.has(plain)
-      parts.any(part => is_form_of(plain, part))
-        or titles.has(plain)
-        or (could_be_name(word) and not is_explained)
-    })
+    or surname_parts(surname).any(part => spellings_in_message(spoken, part.size).has(part))
+    or spoken.any(plain => titles.has(plain))
+    or words(message)
+      .filter(word => could_be_name(word))
+      .map(word => key(word))
+      .any(plain => not known_names.has(plain) and not everyday_words.has(plain))
 }
 
 // Returns the keys of the whole surname and of each part of it, apart from the O of O'Brien.
 fn surname_parts(surname: Str) -> List<Text> {
-  var parts = words(surname).map(word => key(word)).filter(part => part.size > 1)
+  var parts = word_keys(surname).filter(part => part.size > 1)
   parts.push_unique(key(surname))
   parts
 }
 
-// A short surname isn't looked for inside other words, or Li would be found in "little".
-fn is_form_of(word: Str, part: Str) -> Bool {
-  if part.size > 3 { word.contains(part) } else { word.strip_prefix(part) is some("" | "s" | "es") }
+// Returns the key of every surname of this many bytes that a first name could be giving away. A
+// short surname isn't looked for inside a name, or Olivia Li couldn't be greeted. Nor is one that
+// the name only adds an A to, for the sake of Paula Paul.
+fn spellings_in_first_name(first_name: Str, size: Int) -> List<Text> {
+  runs = words(first_name).flat_map(word => split_at_capitals(word))
+  spelled_out(word_keys(first_name), size)
+    + spelled_out(runs.map(run => key(run)), size)
+    + pieces(key(first_name), size).filter(piece => is_caseless(piece))
+    + word_keys(first_name).flat_map(word => {
+      pieces(word, size).filter(piece => piece.char_count() > 3 and word != piece + "a")
+    })
 }
+
+// The same for a message, given the keys of its words. Li isn't found in "little".
+fn spellings_in_message(spoken: [Text], size: Int) -> List<Text> {
+  spelled_out(spoken, size)
+    + spoken
+      .filter(word => word.size >= size and (size > 3 or is_caseless(word)))
+      .flat_map(word => pieces(word, size))
+}
+
+// Returns the names of this size that whole words spell, alone or in a row, with or without a
+// plural's ending. So "the o'briens" has obrien.
+fn spelled_out(spoken: [Text], size: Int) -> List<Text> {
+  var found = List<Text>()
+  for first in 0..spoken.size {
+    var run = ""
+    for word in spoken[first..] {
+      run.add(word)
+      if run.size >= size { break }
+    }
+
+    name = run.slice(0, size) else continue
+    if run.strip_prefix(name) is some("" | "s" | "es") { found.push(name) }
+  }
+
+  found
+}
+
+// Returns every stretch of a word that has this many bytes.
+fn pieces(word: Str, size: Int) -> List<Text> {
+  var found = List<Text>()
+  for end in size..word.size + 1 {
+    if word.slice(end - size, end) is some(piece) { found.push(piece) }
+  }
+
+  found
+}
+
+// Splits EdLi into Ed and Li. A word that's all in capitals stays whole.
+fn split_at_capitals(word: Str) -> List<Text> {
+  if not word.chars.any(c => unicode.is_lower(c)) { return [word] }
+  var runs: List<Text> = [""]
+  for c in word.chars {
+    if unicode.is_upper(c) { runs.push("") }
+    runs[runs.size - 1].push_char(c)
+  }
+
+  runs
+}
+
+fn word_keys(text: Str) -> List<Text> { words(text).map(word => key(word)) }
 
 fn could_be_name(word: Str) -> Bool {
   word.chars.any(c => unicode.is_upper(c)) or is_caseless(word)
@@ -106,7 +158,7 @@ fn is_word_char(c: Char) -> Bool {
 const titles: List<Text> = ["mr", "mrs", "ms", "mx", "dr"]
 
 // The words that may have a capital in a message.
-const everyday_words: Set<Text> = Set.of(words(everyday_text).map(word => key(word)))
+const everyday_words: Set<Text> = Set.of(word_keys(everyday_text))
 
 const everyday_text = """
   mum mummy mom mommy mam mammy mama mamma dad daddy papa nan nana nanna nanny gran granny grandma

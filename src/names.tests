@@ -23,6 +23,26 @@ test "a surname is found in a first name" {
   expect not includes_surname("D'Arcy", "D'Souza")
 }
 
+test "a surname is found where it was run into a first name" {
+  name = each("EdJones", "Edjones", "EDJONES", "JonesEd", "EJones", "JonesA", "Jonesy", "Ed Jo Nes")
+  expect includes_surname(name, "Jones")
+  expect includes_surname(each("EdLi", "EDLi", "EdLI", "LiEd"), "Li")
+  expect includes_surname(each("EdMcDonald", "EdmcDonald", "Ed Mc Donald"), "McDonald")
+}
+
+test "a first name may happen to have the letters of a short surname" {
+  expect not includes_surname(each("Olivia", "OLIVIA", "Lily", "Eli"), "Li")
+  expect not includes_surname("Лиза", "Ли")
+  expect not includes_surname("Sarah Allison", "Hall")
+}
+
+test "a surname is found where a message splits it up" {
+  expect may_reveal_surname(each("the o'briens", "o brien", "o.b.r.i.e.n"), "OBrien", "Mia")
+  expect may_reveal_surname("love, the de la cruzes", "Delacruz", "Mia")
+  expect may_reveal_surname("from 小王", "王", "Mia 小王")
+  expect not may_reveal_surname("with all our love", "Hall", "Mia")
+}
+
 test "the child's surname is found in any case or form" {
   message = each("from the joneses", "JONES", "jónes's girl", "go miajones", "love, the smiths")
   expect may_reveal_surname(message, "Smith-Jones", "Mia Jones")
@@ -48,4 +68,29 @@ test "an ordinary message passes" {
     "Love from Mum, Dad and Leo. We miss you! XXX",
   )
   expect not may_reveal_surname(message, each("Jones", "Li"), "Mia Leo")
+}
+
+table Letter | text: Str {
+  a          | "a"
+  e          | "É"
+  j          | "J"
+  o          | "o"
+  s          | "s"
+  l          | "ł"
+}
+
+type Letters = List<Letter> where it.size <= 6
+
+fn spell(letters: [Letter]) -> Text { letters.map(letter => letter.text).join("") }
+
+test "a surname of four letters or more is found whatever is joined to it" (
+  before: Letters,
+  start: [Letter; 4],
+  rest: Letters,
+  after: Letters,
+) {
+  surname = spell(start) + spell(rest)
+  typed = spell(before) + each(surname, unicode.lower(surname), key(surname)) + spell(after)
+  expect may_reveal_surname("from {typed}", surname, typed)
+  expect includes_surname(typed, surname) or (before.is_empty() and after == [:a])
 }
