@@ -56,6 +56,8 @@ fn Form.birth_date(self, today: Date) -> Date {
 }
 
 pub fn Form.to_card(self, number: Int, today: Date) -> Card {
+  claim if succeeds { result.number == number and @is_screened_as(result) }
+
   birthday = @birthday(today)
   first_name = names.tidy(@first_name)
   if names.includes_surname(first_name, @surname) { fail Flaw.surname_in_first_name }
@@ -71,6 +73,20 @@ pub fn Form.to_card(self, number: Int, today: Date) -> Card {
     message: if is_withheld { "" } else { message },
     is_message_withheld: is_withheld,
   }
+}
+
+// The card has the form's first name, and its message or none. Each has passed the screen for this
+// surname, and a message is only withheld if it didn't.
+pub spec fn Form.is_screened_as(self, card: Card) -> Bool {
+  card.first_name == names.tidy(@first_name)
+    and not names.includes_surname(card.first_name, @surname)
+    and card.is_message_withheld == @has_risky_message()
+    and card.message == if card.is_message_withheld { "" } else { names.tidy(@message) }
+}
+
+fn Form.has_risky_message(self) -> Bool {
+  first_names = "{names.tidy(@first_name)} {@other_names}"
+  names.may_reveal_surname(names.tidy(@message), @surname, first_names)
 }
 
 fn nearest_birthday_year(born: Date, today: Date) -> time.Year? {

@@ -53,11 +53,15 @@ pub fn is_name(text: Str) -> Bool {
 }
 
 pub fn includes_surname(first_name: Str, surname: Str) -> Bool {
+  claim if any part in surname_parts(surname) { word_keys(first_name).has(part) } { result }
+
   surname_parts(surname).any(part => spellings_in_first_name(first_name, part.size).has(part))
 }
 
 // Returns true if the message has this surname, or a word that could be someone else's.
 pub fn may_reveal_surname(message: Str, surname: Str, first_names: Str) -> Bool {
+  claim if any part in surname_parts(surname) { says(word_keys(message), part) } { result }
+
   spoken = word_keys(message)
   known_names = word_keys(first_names)
   message.chars.any(c => c is '@' | '#' | '/' | '_')  // An address or a handle can hide a surname.
@@ -69,8 +73,15 @@ pub fn may_reveal_surname(message: Str, surname: Str, first_names: Str) -> Bool 
       .any(plain => not known_names.has(plain) and not everyday_words.has(plain))
 }
 
+// Whether one of these words is the surname, or has it inside if it's a long one.
+spec fn says(spoken: [Text], part: Str) -> Bool {
+  any word in spoken { word == part or (part.size > 3 and word.contains(part)) }
+}
+
 // Returns the keys of the whole surname and of each part of it, apart from the O of O'Brien.
 fn surname_parts(surname: Str) -> List<Text> {
+  claim result.has(key(surname))
+
   var parts = word_keys(surname).filter(part => part.size > 1)
   parts.push_unique(key(surname))
   parts
@@ -80,6 +91,10 @@ fn surname_parts(surname: Str) -> List<Text> {
 // short surname isn't looked for inside a name, or Olivia Li couldn't be greeted. Nor is one that
 // the name only adds an A to, for the sake of Paula Paul.
 fn spellings_in_first_name(first_name: Str, size: Int) -> List<Text> {
+  claim every word in word_keys(first_name) {
+    if word.size == size { result.has(word) }
+  }
+
   runs = words(first_name).flat_map(word => split_at_capitals(word))
   spelled_out(word_keys(first_name), size)
     + spelled_out(runs.map(run => key(run)), size)
@@ -91,6 +106,10 @@ fn spellings_in_first_name(first_name: Str, size: Int) -> List<Text> {
 
 // The same for a message, given the keys of its words. Li isn't found in "little".
 fn spellings_in_message(spoken: [Text], size: Int) -> List<Text> {
+  claim every part: Text {
+    if part.size == size and says(spoken, part) { result.has(part) }
+  }
+
   spelled_out(spoken, size)
     + spoken
       .filter(word => word.size >= size and (size > 3 or is_caseless(word)))
@@ -100,14 +119,17 @@ fn spellings_in_message(spoken: [Text], size: Int) -> List<Text> {
 // Returns the names of this size that whole words spell, alone or in a row, with or without a
 // plural's ending. So "the o'briens" has obrien.
 fn spelled_out(spoken: [Text], size: Int) -> List<Text> {
+  claim every word in spoken {
+    if word.size == size { result.has(word) }
+  }
+
   var found = List<Text>()
   for first in 0..spoken.size {
-    var run = ""
-    for word in spoken[first..] {
-      run.add(word)
-      if run.size >= size { break }
+    invariant every word in spoken[..first] {
+      if word.size == size { found.has(word) }
     }
 
+    run = join_until(spoken[first..], size)
     name = run.slice(0, size) else continue
     if run.strip_prefix(name) is some("" | "s" | "es") { found.push(name) }
   }
@@ -115,11 +137,43 @@ fn spelled_out(spoken: [Text], size: Int) -> List<Text> {
   found
 }
 
+// Joins the first words, until they have this many bytes.
+fn join_until(spoken: [Text], size: Int) -> Text {
+  claim if spoken.first() is some(word) and word.size == size { result == word }
+
+  var run = ""
+  for at, word in spoken {
+    invariant if at == 0 { run == "" } else { spoken[0].size < size }
+
+    run.add(word)
+    if run.size >= size { break }
+  }
+
+  run
+}
+
 // Returns every stretch of a word that has this many bytes.
 fn pieces(word: Str, size: Int) -> List<Text> {
+  claim every part: Text {
+    if part.size == size > 0 and word.contains(part) { result.has(part) }
+  }
+
   var found = List<Text>()
-  for end in size..word.size + 1 {
-    if word.slice(end - size, end) is some(piece) { found.push(piece) }
+  for at in 0..word.size {
+    invariant every from in 0..at {
+      if word.slice(from, from + size) is some(piece) { found.has(piece) }
+    }
+
+    if word.slice(at, at + size) is some(piece) { found.push(piece) }
+  }
+
+  prove every part: Text {
+    if part.size == size > 0 and word.contains(part) { found.has(part) }
+  } by {
+    if word.find_bytes(part) is some(at) {
+      utf8_match(word, part, at)
+      prove word.slice(at, at + size) == part
+    }
   }
 
   found
