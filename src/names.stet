@@ -6,6 +6,10 @@ import unicode
 // Returns a name without its case, accents, spaces and punctuation. Saved fingerprints are made
 // from these, so a change here would make the desk forget who has been greeted.
 pub fn key(name: Str) -> Text {
+  if name.bytes.all(byte => byte.is_letter()) { name.lower_ascii() } else { unicode_key(name) }
+}
+
+fn unicode_key(name: Str) -> Text {
   var plain = ""
   for c in unicode.fold_full(unicode.nfkd(name)).chars {
     if c is '\u{300}'..='\u{36f}' | 'ʼ' or unicode.is_default_ignorable(c) { continue }
@@ -37,6 +41,11 @@ pub fn fingerprint(names: [Str]) -> Text {
 
 // Returns the text on one line, without emoji or invisible characters.
 pub fn tidy(text: Str) -> Text {
+  is_plain = text.bytes.all(byte => byte.is_letter() or byte is ' ' | ',' | '.' | '!' | '\'')
+  if is_plain { text.words().list().join(" ") } else { unicode_tidy(text) }
+}
+
+fn unicode_tidy(text: Str) -> Text {
   var speakable = ""
   for c in unicode.nfkc(text).chars {
     if unicode.is_default_ignorable(c) { continue }
@@ -198,7 +207,9 @@ fn could_be_name(word: Str) -> Bool {
 }
 
 // A script such as Chinese has no capitals to mark a name, and may have no spaces around one.
-fn is_caseless(word: Str) -> Bool { word.chars.any(c => unicode.category(c) is :other_letter) }
+fn is_caseless(word: Str) -> Bool {
+  not word.is_ascii() and word.chars.any(c => unicode.category(c) is :other_letter)
+}
 
 fn words(text: Str) -> List<Str> {
   unicode.split_where(text, c => not is_word_char(c)).filter(word => not word.is_empty())

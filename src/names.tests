@@ -11,6 +11,13 @@ test "a fingerprint tells where each name ends, and never changes" {
   expect fingerprint(["MIA", "Jones"]) == "bfe779c6939eb179adf38a8430fe0717"
 }
 
+test "the shortcuts for plain text give what Unicode's rules would" (text: Text) {
+  for sample in [text] + List.filled_by(128, byte => " A{Char(u8(byte))}  z ") {
+    expect tidy(sample) == unicode_tidy(sample)
+    expect key(sample.replace(" ", "")) == unicode_key(sample.replace(" ", ""))
+  }
+}
+
 expect tidy(" Hip\thip\r\n hoo\u{200b}ray!🎂\u{1b}") == "Hip hip hooray!"
 expect is_name(each("Mia", "Mary-Jane", "D’Arcy", "小明"))
 expect not is_name(each("", "-", "Mia (Jones)", "Mia2"))
