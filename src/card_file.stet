@@ -2,6 +2,7 @@
 import time { Date }
 import ./cards { Card, Form }
 import ./inbox { Inbox }
+import ./names
 import ./sheet
 
 // A card that `needs_fixing` was set aside, and has to be typed in again.
@@ -9,6 +10,8 @@ pub data Notice { card: Int, text: Text, needs_fixing: Bool = false }
 
 // One line of the file. Its permission is in lower case.
 data Entry { number: Int, permission: Text, form: Form }
+
+const message_left_out = "has a message that may reveal a surname, so the message is left out"
 
 pub fn take_in(edit inbox: Inbox, text: Str, today: Date) -> List<Notice> {
   claim if fails { identical(inbox, old inbox) }
@@ -24,7 +27,21 @@ pub fn take_in(edit inbox: Inbox, text: Str, today: Date) -> List<Notice> {
     invariant needs_latest_yes(old inbox, entries[..at], inbox)
     invariant honors_withdrawals(old inbox, entries[..at], today, inbox)
 
+    // A surname has to stay off the air even if the card that it came on isn't used.
+    inbox.learn_surname(entry.form.surname, entry.form.family_code())
     notices.append(take_card(edit inbox, entry, today))
+  }
+
+  // This comes last and covers every card, since siblings' cards can come in any order.
+  for card in inbox.screen() {
+    if card.is_too_late(today) { continue }
+    notices.push(
+      if inbox.set_aside.has(card.number) {
+        set_aside(card.number, "first_name includes a surname that was given for its family")
+      } else {
+        Notice { card: card.number, text: message_left_out }
+      }
+    )
   }
 
   notices
@@ -36,7 +53,7 @@ spec fn needs_latest_yes(before: Inbox, entries: [Entry], after: Inbox) -> Bool 
     if after.allows(card) {
       match entries.last_where(entry => entry.number == card.number) {
         some(latest) => latest.permission == "yes"
-        none => before.allows(card)
+        none => before.allows_version_of(card)
       }
     }
   }
@@ -84,23 +101,35 @@ fn take_card(edit inbox: Inbox, entry: Entry, today: Date) -> List<Notice> {
     return [Notice { card: number, text: "isn't used: no permission is recorded" }]
   }
 
-  card = form.to_card(number, today) catch flaw { return [set_aside(number, flaw.message)] }
+  card = form.to_card(number, today) catch flaw { return [refuse(edit inbox, entry, flaw.message)] }
   var remarks = List<Text>()
   match inbox.add(card) {
     :added | :corrected => {}
     :repeats(other) => remarks.push("repeats card {other}, so only one of them is read")
     :unchanged => return []
     :withdrawn => return [withdrawal(number)]
-    :number_taken => return [set_aside(number, "its number belongs to another child's card")]
+    :number_taken =>
+      return [refuse(edit inbox, entry, "its number belongs to another child's card")]
   }
 
   if card.is_too_late(today) {
     remarks.push("came too late for the birthday on {card.date()}")
   } else if card.is_message_withheld {
-    remarks.push("has a message that may reveal a surname, so the message is left out")
+    remarks.push(message_left_out)
   }
 
   remarks.map(text => Notice { card: number, text })
+}
+
+// The card's earlier version stays in use, unless this line shows that its first name has a
+// surname.
+fn refuse(edit inbox: Inbox, entry: Entry, reason: Str) -> Notice {
+  if inbox.card_numbered(entry.number) is some(earlier)
+      and names.includes_surname(earlier.first_name, entry.form.surname) {
+    inbox.put_aside(entry.number)
+  }
+
+  set_aside(entry.number, reason)
 }
 
 fn withdraw(edit inbox: Inbox, number: Int, form: Form, today: Date) -> Notice {

@@ -1,4 +1,4 @@
-// Turns what a family wrote into a card that's safe to read from. Surnames go no further than this.
+// Turns what a family wrote into a card that's safe to read from. A card has no surname.
 import json { Json }
 import time { Date }
 import ./names
@@ -49,6 +49,10 @@ pub fn Form.birthday(self, today: Date) -> Birthday {
   Birthday { child, year: nearest_birthday_year(born, today) else fail Flaw.bad_born }
 }
 
+pub fn Form.family_code(self) -> Text? {
+  if names.key(@family).is_empty() { none } else { names.fingerprint([@family]) }
+}
+
 fn Form.birth_date(self, today: Date) -> Date {
   born = Date.parse(@born) else fail Flaw.bad_born
   if born > today { fail Flaw.bad_born }
@@ -69,7 +73,7 @@ pub fn Form.to_card(self, number: Int, today: Date) -> Card {
     birthday,
     born: @birth_date(today),
     first_name,
-    family: if names.key(@family).is_empty() { none } else { names.fingerprint([@family]) },
+    family: @family_code(),
     message: if is_withheld { "" } else { message },
     is_message_withheld: is_withheld,
   }
@@ -103,6 +107,10 @@ fn birthday_in(born: Date, year: time.Year) -> Date {
 
 pub fn Birthday.year_before(self) -> Birthday? {
   Birthday { child: @child, year: try time.Year.of(@year - 1) }
+}
+
+pub fn Card.without_message(self) -> Card {
+  Card { ..self, message: "", is_message_withheld: true }
 }
 
 pub fn Card.date(self) -> Date { birthday_in(@born, @birthday.year) }

@@ -1,6 +1,7 @@
 // Holds the cards that have a parent's permission, and chooses one for each birthday.
 import json { Json }
 import ./cards { Birthday, Card }
+import ./surnames { Surnames }
 
 pub type Inbox {
   pub readonly permitted: Map<Birthday, List<Card>> = Map(),
@@ -8,6 +9,11 @@ pub type Inbox {
 
   // A card's number stays with one birthday, so a corrected card can't earn a second greeting.
   pub readonly birthdays: Map<Int, Birthday> = Map(),
+
+  pub readonly surnames: Surnames = Surnames.new(),
+
+  // The numbers of filed cards whose first name turned out to include a surname.
+  pub readonly set_aside: Set<Int> = Set(),
 }
   claim every birthday, filed in @permitted {
     every card in filed {
@@ -44,6 +50,19 @@ pub spec fn Inbox.allows(self, card: Card) -> Bool {
     and filed.has(card)
 }
 
+// Returns the version of a card that's filed with permission.
+pub fn Inbox.card_numbered(self, number: Int) -> Card? {
+  filed = try @permitted.get(try @birthdays.get(number))
+  filed.first_where(card => card.number == number)
+}
+
+// Whether the card is allowed, or would be with the message that was taken off it.
+pub spec fn Inbox.allows_version_of(self, card: Card) -> Bool {
+  not @withdrawn.has(card.birthday)
+    and @permitted.get(card.birthday) is some(filed)
+    and any whole in filed { card == whole or card == whole.without_message() }
+}
+
 // Files a card that has permission. It replaces an earlier version with the same number.
 pub fn Inbox.add(edit self, take card: Card) -> Receipt {
   if @birthdays.get(card.number) is some(known) {
@@ -54,6 +73,7 @@ pub fn Inbox.add(edit self, take card: Card) -> Receipt {
   }
 
   @birthdays[card.number] = card.birthday
+  _ = @set_aside.swap_remove(card.number)
   if @withdrawn.has(card.birthday) { return :withdrawn }
 
   edit filed = @permitted.get_or_insert(card.birthday, [])
@@ -71,9 +91,42 @@ pub fn Inbox.remove(edit self, number: Int) {
     @allows(card) == ((old self).allows(card) and card.number != number)
   }
 
+  _ = @set_aside.swap_remove(number)
   birthday = @birthdays.get(number) else return
   edit filed = @permitted.get(birthday) else return
   filed.retain(card => card.number != number)
+}
+
+// Stops using one card, until it comes again with a first name that can be read.
+pub fn Inbox.put_aside(edit self, number: Int) {
+  @remove(number)
+  _ = @set_aside.add(number)
+}
+
+// Notes a surname for `screen` to look for.
+pub fn Inbox.learn_surname(edit self, surname: Str, family: Text?) {
+  @surnames.add(surname, family)
+}
+
+// Sets aside each card whose first name has a known surname, and withholds each message that has
+// one. Returns those cards as they were.
+pub fn Inbox.screen(edit self) -> List<Card> {
+  claim every card: Card {
+    if @allows(card) { (old self).allows_version_of(card) }
+  }
+
+  var caught = List<Card>()
+  for _, edit filed in @permitted {
+    if filed.all(card => @surnames.clears(card)) { continue }
+    caught.append(filed.filter(card => not @surnames.clears(card)))
+    filed = filed.filter_map(card => @surnames.readable(card))
+  }
+
+  for card in caught {
+    if @surnames.is_in_first_name(card) { _ = @set_aside.add(card.number) }
+  }
+
+  caught
 }
 
 // Rules out every card for a birthday, including those that come later. That's both the birthday

@@ -35,9 +35,9 @@ table plain_spelling(letter: Char) -> Str? {
 }
 
 // Returns a code that's the same for the same names, so that they needn't be kept.
-pub fn fingerprint(names: [Str]) -> Text {
-  codec.hex(sha256.sha256(names.map(name => key(name)).join("/"))[..16])
-}
+pub fn fingerprint(names: [Str]) -> Text { hash(names.map(name => key(name)).join("/")) }
+
+pub fn hash(keys: Str) -> Text { codec.hex(sha256.sha256(keys)[..16]) }
 
 // Returns the text on one line, without emoji or invisible characters.
 pub fn tidy(text: Str) -> Text {
@@ -83,23 +83,23 @@ pub fn may_reveal_surname(message: Str, surname: Str, first_names: Str) -> Bool 
 }
 
 // Whether one of these words is the surname, or has it inside if it's a long one.
-spec fn says(spoken: [Text], part: Str) -> Bool {
+pub spec fn says(spoken: [Text], part: Str) -> Bool {
   any word in spoken { word == part or (part.size > 3 and word.contains(part)) }
 }
 
 // Returns the keys of the whole surname and of each part of it, apart from the O of O'Brien.
-fn surname_parts(surname: Str) -> List<Text> {
-  claim result.has(key(surname))
+pub fn surname_parts(surname: Str) -> List<Text> {
+  claim key(surname).is_empty() or result.has(key(surname))
 
   var parts = word_keys(surname).filter(part => part.size > 1)
-  parts.push_unique(key(surname))
+  if not key(surname).is_empty() { parts.push_unique(key(surname)) }
   parts
 }
 
 // Returns the key of every surname of this many bytes that a first name could be giving away. A
 // short surname isn't looked for inside a name, or Olivia Li couldn't be greeted. Nor is one that
 // the name only adds an A to, for the sake of Paula Paul.
-fn spellings_in_first_name(first_name: Str, size: Int) -> List<Text> {
+pub fn spellings_in_first_name(first_name: Str, size: Int) -> List<Text> {
   claim every word in word_keys(first_name) {
     if word.size == size { result.has(word) }
   }
@@ -114,7 +114,7 @@ fn spellings_in_first_name(first_name: Str, size: Int) -> List<Text> {
 }
 
 // The same for a message, given the keys of its words. Li isn't found in "little".
-fn spellings_in_message(spoken: [Text], size: Int) -> List<Text> {
+pub fn spellings_in_message(spoken: [Text], size: Int) -> List<Text> {
   claim every part: Text {
     if part.size == size and says(spoken, part) { result.has(part) }
   }
@@ -200,7 +200,7 @@ fn split_at_capitals(word: Str) -> List<Text> {
   runs
 }
 
-fn word_keys(text: Str) -> List<Text> { words(text).map(word => key(word)) }
+pub fn word_keys(text: Str) -> List<Text> { words(text).map(word => key(word)) }
 
 fn could_be_name(word: Str) -> Bool {
   word.chars.any(c => unicode.is_upper(c)) or is_caseless(word)

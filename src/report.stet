@@ -16,9 +16,8 @@ pub fn status(desk: Desk, now: Start) -> Text {
 fn status_row(desk: Desk, number: Int, now: Start) -> List<Text> {
   birthday = desk.inbox.birthdays[number]
   if desk.inbox.withdrawn.has(birthday) { return ["{number}", "", "", "withdrawn"] }
-  if not (desk.inbox.permitted.get(birthday) else []).any(card => card.number == number) {
-    return ["{number}", "", "", "no permission"]
-  }
+  if desk.inbox.set_aside.has(number) { return ["{number}", "", "", "set aside"] }
+  if desk.inbox.card_numbered(number) is none { return ["{number}", "", "", "no permission"] }
 
   card = desk.inbox.card_for(birthday) else panic("one of this birthday's cards has permission")
   state = if card.number == number {

@@ -1,0 +1,102 @@
+// These tests send files of cards, and look at the page and the saved desk.
+import json
+import ./card_file
+import ./desk { Desk }
+import ./planner
+import ./report
+import ./samples { at, today }
+import ./script
+
+const header = "card,first_name,surname,born,family,permission,message,other_names\n"
+const leo = "2,Leo,Patel,2022-01-07,F1,yes,,\n"
+const left_out = "1 has a message that may reveal a surname, so the message is left out"
+
+fn mia(message: Str, other_names: Str = "") -> Text {
+  "1,Mia,Jones,2022-01-07,F1,yes,{message},{other_names}\n"
+}
+
+data Outcome { notices: List<Text>, spoken: Text, desk: Desk }
+
+// Each file is a run of its own, which starts from the saved desk.
+fn after_runs(files: [Str], saved: Str = json.encode(Desk.new())) -> Outcome {
+  var desk = json.decode_saved<Desk>(saved), notices = List<card_file.Notice>()
+  desk.schedule.set_break(at(7), 60)
+  for lines in files {
+    notices.append(card_file.take_in(edit desk.inbox, header + lines, today()))
+    planner.fill_breaks(edit desk, at(1))
+    desk = json.decode_saved<Desk>(json.encode(desk))
+  }
+
+  Outcome {
+    notices: notices.map(notice => "{notice.card} {notice.text}"),
+    spoken: script.lines(desk, at(7)).map(line => line.text).join(" "),
+    desk,
+  }
+}
+
+fn Outcome.has_trace_of(self, surname: Str) -> Bool {
+  (script.page(@desk, at(7)) + json.encode(@desk)).lower_ascii().contains(surname)
+}
+
+test "a sibling's surname is left out of a joined greeting" {
+  outcome = after_runs([mia("love from all the patels") + leo])
+  expect outcome.spoken == "Happy birthday to Mia and Leo, who are both 5 today!"
+  expect outcome.notices == [left_out]
+}
+
+test "a sibling's surname is found in any form, whichever card comes first" {
+  sent = each(mia("go leopatel"), mia("the pa-tels"), mia("Love from Nan Patel", "Patel"))
+  files: List<Text> = each([sent + leo], [leo + sent], [sent, leo], [leo, sent], [sent, leo, sent])
+  outcome = after_runs(files.map(file => file[..]))
+  expect outcome.notices.has(left_out) and outcome.spoken.contains("Mia")
+  expect not outcome.has_trace_of("tel")
+}
+
+test "a sibling's surname counts even if that card isn't used" {
+  unused = each(
+    "2,Leo,Patel,2022-01-07,F1,no,,",
+    "2,Leo,Patel,2022-01-07,F1,withdrawn,,",
+    "2,Leo,Patel,soon,F1,yes,,",
+    "2,Leo,Smith-Patel,2022-06-07,f1,yes,,",
+  )
+  outcome = after_runs([mia("go leopatel"), unused])
+  expect outcome.spoken == "Happy birthday to Mia, who is 5 today!"
+  expect not outcome.has_trace_of("patel")
+}
+
+test "a message without the family's surnames is read" {
+  outcome = after_runs([mia("it's Mia's day") + leo + "3,,,,F1,no,,"])
+  expect outcome.spoken.ends_with("For Mia: it's Mia's day.")
+}
+
+test "a first name with a sibling's surname is set aside until it's mended" {
+  sent = "1,{each("Mia Patel", "MiaPatel")},Jones,2022-01-07,F1,yes,,"
+  outcome = after_runs([sent, leo])
+  expect outcome.spoken == "Happy birthday to Leo, who is 5 today!"
+  expect not outcome.has_trace_of("patel")
+  expect outcome.notices
+    == ["1 was set aside: first_name includes a surname that was given for its family"]
+  expect report.status(outcome.desk, at(1)).contains("set aside")
+}
+
+test "a child whose first name is a sibling's surname can be sent without the family" {
+  outcome =
+    after_runs([leo, "1,Patel,Jones,2022-01-07,F1,yes,,", "1,Patel,Jones,2022-01-07,,yes,,"])
+  expect outcome.spoken.ends_with("to Patel, who is 5 today!")
+  expect not report.status(outcome.desk, at(1)).contains("set aside")
+}
+
+test "a correction can show that a filed first name has the surname" {
+  correction = "1,{each("Mia", "Mia Jones")},Jones,2022-01-07,,yes,,"
+  expect after_runs(["1,Mia Jones,Smith,2022-01-07,,yes,,", correction]).spoken == ""
+}
+
+// This was saved before the desk kept surnames.
+const old_desk: Str = embed "golden/old_desk.json"
+
+test "an older desk is screened when its cards are sent again" {
+  expect after_runs([""], old_desk).spoken.contains("EdJones")
+  again = mia("love from all the patels") + leo + "3,EdJones,Jones,2022-01-07,,yes,,"
+  expect after_runs([again], old_desk).spoken
+    == "Happy birthday to Mia and Leo, who are both 5 today!"
+}
