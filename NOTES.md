@@ -5,7 +5,7 @@ SPEC.md is a brief, so these were decided here. Each leans toward a missed greet
 
 - **How near is "near"?** Up to three days before or after the birthday.
 - **When are two cards for the same child?** When the first name, the surname and the day and month of birth agree, whoever sent them. So two children who share all of those get one greeting, and "Tom" and "Thomas" are taken for two children, since they can't be told from twins.
-- **How is a surname recognized in a message?** The child's own is known. Anyone else's can only be guessed, so a message isn't read if it has a title such as Mrs, an address or handle, or a capitalized word that's neither a listed first name nor an everyday word. Someone else's surname gets through if it's in lower case, is an everyday word such as Love, or was typed in as a first name. Should messages be read at all?
+- **How is a surname recognized in a message?** The family's are known, and are found in any case or form. Any other that the desk has been told is found as a whole word or a plural, so one viewer called Star costs everyone "our little star". The rest can only be guessed, so a message isn't read if it has a title such as Mrs, an address or handle, or a capitalized word that's neither a listed first name nor an everyday word. A surname from outside the family gets through if it's an everyday word such as Love, if it was typed in as a first name, or if it's in lower case and is unknown, split up or inside another word. Should messages be read at all?
 - **May a card without permission leave anything behind?** A hash of its surname is kept, and is only used to keep that surname off the air.
 - **What if a break's log never comes?** Its greetings may have aired, so they get no other place. They don't count as aired either.
 - **Does the optional greeting count toward the break's length?** Yes. The script fits even if all of it is read.
@@ -26,6 +26,8 @@ SPEC.md is a brief, so these were decided here. Each leans toward a missed greet
 - A card's number stays with its child. To mend a name or a birthday, stop that card with `no` and use a new number. The desk takes that for another child, so check first that the old card hasn't aired.
 - A card whose first name includes the surname is set aside, even if that's the child's real name. A surname of up to three letters has to be a word of its own or start at a capital, as in EdLi, so Olivia Li is greeted. So is Paula Paul, whose name only adds an A.
 - A card is screened for every surname that any line has given with its family reference, as it is for the child's own. That applies to cards that are already filed or scripted too. To greet a child whose first name is a sibling's surname, or after a first name was typed as a surname, send the card with a new family reference.
+- To use a word that's a stranger's surname, give it a capital and list it in `other_names`.
+- A desk that was saved before surnames were kept only learns them as its cards are sent again.
 - A correction that's set aside leaves the earlier version in use, unless that one's first name includes the line's surname.
 - A `withdrawn` line covers the birthday filed under its number, and the nearest birthday of the child that it names.
 - A card that has never had permission isn't kept, so `status` doesn't list it.

@@ -125,6 +125,26 @@ pub fn spellings_in_message(spoken: [Text], size: Int) -> List<Text> {
       .flat_map(word => pieces(word, size))
 }
 
+// Returns the keys that could be a stranger's surname in a message that has passed the screen. Its
+// capitalized words were accounted for then. Everyday words and the child's name are let through,
+// or one viewer called Love would cost nearly every child their message.
+pub fn unexplained_words(message: Str, first_name: Str) -> List<Text> {
+  own_names = word_keys(first_name)
+  var found = List<Text>()
+  for word in words(message) {
+    if could_be_name(word) { continue }
+    plain = key(word)
+    if everyday_words.has(plain) or own_names.has(plain) { continue }
+    for ending in ["", "s", "es"] {
+      if plain.strip_suffix(ending) is some(name) and not everyday_words.has(name) {
+        found.push(name)
+      }
+    }
+  }
+
+  found
+}
+
 // Returns the names of this size that whole words spell, alone or in a row, with or without a
 // plural's ending. So "the o'briens" has obrien.
 fn spelled_out(spoken: [Text], size: Int) -> List<Text> {

@@ -4,7 +4,7 @@ import json { Json }
 import ./cards { Card }
 import ./names
 
-pub type Surnames { by_family: Map<Text, Hashed> = Map() }
+pub type Surnames { everyone: Hashed = Hashed {}, by_family: Map<Text, Hashed> = Map() }
 
 // The parts of some surnames. Their sizes say which stretches of a text are worth hashing.
 type Hashed { sizes: List<Int> = [], codes: Set<Text> = Set() }
@@ -15,7 +15,9 @@ pub Hashed is Json
 pub fn Surnames.new() -> Surnames { Surnames {} }
 
 pub fn Surnames.add(edit self, surname: Str, family: Text?) {
-  if family is some(code) { @by_family.get_or_insert(code, Hashed {}).add(surname) }
+  parts = names.surname_parts(surname)
+  @everyone.add(parts)
+  if family is some(code) { @by_family.get_or_insert(code, Hashed {}).add(parts) }
 }
 
 pub fn Surnames.clears(self, card: Card) -> Bool {
@@ -28,14 +30,19 @@ pub fn Surnames.readable(self, card: Card) -> Card? {
   if @is_in_message(card) { card.without_message() } else { card }
 }
 
-// These two screen a card for its family's surnames, as strictly as for the child's own.
+// Only the family's surnames count here, since many first names are also some stranger's surname.
 pub fn Surnames.is_in_first_name(self, card: Card) -> Bool {
   known = @of_family(card.family) else return false
   known.has_any(size => names.spellings_in_first_name(card.first_name, size))
 }
 
+// The family's surnames are looked for as strictly as the child's own, and others as whole words.
 fn Surnames.is_in_message(self, card: Card) -> Bool {
   if card.message.is_empty() { return false }
+  if names.unexplained_words(card.message, card.first_name).any(word => @everyone.has(word)) {
+    return true
+  }
+
   known = @of_family(card.family) else return false
   spoken = names.word_keys(card.message)
   known.has_any(size => names.spellings_in_message(spoken, size))
@@ -43,13 +50,15 @@ fn Surnames.is_in_message(self, card: Card) -> Bool {
 
 fn Surnames.of_family(self, family: Text?) -> read Hashed? { @by_family.get(try family) }
 
-fn Hashed.add(edit self, surname: Str) {
-  for part in names.surname_parts(surname) {
+fn Hashed.add(edit self, parts: [Text]) {
+  for part in parts {
     @sizes.push_unique(part.size)
     _ = @codes.add(names.hash(part))
   }
 }
 
+fn Hashed.has(self, part: Str) -> Bool { @sizes.has(part.size) and @codes.has(names.hash(part)) }
+
 fn Hashed.has_any(self, spellings: fn(Int) -> List<Text>) -> Bool {
-  @sizes.any(size => spellings(size).any(spelling => @codes.has(names.hash(spelling))))
+  @sizes.any(size => spellings(size).any(spelling => @has(spelling)))
 }

@@ -69,6 +69,21 @@ test "a message without the family's surnames is read" {
   expect outcome.spoken.ends_with("For Mia: it's Mia's day.")
 }
 
+test "another family's surname is left out of a message" {
+  sent = mia(each("love from ivy chen", "the chens say hi", "from the chén's"))
+  ivy = "3,Ivy,Chen,2022-06-01,{each("", "F2")},{each("yes", "no")},,\n"
+  files: List<Text> = each([sent + ivy], [sent, ivy], [ivy, sent])
+  outcome = after_runs(files.map(file => file[..]))
+  expect outcome.spoken == "Happy birthday to Mia, who is 5 today!"
+  expect outcome.notices.has(left_out)
+}
+
+test "a stranger's surname doesn't rule out an everyday word, a first name or a longer word" {
+  message = "mia loves our kitchen! Lots of love from James."
+  stranger = "3,Ivy,{each("Love", "Mia", "James", "Chen")},2022-06-01,F2,yes,,"
+  expect after_runs([mia(message, "James") + stranger]).spoken.ends_with(message)
+}
+
 test "a first name with a sibling's surname is set aside until it's mended" {
   sent = "1,{each("Mia Patel", "MiaPatel")},Jones,2022-01-07,F1,yes,,"
   outcome = after_runs([sent, leo])
