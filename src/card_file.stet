@@ -4,6 +4,7 @@ import ./cards { Card, Form }
 import ./inbox { Inbox }
 import ./names
 import ./sheet
+import ./surnames { Surnames }
 
 // A card that `needs_fixing` was set aside, and has to be typed in again.
 pub data Notice { card: Int, text: Text, needs_fixing: Bool = false }
@@ -19,32 +20,20 @@ pub fn take_in(edit inbox: Inbox, text: Str, today: Date) -> List<Notice> {
     succeeds
       and needs_latest_yes(old inbox, entries, inbox)
       and honors_withdrawals(old inbox, entries, today, inbox)
+      and hides_own_surnames(old inbox, entries, inbox)
+      and learns_surnames((old inbox).surnames, entries, inbox.surnames)
   }
+
+  // No card gives away a surname that this file or an earlier one has for its family.
+  claim if succeeds { inbox.hides_family_surnames() }
 
   entries = read_entries(text)
-  var notices = List<Notice>()
-  for at, entry in entries {
-    invariant needs_latest_yes(old inbox, entries[..at], inbox)
-    invariant honors_withdrawals(old inbox, entries[..at], today, inbox)
-
-    // A surname has to stay off the air even if the card that it came on isn't used.
-    inbox.learn_surname(entry.form.surname, entry.form.family_code())
-    notices.append(take_card(edit inbox, entry, today))
-  }
+  notices = take_cards(edit inbox, entries, today)
+  learn_surnames(edit inbox, entries)
 
   // This comes last and covers every card, since siblings' cards can come in any order.
-  for card in inbox.screen() {
-    if card.is_too_late(today) { continue }
-    notices.push(
-      if inbox.set_aside.has(card.number) {
-        set_aside(card.number, "first_name includes a surname that was given for its family")
-      } else {
-        Notice { card: card.number, text: message_left_out }
-      }
-    )
-  }
-
-  notices
+  caught = inbox.screen()
+  notices + caught.filter(card => not card.is_too_late(today)).map(card => screened(inbox, card))
 }
 
 // A card is usable only if its last line says yes, or if it has no line and was usable before.
@@ -69,6 +58,31 @@ spec fn honors_withdrawals(before: Inbox, entries: [Entry], today: Date, after: 
     }
 }
 
+// A card that's new or changed comes from a line of this file, and doesn't reveal that line's
+// surname.
+spec fn hides_own_surnames(before: Inbox, entries: [Entry], after: Inbox) -> Bool {
+  every card: Card {
+    if after.allows(card) and not before.allows_version_of(card) {
+      any entry in entries { is_safe_card_of(entry, card) }
+    }
+  }
+}
+
+spec fn is_safe_card_of(entry: Entry, card: Card) -> Bool {
+  card.number == entry.number
+    and card.family == entry.form.family_code()
+    and not card.reveals(entry.form.surname)
+}
+
+spec fn learns_surnames(before: Surnames, entries: [Entry], after: Surnames) -> Bool {
+  (every surname: Text, family: Text? {
+    if before.knows(surname, family) { after.knows(surname, family) }
+  })
+    and every entry in entries {
+      entry.form.family_code() is none or after.knows(entry.form.surname, entry.form.family_code())
+    }
+}
+
 fn read_entries(text: Str) -> List<Entry> {
   sheet.rows(text, ["card", "first_name", "surname", "born", "permission"]).map(row => Entry {
     number: row.cell("card").parse_digits(10) else fail row.mistake("card has to be a number"),
@@ -84,6 +98,48 @@ fn read_entries(text: Str) -> List<Entry> {
   })
 }
 
+// A surname has to stay off the air even if the card that it came on isn't used.
+fn learn_surnames(edit inbox: Inbox, entries: [Entry]) {
+  claim learns_surnames((old inbox).surnames, entries, inbox.surnames)
+  claim identical(inbox.permitted, (old inbox).permitted)
+  claim identical(inbox.withdrawn, (old inbox).withdrawn)
+
+  for at, entry in entries {
+    invariant learns_surnames((old inbox).surnames, entries[..at], inbox.surnames)
+
+    inbox.learn_surname(entry.form.surname, entry.form.family_code())
+  }
+}
+
+fn take_cards(edit inbox: Inbox, entries: [Entry], today: Date) -> List<Notice> {
+  claim comes_from(old inbox, entries, inbox)
+  claim honors_withdrawals(old inbox, entries, today, inbox)
+  claim identical(inbox.surnames, (old inbox).surnames)
+
+  var notices = List<Notice>()
+  for at, entry in entries {
+    invariant comes_from(old inbox, entries[..at], inbox)
+    invariant honors_withdrawals(old inbox, entries[..at], today, inbox)
+
+    notices.append(take_card(edit inbox, entry, today))
+  }
+
+  notices
+}
+
+// Each usable card was usable before or comes from a line, and its last line, if any, says yes.
+spec fn comes_from(before: Inbox, entries: [Entry], after: Inbox) -> Bool {
+  every card: Card {
+    if after.allows(card) {
+      match entries.last_where(entry => entry.number == card.number) {
+        some(latest) => latest.permission == "yes"
+          and (before.allows(card) or any entry in entries { is_safe_card_of(entry, card) })
+        none => before.allows(card)
+      }
+    }
+  }
+}
+
 fn take_card(edit inbox: Inbox, entry: Entry, today: Date) -> List<Notice> {
   // Only a yes makes a card usable. Anything else stops this card, however flawed its line is.
   claim every card: Card {
@@ -92,6 +148,11 @@ fn take_card(edit inbox: Inbox, entry: Entry, today: Date) -> List<Notice> {
     }
   }
 
+  claim every card: Card {
+    if inbox.allows(card) { (old inbox).allows(card) or is_safe_card_of(entry, card) }
+  }
+
+  claim identical(inbox.surnames, (old inbox).surnames)
   claim honors_withdrawals(old inbox, [entry], today, inbox)
 
   Entry { number, permission, form } = entry
@@ -137,6 +198,14 @@ fn withdraw(edit inbox: Inbox, number: Int, form: Form, today: Date) -> Notice {
   named = some(form.birthday(today)) catch _ { none }
   if inbox.withdraw(number, named) { return withdrawal(number) }
   set_aside(number, "the withdrawal needs a known card number, or first_name, surname and born")
+}
+
+fn screened(inbox: Inbox, card: Card) -> Notice {
+  if inbox.set_aside.has(card.number) {
+    set_aside(card.number, "first_name includes a surname that was given for its family")
+  } else {
+    Notice { card: card.number, text: message_left_out }
+  }
 }
 
 fn withdrawal(number: Int) -> Notice {

@@ -61,6 +61,9 @@ fn Form.birth_date(self, today: Date) -> Date {
 
 pub fn Form.to_card(self, number: Int, today: Date) -> Card {
   claim if succeeds { result.number == number and @is_screened_as(result) }
+  claim if succeeds {
+    not result.reveals(@surname) and result.family == @family_code()
+  }
 
   birthday = @birthday(today)
   first_name = names.tidy(@first_name)
@@ -81,7 +84,7 @@ pub fn Form.to_card(self, number: Int, today: Date) -> Card {
 
 // The card has the form's first name, and its message or none. Each has passed the screen for this
 // surname, and a message is only withheld if it didn't.
-pub spec fn Form.is_screened_as(self, card: Card) -> Bool {
+spec fn Form.is_screened_as(self, card: Card) -> Bool {
   card.first_name == names.tidy(@first_name)
     and not names.includes_surname(card.first_name, @surname)
     and card.is_message_withheld == @has_risky_message()
@@ -111,6 +114,11 @@ pub fn Birthday.year_before(self) -> Birthday? {
 
 pub fn Card.without_message(self) -> Card {
   Card { ..self, message: "", is_message_withheld: true }
+}
+
+// Whether a part of the surname is in what the announcer would read from this card.
+pub spec fn Card.reveals(self, surname: Str) -> Bool {
+  names.is_named_in(@first_name, surname) or names.mentions(@message, surname)
 }
 
 pub fn Card.date(self) -> Date { birthday_in(@born, @birthday.year) }

@@ -58,9 +58,15 @@ pub fn Inbox.card_numbered(self, number: Int) -> Card? {
 
 // Whether the card is allowed, or would be with the message that was taken off it.
 pub spec fn Inbox.allows_version_of(self, card: Card) -> Bool {
-  not @withdrawn.has(card.birthday)
-    and @permitted.get(card.birthday) is some(filed)
-    and any whole in filed { card == whole or card == whole.without_message() }
+  any whole: Card {
+    @allows(whole) and (card == whole or card == whole.without_message())
+  }
+}
+
+pub spec fn Inbox.hides_family_surnames(self) -> Bool {
+  every card: Card, surname: Text {
+    if @allows(card) and @surnames.knows(surname, card.family) { not card.reveals(surname) }
+  }
 }
 
 // Files a card that has permission. It replaces an earlier version with the same number.
@@ -105,6 +111,11 @@ pub fn Inbox.put_aside(edit self, number: Int) {
 
 // Notes a surname for `screen` to look for.
 pub fn Inbox.learn_surname(edit self, surname: Str, family: Text?) {
+  claim family is none or @surnames.knows(surname, family)
+  claim every other: Text, code: Text? {
+    if (old self).surnames.knows(other, code) { @surnames.knows(other, code) }
+  }
+
   @surnames.add(surname, family)
 }
 
@@ -113,6 +124,14 @@ pub fn Inbox.learn_surname(edit self, surname: Str, family: Text?) {
 pub fn Inbox.screen(edit self) -> List<Card> {
   claim every card: Card {
     if @allows(card) { (old self).allows_version_of(card) }
+  }
+
+  claim @hides_family_surnames()
+  claim identical(@surnames, (old self).surnames) and identical(@withdrawn, (old self).withdrawn)
+
+  // Any other card is left as it was.
+  claim every card: Card {
+    if (old self).allows(card) and @surnames.clears(card) { @allows(card) }
   }
 
   var caught = List<Card>()

@@ -62,14 +62,14 @@ pub fn is_name(text: Str) -> Bool {
 }
 
 pub fn includes_surname(first_name: Str, surname: Str) -> Bool {
-  claim if any part in surname_parts(surname) { word_keys(first_name).has(part) } { result }
+  claim if is_named_in(first_name, surname) { result }
 
   surname_parts(surname).any(part => spellings_in_first_name(first_name, part.size).has(part))
 }
 
 // Returns true if the message has this surname, or a word that could be someone else's.
 pub fn may_reveal_surname(message: Str, surname: Str, first_names: Str) -> Bool {
-  claim if any part in surname_parts(surname) { says(word_keys(message), part) } { result }
+  claim if mentions(message, surname) { result }
 
   spoken = word_keys(message)
   known_names = word_keys(first_names)
@@ -80,6 +80,15 @@ pub fn may_reveal_surname(message: Str, surname: Str, first_names: Str) -> Bool 
       .filter(word => could_be_name(word))
       .map(word => key(word))
       .any(plain => not known_names.has(plain) and not everyday_words.has(plain))
+}
+
+// These say what the screen must never let through. It catches more than they do.
+pub spec fn is_named_in(first_name: Str, surname: Str) -> Bool {
+  any part in surname_parts(surname) { word_keys(first_name).has(part) }
+}
+
+pub spec fn mentions(message: Str, surname: Str) -> Bool {
+  not message.is_empty() and any part in surname_parts(surname) { says(word_keys(message), part) }
 }
 
 // Whether one of these words is the surname, or has it inside if it's a long one.

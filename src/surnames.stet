@@ -14,43 +14,76 @@ pub Hashed is Json
 
 pub fn Surnames.new() -> Surnames { Surnames {} }
 
+pub spec fn Surnames.knows(self, surname: Str, family: Text?) -> Bool {
+  opaque
+
+  family is some(code)
+    and @by_family.get(code) is some(known)
+    and every part in names.surname_parts(surname) { known.has(part) }
+}
+
 pub fn Surnames.add(edit self, surname: Str, family: Text?) {
+  claim family is none or @knows(surname, family)
+  claim every other: Text, code: Text? {
+    if (old self).knows(other, code) { @knows(other, code) }
+  }
+
   parts = names.surname_parts(surname)
   @everyone.add(parts)
   if family is some(code) { @by_family.get_or_insert(code, Hashed {}).add(parts) }
 }
 
 pub fn Surnames.clears(self, card: Card) -> Bool {
+  claim every surname: Text {
+    if result and @knows(surname, card.family) { not card.reveals(surname) }
+  }
+
   not @is_in_first_name(card) and not @is_in_message(card)
 }
 
 // Returns as much of the card as may be read.
 pub fn Surnames.readable(self, card: Card) -> Card? {
+  claim if result is some(kept) {
+    @clears(kept) and (kept == card or kept == card.without_message())
+  }
+
   if @is_in_first_name(card) { return none }
   if @is_in_message(card) { card.without_message() } else { card }
 }
 
 // Only the family's surnames count here, since many first names are also some stranger's surname.
 pub fn Surnames.is_in_first_name(self, card: Card) -> Bool {
+  claim every surname: Text {
+    if @knows(surname, card.family) and names.is_named_in(card.first_name, surname) { result }
+  }
+
   known = @of_family(card.family) else return false
-  known.has_any(size => names.spellings_in_first_name(card.first_name, size))
+  known.is_in_first_name(card.first_name)
 }
 
 // The family's surnames are looked for as strictly as the child's own, and others as whole words.
 fn Surnames.is_in_message(self, card: Card) -> Bool {
+  claim every surname: Text {
+    if @knows(surname, card.family) and names.mentions(card.message, surname) { result }
+  }
+
   if card.message.is_empty() { return false }
   if names.unexplained_words(card.message, card.first_name).any(word => @everyone.has(word)) {
     return true
   }
 
   known = @of_family(card.family) else return false
-  spoken = names.word_keys(card.message)
-  known.has_any(size => names.spellings_in_message(spoken, size))
+  known.is_in_message(names.word_keys(card.message))
 }
 
 fn Surnames.of_family(self, family: Text?) -> read Hashed? { @by_family.get(try family) }
 
 fn Hashed.add(edit self, parts: [Text]) {
+  claim every part in parts { @has(part) }
+  claim every part: Text {
+    if (old self).has(part) { @has(part) }
+  }
+
   for part in parts {
     @sizes.push_unique(part.size)
     _ = @codes.add(names.hash(part))
@@ -59,6 +92,18 @@ fn Hashed.add(edit self, parts: [Text]) {
 
 fn Hashed.has(self, part: Str) -> Bool { @sizes.has(part.size) and @codes.has(names.hash(part)) }
 
-fn Hashed.has_any(self, spellings: fn(Int) -> List<Text>) -> Bool {
-  @sizes.any(size => spellings(size).any(spelling => @has(spelling)))
+fn Hashed.is_in_first_name(self, first_name: Str) -> Bool {
+  claim if any word in names.word_keys(first_name) { @has(word) } { result }
+
+  @sizes.any(size => @has_any(names.spellings_in_first_name(first_name, size)))
 }
+
+fn Hashed.is_in_message(self, spoken: [Text]) -> Bool {
+  claim every part: Text {
+    if @has(part) and names.says(spoken, part) { result }
+  }
+
+  @sizes.any(size => @has_any(names.spellings_in_message(spoken, size)))
+}
+
+fn Hashed.has_any(self, spellings: [Text]) -> Bool { spellings.any(spelling => @has(spelling)) }
