@@ -112,6 +112,10 @@ pub fn Birthday.year_before(self) -> Birthday? {
   Birthday { child: @child, year: try time.Year.of(@year - 1) }
 }
 
+pub spec fn are_for_distinct_birthdays(cards: [Card]) -> Bool {
+  cards.all_distinct(card => card.birthday)
+}
+
 pub fn Card.without_message(self) -> Card {
   Card { ..self, message: "", is_message_withheld: true }
 }
@@ -128,6 +132,10 @@ pub fn Card.age(self) -> Int { @birthday.year - @born.year }
 // This is negative before the birthday.
 pub fn Card.days_late(self, day: Date) -> Int { time.days_between(@date(), day) }
 
-pub fn Card.is_near(self, day: Date) -> Bool { @days_late(day).abs() <= near_days }
+pub fn Card.is_near(self, day: Date) -> Bool {
+  claim result == (-3 <= time.days_between(@date(), day) <= 3)
+
+  @days_late(day).abs() <= near_days
+}
 
 pub fn Card.is_too_late(self, today: Date) -> Bool { @days_late(today) > near_days }

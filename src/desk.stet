@@ -1,7 +1,7 @@
 // All that the program remembers between runs.
 import json { Json }
 import time { Date }
-import ./cards { Birthday, Card }
+import ./cards { Birthday, Card, are_for_distinct_birthdays }
 import ./inbox { Inbox }
 import ./schedule { Schedule }
 
@@ -13,8 +13,9 @@ pub fn Desk.new() -> Desk { Desk { inbox: Inbox.new(), schedule: Schedule.new() 
 
 // Returns the cards that have no slot and still could air, in order of their numbers.
 pub fn Desk.waiting(self, today: Date) -> List<Card> {
-  @inbox.permitted
-    .filter_map((birthday, _) => @inbox.card_for(birthday))
+  claim are_for_distinct_birthdays(result)
+
+  @inbox.cards_for(@inbox.permitted.keys())
     .filter(card => @schedule.is_free(card.birthday) and not card.is_too_late(today))
     .sorted_by(card => card.number)
 }

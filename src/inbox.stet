@@ -1,6 +1,6 @@
 // Holds the cards that have a parent's permission, and chooses one for each birthday.
 import json { Json }
-import ./cards { Birthday, Card }
+import ./cards { Birthday, Card, are_for_distinct_birthdays }
 import ./surnames { Surnames }
 
 pub type Inbox {
@@ -42,6 +42,16 @@ pub fn Inbox.card_for(self, birthday: Birthday) -> Card? {
   if @withdrawn.has(birthday) { return none }
   filed = try @permitted.get(birthday)
   filed.min_by(card => card.number)
+}
+
+// Returns the card to read for each of these birthdays that has one.
+pub fn Inbox.cards_for(self, birthdays: [Birthday]) -> List<Card> {
+  claim every card in result { @allows(card) }
+  claim result.map(card => card.birthday)
+    == birthdays.filter(birthday => @card_for(birthday) is not none)
+  claim if birthdays.all_distinct(birthday => birthday) { are_for_distinct_birthdays(result) }
+
+  birthdays.filter_map(birthday => @card_for(birthday))
 }
 
 pub spec fn Inbox.allows(self, card: Card) -> Bool {

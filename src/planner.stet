@@ -1,6 +1,6 @@
 // Finds places for waiting cards. It never takes a place away.
 import time { Date }
-import ./cards { Card }
+import ./cards { Card, are_for_distinct_birthdays }
 import ./desk { Desk }
 import ./schedule { Greeting, Priority, Slot }
 import ./script
@@ -27,7 +27,7 @@ pub fn fill_breaks(edit desk: Desk, now: Start) {
 // Goes through the queue once. Returns true if any card got a place.
 fn place_waiting(edit desk: Desk, edit openings: Map<Date, List<Opening>>, today: Date) -> Bool {
   waiting = desk.waiting(today)
-  families = waiting.filter(card => card.family is not none).group_by(card => card.family)
+  families = families_of(waiting)
   var has_placed = false
   for priority in Priority.all {
     queue = waiting.filter(card => priority_of(desk, card) == priority)
@@ -36,9 +36,7 @@ fn place_waiting(edit desk: Desk, edit openings: Map<Date, List<Opening>>, today
         if not desk.schedule.is_free(card.birthday) { continue }
         day = card.date().plus_days(days_late) else continue
         edit that_day = openings.get(day) else continue
-        siblings = (families.get(card.family) else []).filter(
-          each => desk.schedule.is_free(each.birthday) and each.is_near(day)
-        )
+        siblings = free_on(desk, families.get(card.family) else [], day)
         party = if can_join(siblings, that_day, day) { siblings } else { [card] }
         if place(edit desk, edit that_day, party, day, priority) { has_placed = true }
       }
@@ -46,6 +44,21 @@ fn place_waiting(edit desk: Desk, edit openings: Map<Date, List<Opening>>, today
   }
 
   has_placed
+}
+
+fn families_of(waiting: [Card]) -> Map<Text?, List<Card>> {
+  proved require are_for_distinct_birthdays(waiting)
+  claim every _, family in result { are_for_distinct_birthdays(family) }
+
+  waiting.filter(card => card.family is not none).group_by(card => card.family)
+}
+
+// Returns those of a family who could be given a place on this day.
+fn free_on(desk: Desk, family: [Card], day: Date) -> List<Card> {
+  claim if are_for_distinct_birthdays(family) { are_for_distinct_birthdays(result) }
+  claim every card in result { desk.schedule.is_free(card.birthday) }
+
+  family.filter(card => desk.schedule.is_free(card.birthday) and card.is_near(day))
 }
 
 // Siblings wait for room together, unless even an empty break would be too short for them.
@@ -93,6 +106,9 @@ fn place(
   day: Date,
   priority: Priority,
 ) -> Bool {
+  proved require are_for_distinct_birthdays(party)
+  proved require every card in party { desk.schedule.is_free(card.birthday) }
+
   for has_messages in [true, false] {
     seconds = wording.speaking_seconds(wording.greeting(party, day, has_messages))
     edit opening = openings.first_where(each => seconds <= each.room) else continue

@@ -25,6 +25,11 @@ pub type Schedule {
     }
   }
 
+  // No greeting names a child twice.
+  claim every _, booked in @breaks {
+    every greeting in booked.greetings { are_distinct(greeting.birthdays) }
+  }
+
   // A birthday that has aired stays aired, so it's never free again.
   claim every method {
     every birthday: Birthday {
@@ -49,6 +54,12 @@ pub fn Break.needs_log(self) -> Bool { not @is_logged and not @greetings.is_empt
 
 fn Break.greets(self, birthday: Birthday, number: Int) -> Bool {
   1 <= number <= @greetings.size and @greetings[number - 1].birthdays.has(birthday)
+}
+
+pub spec fn are_distinct(birthdays: [Birthday]) -> Bool {
+  every i in 0..birthdays.size {
+    every j in 0..i { birthdays[j] != birthdays[i] }
+  }
 }
 
 pub fn Schedule.new() -> Schedule { Schedule {} }
@@ -82,9 +93,10 @@ pub fn Schedule.set_break(edit self, start: Start, seconds: Size) {
 // Adds a greeting to the end of a break. A birthday may move to it from within the same break.
 pub fn Schedule.book(edit self, start: Start, take greeting: Greeting) {
   require @breaks.get(start) is some(found) and not found.is_logged
-  require greeting.birthdays.all(
-    birthday => @is_free(birthday) or @slot_of(birthday)?.start == start
-  )
+  proved require are_distinct(greeting.birthdays)
+  proved require every birthday in greeting.birthdays {
+    @is_free(birthday) or @slot_of(birthday)?.start == start
+  }
 
   slot = Slot { start, number: @breaks[start].greetings.size + 1 }
   for birthday in greeting.birthdays { @stages[birthday] = :scripted(slot) }

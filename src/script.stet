@@ -2,9 +2,9 @@
 // corrected log changes it at once.
 import zone
 import unicode/wrapping
-import ./cards { Card }
+import ./cards { Card, are_for_distinct_birthdays }
 import ./desk { Desk }
-import ./schedule { Break, Greeting, Priority, Slot }
+import ./schedule { Break, Greeting, Priority, Slot, are_distinct }
 import ./start { Start }
 import ./wording
 
@@ -19,6 +19,7 @@ pub fn lines(desk: Desk, start: Start) -> List<Line> {
   claim result.sum(line => line.seconds) <= desk.schedule.breaks[start].seconds
   claim every line in result { line.seconds == wording.speaking_seconds(line.text) }
   claim every line in result { may_be_read(desk, start, line) }
+  claim every line in result { is_as_booked(desk.schedule.breaks[start], start, line) }
   claim every i in 0..result.size {
     every j in 0..i { result[j].number != result[i].number }
   }
@@ -47,6 +48,14 @@ spec fn is_before(booked: Break, number: Int, rank: Int, at: Int) -> Bool {
   own_rank < rank or (own_rank == rank and number <= at)
 }
 
+// The line has just the children that its number stands for in the log, and words for just them.
+spec fn is_as_booked(booked: Break, start: Start, line: Line) -> Bool {
+  booked.greetings.get(line.number - 1) is some(greeting)
+    and line.cards.map(card => card.birthday) == greeting.birthdays
+    and not line.cards.is_empty()
+    and line.text == wording.greeting(line.cards, start.date, greeting.has_messages)
+}
+
 spec fn may_be_read(desk: Desk, start: Start, line: Line) -> Bool {
   every card in line.cards {
     desk.inbox.allows(card)
@@ -60,7 +69,8 @@ spec fn may_be_read(desk: Desk, start: Start, line: Line) -> Bool {
 fn line_for(desk: Desk, slot: Slot, greeting: Greeting) -> Line? {
   claim if result is some(line) {
     line.number == slot.number
-      and line.cards.size == greeting.birthdays.size
+      and not line.cards.is_empty()
+      and line.cards.map(card => card.birthday) == greeting.birthdays
       and may_be_read(desk, slot.start, line)
       and line.text == wording.greeting(line.cards, slot.start.date, greeting.has_messages)
       and line.seconds == wording.speaking_seconds(line.text)
@@ -74,10 +84,10 @@ fn line_for(desk: Desk, slot: Slot, greeting: Greeting) -> Line? {
 
 // Returns the cards of those in a greeting who may still be greeted in its slot.
 pub fn usable_cards(desk: Desk, slot: Slot, greeting: Greeting) -> List<Card> {
-  greeting.birthdays
-    .filter(birthday => desk.schedule.slot_of(birthday) == slot)
-    .filter_map(birthday => desk.inbox.card_for(birthday))
-    .filter(card => card.is_near(slot.start.date))
+  claim if are_distinct(greeting.birthdays) { are_for_distinct_birthdays(result) }
+
+  in_slot = greeting.birthdays.filter(birthday => desk.schedule.slot_of(birthday) == slot)
+  desk.inbox.cards_for(in_slot).filter(card => card.is_near(slot.start.date))
 }
 
 pub proof fn no_birthday_is_in_two_greetings(desk: Desk, first: Start, second: Start) {
@@ -91,6 +101,11 @@ pub proof fn no_birthday_is_in_two_greetings(desk: Desk, first: Start, second: S
       }
     }
   }
+}
+
+pub proof fn no_birthday_is_twice_in_one_greeting(desk: Desk, start: Start) {
+  require desk.schedule.breaks.has(start)
+  claim every line in lines(desk, start) { are_for_distinct_birthdays(line.cards) }
 }
 
 // Returns the page for the announcer.
