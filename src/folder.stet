@@ -35,10 +35,15 @@ pub fn save(folder: Path, desk: Desk, now: Start) -> List<Written> {
   // No greeting is handed to the announcer until the desk remembers it.
   claim before write_page(_, _, _) { write_desk(folder, desk) returned _ }
 
+  // What's written is a break's page, as the saved desk has it, under that break's name.
+  claim before write_page(_, name, text) { is_page(desk, name, text) }
+
   io.make_folders("{folder}/scripts")
   existing = Set.of(io.list_names("{folder}/scripts"))
   var pages = List<(Written, Text)>()
   for start in desk.schedule.breaks.keys().sorted() {
+    invariant every (written, text) in pages { is_page(desk, written.name, text) }
+
     name = page_name(start)
     page = if needs_page(desk.schedule.breaks[start], start, now) {
       some(script.page(desk, start))
@@ -59,6 +64,12 @@ pub fn save(folder: Path, desk: Desk, now: Start) -> List<Written> {
   write_desk(folder, desk)
   for (written, text) in pages { write_page(folder, written.name, text) }
   pages.map(((written, _)) => written)
+}
+
+spec fn is_page(desk: Desk, name: Str, text: Str) -> Bool {
+  any start, _ in desk.schedule.breaks {
+    name == page_name(start) and text == script.page(desk, start)
+  }
 }
 
 // A page stays until its break is logged, since the log goes by its numbers.

@@ -6,9 +6,11 @@ import system
 import zone
 import ./card_file
 import ./folder
+import ./inbox { Inbox }
 import ./planner
 import ./playout
 import ./report
+import ./schedule { Schedule }
 import ./sheet
 import ./start { Start }
 
@@ -35,6 +37,12 @@ View is cli.Cli { now as "--now TIME" }
 
 const cards_need_fixing: u8 = 1
 const run_failed: u8 = 2
+
+// There's one way to do each of these, so the claims on that way hold for the whole program.
+claim never uses Inbox.add except [card_file.take_in]
+claim never uses Schedule.record_log except [playout.take_log]
+claim never uses io.save except [folder.write_desk, folder.write_page]
+claim never uses folder.write_page except [folder.save]
 
 fn main() -> u8 {
   command = cli.read<Command>("greetings") catch e { return cli.report(e) }

@@ -81,7 +81,7 @@ fn open_breaks(desk: Desk, now: Start) -> List<Start> {
 
 fn opening_at(desk: Desk, start: Start) -> Opening {
   seconds = desk.schedule.breaks[start].seconds
-  Opening { start, seconds, room: seconds - script.lines(desk, start).sum(line => line.seconds) }
+  Opening { start, seconds, room: seconds - script.seconds_of(script.lines(desk, start)) }
 }
 
 // If a joined greeting has lost one of its children, the others get a new one in the same break.

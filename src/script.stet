@@ -110,24 +110,61 @@ pub proof fn no_birthday_is_twice_in_one_greeting(desk: Desk, start: Start) {
 
 // Returns the page for the announcer.
 pub fn page(desk: Desk, start: Start) -> Text {
-  script = lines(desk, start)
-  day = zone.format("%A %-d %B %Y", start.date.start_of_day())
-  length = desk.schedule.breaks[start].seconds
-  var text = "BIRTHDAY GREETINGS\n{day}, {start.clock_text()}\n", elapsed = 0
-  text.add("Break {timecode(length)}, script {timecode(script.sum(line => line.seconds))}\n")
-  if script.is_empty() { text.add("\nNo greetings for this break.\n") }
+  require desk.schedule.breaks.has(start)
 
+  // It has the heading, then each line once and in order, and nothing else.
+  claim result
+    == heading(start, desk.schedule.breaks[start].seconds, lines(desk, start))
+      + blocks(lines(desk, start)).join("")
+
+  script = lines(desk, start)
+  heading(start, desk.schedule.breaks[start].seconds, script) + blocks(script).join("")
+}
+
+fn heading(start: Start, length: Int, script: [Line]) -> Text {
+  day = zone.format("%A %-d %B %Y", start.date.start_of_day())
+  var text = "BIRTHDAY GREETINGS\n{day}, {start.clock_text()}\n"
+  text.add("Break {timecode(length)}, script {timecode(seconds_of(script))}\n")
+  if script.is_empty() { text.add("\nNo greetings for this break.\n") }
+  text
+}
+
+fn blocks(script: [Line]) -> List<Text> {
+  claim result.size == script.size
+
+  // Each greeting starts as those before it end, and just the last is optional.
+  claim every at, line in script {
+    result[at] == block(line, seconds_of(script[..at]), at == script.size - 1)
+  }
+
+  var printed = List<Text>(), elapsed = 0
   for at, line in script {
-    text.add("\n#{line.number}  {timecode(elapsed)}-{timecode(elapsed + line.seconds)}")
-    text.add(if at == script.size - 1 { "  OPTIONAL: leave out if time is short\n" } else { "\n" })
-    for row in wrapping.at_spaces(line.text, page_columns, word => F64(word.char_count())) {
-      text.add("{row}\n")
+    invariant elapsed == script[..at].sum(earlier => earlier.seconds) and printed.size == at
+    invariant every done in 0..at {
+      printed[done] == block(script[done], seconds_of(script[..done]), done == script.size - 1)
     }
 
+    printed.push(block(line, elapsed, is_optional: at == script.size - 1))
     elapsed += line.seconds
   }
 
-  text
+  printed
 }
+
+fn block(line: Line, from: Int, is_optional: Bool) -> Text {
+  claim result.starts_with("\n#{line.number}  ") and result.ends_with(wrapped(line.text))
+
+  mark = if is_optional { "  OPTIONAL: leave out if time is short" } else { "" }
+  "\n#{line.number}  {timecode(from)}-{timecode(from + line.seconds)}{mark}\n{wrapped(line.text)}"
+}
+
+fn wrapped(text: Str) -> Text {
+  wrapping
+    .at_spaces(text, page_columns, word => F64(word.char_count()))
+    .map(row => "{row}\n")
+    .join("")
+}
+
+pub fn seconds_of(script: [Line]) -> Int { script.sum(line => line.seconds) }
 
 fn timecode(seconds: Int) -> Text { "{seconds / 60}:{(seconds % 60).zero_pad(2)}" }

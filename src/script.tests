@@ -46,3 +46,10 @@ test "a greeting leaves the script if any of its children loses permission" {
   expect desk.inbox.withdraw(2, none)
   expect numbers(desk) == []
 }
+
+test "wrapping keeps every word, in order" (lengths: List<u8>) {
+  text = lengths.map(length => "é".repeat(length % 80 + 1)).join(" ")
+  rows = wrapped(text).lines()
+  expect rows.join(" ") == text
+  expect rows.all(row => row.char_count() <= 72 or not row.has(' '))
+}
