@@ -1,42 +1,64 @@
-// Plays out generated days at the channel, and judges the rules by the printed pages alone.
+// Plays out generated weeks at the channel, year after year, and judges the rules by the printed
+// pages.
+import json
+import time { Date }
 import ./card_file
 import ./cards { Birthday, Form }
 import ./desk { Desk }
 import ./planner
 import ./playout
-import ./samples { at }
+import ./samples { date }
 import ./script
 import ./start { Start }
 
+// A child was born this many days after the calendar's first day.
 table Child | first_name: Str | surname: Str | day: Int | family: Str {
-  mia       | "Mia"           | "Jones"      | 3        | "F1"
-  leo       | "Leo"           | "Jones"      | 3        | "F1"
-  ada       | "Ada"           | "Patel"      | 2        | "F2"
-  sam       | "Sam"           | "Okafor"     | 6        | "F2"
-  ivy       | "Ivy"           | "Chen"       | 4        | ""
+  mia       | "Mia"           | "Jones"      | 2        | "F1"
+  leo       | "Leo"           | "Jones"      | 2        | "F1"
+  ada       | "Ada"           | "Patel"      | 1        | "F2"
+  sam       | "Sam"           | "Okafor"     | 5        | "F2"
+  ivy       | "Ivy"           | "Chen"       | 3        | ""
+  max       | "Max"           | "Kim"        | 2        | ""
+}
+
+// Ivy was born on 1 January in one of these, and on 29 February in the other.
+table Calendar | first_day: Str {
+  new_year     | "2023-12-29"
+  leap_day     | "2024-02-26"
 }
 
 type Permission = yes | no | withdrawn
-type Message = blank | plain | with_surname
+type Message = blank | plain | with_surname(Child)
 type Seconds = Int where 0 <= it <= 20
-type DaysAhead = Int where 1 <= it <= 3
+type BreaksAhead = Int where 1 <= it <= 7  // There are two breaks a day.
 
 type Step =
   | send(Child, is_repeat: Bool, Permission, Message)
-  | set_break(DaysAhead, Seconds)
-  | next_day(uses_first_printing: Bool, skipped: [Bool; 4])
+  | set_break(BreaksAhead, Seconds)
+  | next_break(Announcer)
+  | next_day(Announcer)
   | hand_in_logs
+
+// The announcer may have an out-of-date page, and may skip any greeting on it.
+data Announcer { uses_first_printing: Bool, skipped: [Bool; 4] }
+
+// One of a child's birthdays, by the year of the test that it falls in.
+type Occasion = (Child, Int)
 
 type Channel {
   desk: Desk,
-  day: Int = 1,
-  permitted: Set<(Child, Bool)> = Set(),
-  withdrawn: Set<Child> = Set(),
+  calendar: Calendar,
+  year: Int = 0,
+  last_break: Int = 0,  // Breaks count from the morning of the calendar's first day, each year.
+  permitted: Set<(Occasion, Bool)> = Set(),
+  withdrawn: Set<Occasion> = Set(),
   lengths: Map<Int, Int> = Map(),
   printings: Map<Int, List<Text>> = Map(),
   log: Text = "break,aired\n",
-  heard: List<Child> = [],
+  heard: Set<Occasion> = Set(),
 }
+
+const last_break_of_year = 40
 
 data Printed { number: Text, words: Text }
 
@@ -52,27 +74,59 @@ fn Printed.children(self) -> List<Child> {
   Child.all.filter(child => opening.contains(child.first_name))
 }
 
-// Every word on these cards is short, so each takes two fifths of a second.
-fn Printed.seconds(self) -> Int { (@words.words().count() * 2 + 4) / 5 + 1 }
+// Each word takes two fifths of a second, apart from the two long ones that can come up here.
+fn Printed.seconds(self) -> Int {
+  words = @words.words().count() + @words.count("yesterday") + @words.count("Wednesday")
+  (words * 2 + 4) / 5 + 1
+}
 
-fn Channel.now(self) -> Start { at(@day, "12:00") }
+// Returns the anniversary of a day that's counted from the calendar's first.
+fn Channel.anniversary(self, day: Int, year: Int) -> Date {
+  born = @born(day)
+  month = "{born.year + 3 + year}-{born.month.zero_pad(2)}"
+  Date.parse("{month}-{born.day.zero_pad(2)}") else date("{month}-28")
+}
+
+fn Channel.born(self, day: Int) -> Date { later(date(@calendar.first_day), day) }
+
+fn later(day: Date, days: Int) -> Date { day.plus_days(days) else panic("it's this decade") }
+
+fn Channel.start_of(self, number: Int) -> Start {
+  day = later(@anniversary(0, @year), number / 2)
+  Start.read("{day} {if number % 2 == 0 { "08:00" } else { "16:00" }}") else panic("it's valid")
+}
+
+fn Channel.now(self) -> Start { @start_of(@last_break) }
+
+fn Channel.days_late(self, child: Child, start: Start) -> Int {
+  time.days_between(@anniversary(child.day, @year), start.date)
+}
+
+fn Channel.birthday_of(self, child: Child, year: Int) -> Birthday {
+  form = Form { first_name: child.first_name, surname: child.surname, born: "{@born(child.day)}" }
+  form.birthday(@anniversary(child.day, year))
+}
+
+fn Channel.unplaced(self) -> List<Child> {
+  Child.all.filter(child => @desk.schedule.is_free(@birthday_of(child, @year)))
+}
 
 fn Channel.take_step(edit self, step: Step) {
   match step {
     :send(child, is_repeat, permission, message) => @send(child, is_repeat, permission, message)
     :set_break(ahead, seconds) => {
-      @lengths[@day + ahead] = seconds
-      text = "break,seconds\n{at(@day + ahead)},{seconds}"
+      @lengths[@last_break + ahead] = seconds
+      text = "break,seconds\n{@start_of(@last_break + ahead)},{seconds}"
       _ = playout.take_breaks(edit @desk.schedule, text, @now())
     }
-    :next_day(uses_first_printing, skipped) => if @day < 25 {
-      @day += 1
-      @broadcast(uses_first_printing, skipped)
-    }
+    :next_break(announcer) => @broadcast(announcer)
+    :next_day(announcer) => for _ in 0..2 { @broadcast(announcer) }
     :hand_in_logs => {
       _ = playout.take_log(edit @desk.schedule, @log, @now())
-      for child in Child.all {
-        expect @desk.schedule.has_aired(birthday_of(child)) == @heard.has(child)
+      for year in 0..=@year {
+        for child in Child.all {
+          expect @desk.schedule.has_aired(@birthday_of(child, year)) == @heard.has((child, year))
+        }
       }
     }
   }
@@ -88,90 +142,105 @@ fn Channel.send(
   permission: Permission,
   message: Message,
 ) {
-  number = 2 * Int(child) + if is_repeat { 1 } else { 0 }
+  number = 100 * @year + 2 * Int(child) + if is_repeat { 1 } else { 0 }
   words = match message {
     :blank => ""
     :plain => "Lots of love from Mum"
-    :with_surname => "from the {child.surname.lower_ascii()} family"
+    :with_surname(named) => "from the {named.surname.lower_ascii()} family"
   }
 
   text = """
     card,first_name,surname,born,family,permission,message
-    {number},{child.first_name},{child.surname},2022-01-0{child.day},{child.family},{permission.name},{words}
+    {number},{child.first_name},{child.surname},{@born(child.day)},{child.family},{permission.name},{words}
     """
   _ = card_file.take_in(edit @desk.inbox, text, @now().date)
   match permission {
-    :yes => _ = @permitted.add((child, is_repeat))
-    :no => _ = @permitted.swap_remove((child, is_repeat))
-    :withdrawn => _ = @withdrawn.add(child)
+    :yes => _ = @permitted.add(((child, @year), is_repeat))
+    :no => _ = @permitted.swap_remove(((child, @year), is_repeat))
+    :withdrawn => _ = @withdrawn.add((child, @year))
   }
 }
 
-// The announcer may have an out-of-date page, and may skip any greeting on it.
-fn Channel.broadcast(edit self, uses_first_printing: Bool, skipped: [Bool]) {
-  pages = @printings.get(@day) else return
+// Moves on to the next break, and reads its page if it has one.
+fn Channel.broadcast(edit self, announcer: Announcer) {
+  if @last_break == last_break_of_year { return }
+  @last_break += 1
+  pages = @printings.get(@last_break) else return
+  page = pages[if announcer.uses_first_printing { 0 } else { pages.size - 1 }]
   var aired = List<Text>()
-  for position, greeting in greetings_on(
-    pages[if uses_first_printing { 0 } else { pages.size - 1 }]
-  ) {
-    if skipped[position] { continue }
+  for position, greeting in greetings_on(page) {
+    if announcer.skipped[position] { continue }
     aired.push(greeting.number)
     for child in greeting.children() {
-      expect not @heard.has(child)
-      @heard.push(child)
+      expect not @heard.has((child, @year))
+      _ = @heard.add((child, @year))
     }
   }
 
-  @log.add("{at(@day)},{if aired.is_empty() { "none" } else { aired.join(" ") }}\n")
+  @log.add("{@now()},{if aired.is_empty() { "none" } else { aired.join(" ") }}\n")
 }
 
-fn Channel.may_greet(self, child: Child) -> Bool {
-  not @withdrawn.has(child) and (@permitted.has((child, false)) or @permitted.has((child, true)))
+fn Channel.has_usable_card(self, occasion: Occasion) -> Bool {
+  not @withdrawn.has(occasion)
+    and (@permitted.has((occasion, false)) or @permitted.has((occasion, true)))
+}
+
+fn Channel.may_greet(self, child: Child, start: Start) -> Bool {
+  @has_usable_card((child, @year)) and @days_late(child, start).abs() <= 3
 }
 
 fn Channel.print_pages(edit self) {
+  waiting = @unplaced()
   var on_a_page = List<Child>()
-  for day, length in copy @lengths {
-    if day <= @day { continue }
-    page = script.page(@desk, at(day))
+  for number, length in copy @lengths {
+    if number <= @last_break { continue }
+    start = @start_of(number)
+    page = script.page(@desk, start)
     greetings = greetings_on(page)
     room = length - greetings.sum(greeting => greeting.seconds())
     expect room >= 0
     expect page.count("OPTIONAL") == min(greetings.size, 1)
     expect not Child.all.any(child => page.lower_ascii().contains(child.surname.lower_ascii()))
     for child in greetings.flat_map(greeting => greeting.children()) {
-      expect @may_greet(child) and (day - child.day).abs() <= 3
-      expect not @heard.has(child) and not on_a_page.has(child)
+      expect @may_greet(child, start)
+      expect not @heard.has((child, @year)) and not on_a_page.has(child)
       on_a_page.push(child)
     }
 
     // Nine seconds are enough for any two siblings, so nobody should be left waiting for them.
-    for child in Child.all {
-      if room >= 9 and @may_greet(child) and (day - child.day).abs() <= 3 {
-        expect not @desk.schedule.is_free(birthday_of(child))
-      }
-    }
+    expect room < 9 or not waiting.any(child => @may_greet(child, start))
 
-    if not greetings.is_empty() or @printings.has(day) {
-      @printings.get_or_insert(day, []).push(page)
+    if not greetings.is_empty() or @printings.has(number) {
+      @printings.get_or_insert(number, []).push(page)
     }
   }
 }
 
-fn birthday_of(child: Child) -> Birthday {
-  form = Form { first_name: child.first_name, surname: child.surname, born: "2022-01-0{child.day}" }
-  form.birthday(at(1).date)
-}
-
-test "the rules hold whatever is sent, cut, dropped or logged late" (steps: List<Step>) {
-  var channel = Channel { desk: Desk.new() }
+// Each year starts from the saved desk. Last year's logs may still be to come.
+fn Channel.play_year(edit self, year: Int, steps: [Step]) {
+  @desk = json.decode_saved<Desk>(json.encode(@desk))
+  @year = year
+  @last_break = 0
+  @lengths.clear()
+  @printings.clear()
 
   // A busy start lets even a few steps meet a full script.
-  for child in Child.all { channel.send(child, false, :yes, :blank) }
-  for ahead in 1..=3 { channel.take_step(:set_break(ahead, 12)) }
-  for step in steps { channel.take_step(step) }
+  for child in Child.all { @send(child, false, :yes, :blank) }
+  for ahead in [1, 2, 3, 4] {
+    @take_step(:set_break(ahead, if ahead == 3 { 6 } else { 12 }))
+  }
 
-  settled = channel.desk
-  planner.fill_breaks(edit channel.desk, channel.now())
-  expect channel.desk.schedule.stages == settled.schedule.stages
+  for step in steps { @take_step(step) }
+
+  settled = @desk
+  planner.fill_breaks(edit @desk, @now())
+  expect @desk.schedule.stages == settled.schedule.stages
+}
+
+test "the rules hold whatever is sent, cut, dropped or logged late" (
+  calendar: Calendar,
+  years: [List<Step>; 3],
+) {
+  var channel = Channel { desk: Desk.new(), calendar }
+  for year, steps in years { channel.play_year(year, steps) }
 }
