@@ -8,6 +8,7 @@ SPEC.md is a brief, so these were decided here. Each leans toward a missed greet
 - **How is a surname recognized in a message?** The family's are known, and are found in any case or form. Any other that the desk has been told is found as a whole word or a plural, so one viewer called Star costs everyone "our little star". The rest can only be guessed, so a message isn't read if it has a title such as Mrs, an address or handle, or a capitalized word that's neither a listed first name nor an everyday word. A surname from outside the family gets through if it's an everyday word such as Love, if it was typed in as a first name, or if it's in lower case and is unknown, split up or inside another word. Should messages be read at all?
 - **May a card without permission leave anything behind?** A hash of its surname is kept, and is only used to keep that surname off the air.
 - **What if a break's log never comes?** Its greetings may have aired, so they get no other place. They don't count as aired either.
+- **Does a sibling share the first choice of a child who missed out?** Yes, when they're greeted together. So their longer greeting can take the last room from another child who missed out.
 - **Does the optional greeting count toward the break's length?** Yes. The script fits even if all of it is read.
 
 ## Rules that must always hold
@@ -38,7 +39,7 @@ SPEC.md is a brief, so these were decided here. Each leans toward a missed greet
 - Children who missed out last year choose first, then dropped cards, and then the rest. Missing out means having had a card with permission that never aired, even one that came too late.
 - In each of those groups, the birthday itself is tried first, then the three days after, then the three before. Ties go to the lower card number, and a card takes the day's first break with room.
 - A greeting that has a place is never displaced by a later card. Later runs add to a script until its break starts.
-- Waiting siblings share a greeting if both birthdays are near the break. They wait for room together, unless none of the day's breaks could hold them even if it were empty.
+- Waiting siblings share a greeting if both birthdays are near the break. They wait for room together, unless none of the day's breaks could hold them even if it were empty. A child who missed out last year doesn't wait: if no near day has room for them together, that child takes a gap alone.
 - Messages are left out if no break that day has room for them.
 
 ### Scripts and the log

@@ -11,6 +11,15 @@ import ./wording
 // birthday is still to come has more chances left.
 const preferred_days = [0, 1, 2, 3, -1, -2, -3]
 
+// Who chooses a place, in order. A child who missed out stops waiting for room with a sibling
+// before anyone else can take the gaps.
+table Round       | priority: Priority | joins_siblings: Bool {
+  missed_together | :missed_last_year  | true
+  missed_alone    | :missed_last_year  | false
+  dropped         | :dropped           | true
+  ordinary        | :ordinary          | true
+}
+
 data Opening { start: Start, seconds: Int, room: Int }
 
 pub fn fill_breaks(edit desk: Desk, now: Start) {
@@ -29,16 +38,17 @@ fn place_waiting(edit desk: Desk, edit openings: Map<Date, List<Opening>>, today
   waiting = desk.waiting(today)
   families = families_of(waiting)
   var has_placed = false
-  for priority in Priority.all {
-    queue = waiting.filter(card => priority_of(desk, card) == priority)
+  for round in Round.all {
+    queue = waiting.filter(card => priority_of(desk, card) == round.priority)
     for days_late in preferred_days {
       for card in queue {
         if not desk.schedule.is_free(card.birthday) { continue }
         day = card.date().plus_days(days_late) else continue
         edit that_day = openings.get(day) else continue
         siblings = free_on(desk, families.get(card.family) else [], day)
-        party = if can_join(siblings, that_day, day) { siblings } else { [card] }
-        if place(edit desk, edit that_day, party, day, priority) { has_placed = true }
+        is_joined = round.joins_siblings and can_join(siblings, that_day, day)
+        party = if is_joined { siblings } else { [card] }
+        if place(edit desk, edit that_day, party, day, round.priority) { has_placed = true }
       }
     }
   }

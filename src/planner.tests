@@ -150,3 +150,23 @@ test "a dropped card that joins a script isn't the one that's optional, or cut f
   desk.schedule.set_break(at(8), one_greeting)
   expect lineup(desk, at(8)) == "Mia"
 }
+
+// Mia missed out last year. Ada already has five of the break's ten seconds.
+fn mia_wants_the_gap(other_breaks: [(Start, Size)]) -> Desk {
+  mia = card(8, "Mia", family: "F1")
+  last_year = Card { ..mia, number: 1, birthday: Birthday { ..mia.birthday, year: 2026 } }
+  var desk = planned([last_year, card(2, "Ada")], [(at(7), 2 * one_greeting)])
+  for each in [card(3, "Sam"), mia, card(9, "Leo", family: "F1")] { _ = desk.inbox.add(each) }
+  for (start, seconds) in other_breaks { desk.schedule.set_break(start, seconds) }
+  fill_breaks(edit desk, at(1))
+  desk
+}
+
+test "a child who missed out goes alone rather than lose a gap to someone who didn't" {
+  expect lineup(mia_wants_the_gap([]), at(7)) == "Mia Ada"
+}
+
+test "a child who missed out stays with a sibling if any near day has room for both" {
+  desk = mia_wants_the_gap([(at(4), 60)])
+  expect lineup(desk, at(4)) == "Mia+Leo" and lineup(desk, at(7)) == "Ada Sam"
+}

@@ -2,6 +2,7 @@
 // pages.
 import json
 import time { Date }
+import zone
 import ./card_file
 import ./cards { Birthday, Form }
 import ./desk { Desk }
@@ -56,6 +57,7 @@ type Channel {
   printings: Map<Int, List<Text>> = Map(),
   log: Text = "break,aired\n",
   heard: Set<Occasion> = Set(),
+  logged: Set<Occasion> = Set(),  // Those heard that the desk has been told of.
 }
 
 const last_break_of_year = 40
@@ -123,6 +125,7 @@ fn Channel.take_step(edit self, step: Step) {
     :next_day(announcer) => for _ in 0..2 { @broadcast(announcer) }
     :hand_in_logs => {
       _ = playout.take_log(edit @desk.schedule, @log, @now())
+      @logged = @heard
       for year in 0..=@year {
         for child in Child.all {
           expect @desk.schedule.has_aired(@birthday_of(child, year)) == @heard.has((child, year))
@@ -131,8 +134,9 @@ fn Channel.take_step(edit self, step: Step) {
     }
   }
 
+  unplaced = @unplaced()
   planner.fill_breaks(edit @desk, @now())
-  @print_pages()
+  @print_pages(unplaced)
 }
 
 fn Channel.send(
@@ -189,7 +193,33 @@ fn Channel.may_greet(self, child: Child, start: Start) -> Bool {
   @has_usable_card((child, @year)) and @days_late(child, start).abs() <= 3
 }
 
-fn Channel.print_pages(edit self) {
+fn Channel.missed_out(self, child: Child) -> Bool {
+  last_year = (child, @year - 1)
+  @has_usable_card(last_year) and not @logged.has(last_year)
+}
+
+// `added` has the greetings that this run gave a place in the break, in the page's order.
+fn Channel.check_first_choice(self, start: Start, added: [Printed], room: Int, waiting: [Child]) {
+  favored = added.map(greeting => greeting.children().any(child => @missed_out(child)))
+  expect favored.reversed().is_sorted()
+
+  // Nobody who missed out is left waiting for time that went to others.
+  for_others = added.filter(greeting => not greeting.children().any(child => @missed_out(child)))
+  spare = room + for_others.sum(greeting => greeting.seconds())
+  for child in waiting {
+    if @missed_out(child) and @may_greet(child, start) {
+      expect spare < @seconds_alone(child, start)
+    }
+  }
+}
+
+// Only "will be 5 on Wednesday" takes a greeting for one child past ten words.
+fn Channel.seconds_alone(self, child: Child, start: Start) -> Int {
+  weekday = zone.format("%A", @anniversary(child.day, @year).start_of_day())
+  if @days_late(child, start) < -1 and weekday == "Wednesday" { 6 } else { 5 }
+}
+
+fn Channel.print_pages(edit self, unplaced_before: [Child]) {
   waiting = @unplaced()
   var on_a_page = List<Child>()
   for number, length in copy @lengths {
@@ -209,6 +239,9 @@ fn Channel.print_pages(edit self) {
 
     // Nine seconds are enough for any two siblings, so nobody should be left waiting for them.
     expect room < 9 or not waiting.any(child => @may_greet(child, start))
+
+    added = greetings.filter(greeting => unplaced_before.has(greeting.children()[0]))
+    @check_first_choice(start, added, room, waiting)
 
     if not greetings.is_empty() or @printings.has(number) {
       @printings.get_or_insert(number, []).push(page)
