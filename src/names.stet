@@ -84,11 +84,18 @@ pub fn may_reveal_surname(message: Str, surname: Str, first_names: Str) -> Bool 
 
 // These say what the screen must never let through. It catches more than they do.
 pub spec fn is_named_in(first_name: Str, surname: Str) -> Bool {
-  any part in surname_parts(surname) { word_keys(first_name).has(part) }
+  any part in surname_parts(surname) { is_among(word_keys(first_name), part) }
 }
 
 pub spec fn mentions(message: Str, surname: Str) -> Bool {
   not message.is_empty() and any part in surname_parts(surname) { says(word_keys(message), part) }
+}
+
+// Whether one of these names is the surname, or has it inside as EdJones does and Paula doesn't.
+pub spec fn is_among(given: [Text], part: Str) -> Bool {
+  any word in given {
+    word == part or (part.char_count() > 3 and word.contains(part) and word != part + "a")
+  }
 }
 
 // Whether one of these words is the surname, or has it inside if it's a long one.
@@ -99,6 +106,7 @@ pub spec fn says(spoken: [Text], part: Str) -> Bool {
 // Returns the keys of the whole surname and of each part of it, apart from the O of O'Brien.
 pub fn surname_parts(surname: Str) -> List<Text> {
   claim key(surname).is_empty() or result.has(key(surname))
+  claim every part in word_keys(surname) { part.size <= 1 or result.has(part) }
 
   var parts = word_keys(surname).filter(part => part.size > 1)
   if not key(surname).is_empty() { parts.push_unique(key(surname)) }
@@ -109,8 +117,8 @@ pub fn surname_parts(surname: Str) -> List<Text> {
 // short surname isn't looked for inside a name, or Olivia Li couldn't be greeted. Nor is one that
 // the name only adds an A to, for the sake of Paula Paul.
 pub fn spellings_in_first_name(first_name: Str, size: Int) -> List<Text> {
-  claim every word in word_keys(first_name) {
-    if word.size == size { result.has(word) }
+  claim every part: Text {
+    if part.size == size and is_among(word_keys(first_name), part) { result.has(part) }
   }
 
   runs = words(first_name).flat_map(word => split_at_capitals(word))

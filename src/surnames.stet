@@ -93,7 +93,9 @@ fn Hashed.add(edit self, parts: [Text]) {
 fn Hashed.has(self, part: Str) -> Bool { @sizes.has(part.size) and @codes.has(names.hash(part)) }
 
 fn Hashed.is_in_first_name(self, first_name: Str) -> Bool {
-  claim if any word in names.word_keys(first_name) { @has(word) } { result }
+  claim every part: Text {
+    if @has(part) and names.is_among(names.word_keys(first_name), part) { result }
+  }
 
   @sizes.any(size => @has_any(names.spellings_in_first_name(first_name, size)))
 }

@@ -10,8 +10,9 @@ BEGIN {
   print "card,first_name,surname,born,family,permission,message"
   for (card = 1; card <= 100000; card++) {
     child = card % 90000 + 1
-    printf "%d,%s,Zimmer,2022-03-%02d,F%d,%s,%s\n", card, name(child), child % 28 + 1, child / 2,
-      child % 10 ? "yes" : "no", child % 3 ? "Lots of love from Mum and Dad" : "from the zimmers"
+    printf "%d,%s,%s,2022-03-%02d,F%d,%s,%s\n", card, name(child), child % 4 ? "Zimmer" : "Yilmaz",
+      child % 28 + 1, child / 2, child % 10 ? "yes" : "no",
+      child % 3 ? "Lots of love from Mum and Dad" : "from the zimmers"
   }
 }' > cards.csv
 
@@ -43,4 +44,4 @@ test "$(grep 'was dropped' second.out | grep -vc 'Now: scripted')" = 0
 cat heard desk/scripts/* | tr '\n' ' ' | sed 's/For Q[a-z]*//g' | grep -o 'Q[a-z]*' > greeted
 test "$(wc -l < greeted)" -gt 1000
 test -z "$(sort greeted | uniq -d)"
-test -z "$(grep -il zimmer ./*.out desk/desk.json desk/scripts/*)"
+test -z "$(grep -il -e zimmer -e yilmaz ./*.out desk/desk.json desk/scripts/*)"
