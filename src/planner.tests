@@ -1,4 +1,5 @@
 import ./cards { Birthday }
+import ./report
 import ./samples { at, card }
 
 const one_greeting = 5  // This many seconds fit one child with no message.
@@ -164,6 +165,18 @@ fn mia_wants_the_gap(other_breaks: [(Start, Size)]) -> Desk {
 
 test "a child who missed out goes alone rather than lose a gap to someone who didn't" {
   expect lineup(mia_wants_the_gap([]), at(7)) == "Mia Ada"
+}
+
+test "status says which waiting child has priority" {
+  mia = card(8, "Mia")
+  last_year = Card { ..mia, number: 1, birthday: Birthday { ..mia.birthday, year: 2026 } }
+  expect report.status(planned([last_year, mia, card(9, "Leo")], []), at(1)) == """
+    Card  Child  Birthday    Status
+       1  Mia    2026-01-07  missed out
+       8  Mia    2027-01-07  waiting, with priority
+       9  Leo    2027-01-07  waiting
+    2 cards are waiting for a place.
+    """
 }
 
 test "a child who missed out stays with a sibling if any near day has room for both" {

@@ -24,11 +24,15 @@ pub fn lines(desk: Desk, start: Start) -> List<Line> {
     every j in 0..i { result[j].number != result[i].number }
   }
 
+  // Nothing is read before a greeting that was booked with a higher priority.
+  claim is_by_priority(desk.schedule.breaks[start], result)
+
   booked = desk.schedule.breaks[start]
   var script = List<Line>(), room: Int = booked.seconds
   for rank in 0..Priority.all.size {
     for at, greeting in booked.greetings {
       invariant every line in script { is_before(booked, line.number, rank, at) }
+      invariant is_by_priority(booked, script)
 
       if Int(greeting.priority) != rank { continue }
       line = line_for(desk, Slot { start, number: at + 1 }, greeting) else continue
@@ -39,6 +43,16 @@ pub fn lines(desk: Desk, start: Start) -> List<Line> {
   }
 
   script
+}
+
+spec fn is_by_priority(booked: Break, script: [Line]) -> Bool {
+  every i in 0..script.size {
+    every j in 0..i { rank_of(booked, script[j]) <= rank_of(booked, script[i]) }
+  }
+}
+
+spec fn rank_of(booked: Break, line: Line) -> Int {
+  if booked.greetings.get(line.number - 1) is some(greeting) { Int(greeting.priority) } else { 0 }
 }
 
 // Whether the greeting with this number is read before the one with this rank and position.
