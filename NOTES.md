@@ -32,6 +32,7 @@ SPEC.md is a brief, so these were decided here. Each leans toward a missed greet
 - A correction that's set aside leaves the earlier version in use, unless that one's first name includes the line's surname.
 - A `withdrawn` line covers the birthday filed under its number, and the nearest birthday of the child that it names.
 - A card that has never had permission isn't kept, so `status` doesn't list it.
+- A greeting's own words aren't screened, so a child whose surname is Friday may hear "on Friday".
 - Emoji are removed from messages.
 - The desk keeps first names, dates of birth and messages, and never forgets them. Surnames and family references are kept only as hashes, which someone with the file could guess.
 

@@ -40,7 +40,7 @@ They're UTF-8 CSV with a header row. Other columns are ignored.
 | `--cards` | `card` | A number that's never reused. Send it again to correct the card. |
 | | `first_name`, `surname`, `born` | The child, with a date of birth such as 2022-01-07. |
 | | `permission` | `yes` if a parent's permission is recorded. Anything else stops this card, and `withdrawn` stops every card for this birthday, for good. |
-| | `family` (optional) | A reference that just these siblings share. |
+| | `family` (optional) | A reference that just these siblings share. Their cards are screened for each other's surnames. |
 | | `message` (optional) | What to read after the greeting. It's left out if it may reveal a surname. |
 | | `other_names` (optional) | First names or other capitalized words that the message may use. |
 | `--breaks` | `break` | When it starts, such as 2027-01-07 08:25. |
@@ -51,15 +51,27 @@ They're UTF-8 CSV with a header row. Other columns are ignored.
 ## How sure it is
 **Proved,** of the greetings that are chosen for each script:
 - Their estimated seconds add up to no more than the break, including the optional one.
-- No child's birthday is in two of them, across all scripts, or in any once it has aired. Only the log lets a scripted birthday move to another break.
+- No child's birthday is in two of them, across all scripts, or twice in one, or in any once it has aired. Only the log lets a scripted birthday move to another break.
 - A birthday counts as aired just when a logged greeting has it, and stays so. The log frees everyone else in that break.
-- Each is read from a card whose latest line said `yes`, for a birthday that hasn't been withdrawn.
-- Each is for a birthday that's near the break's day.
+- Each is worded from the cards of just the children that its number stands for in the log.
+- Each is read from usable cards, for birthdays within three days of the break.
+- They're in order of the priority that they were booked with.
 
-It's also proved that a new script is only written after the desk has been saved.
+**Proved,** of the cards after any file has been taken in:
+- A card is usable only if its last line said `yes`, or it has no line in the file and was usable before. A withdrawal is never undone. A file with a mistake changes no card.
+- A usable card doesn't have the surname that it came with, or any that the desk has kept for its family, as a word of its first name or message. A surname of four letters or more isn't inside one of those words either, apart from a first name that only adds an A, such as Paula Paul. Each part of a double surname counts too, unless it's a single letter.
 
-**Only tested:** keeping surnames out, telling that two cards are for one child, working out dates and what's near, the time estimate, the wording and layout of a page, reading the files, joining siblings, favoring children who missed out, and finding a place for a waiting or dropped card. The tests also cover an announcer with an old page, crashes, two runs at once, and 100,000 cards, which take a second or two a run.
+**Proved,** of what the announcer gets: a page is a heading and then each chosen greeting, once, in order and under its own number. Only such a page is written, under its break's name, and only after the desk has been saved.
 
-**Checked at run time:** the planner never books a child who has aired or is in another break.
+**Only tested,** and so where those proofs stop:
+- Reading the files into lines, saving and loading the desk, and removing pages that are out of date.
+- Splitting text into words, and ignoring case and accents. So is the rest of the surname screen: plurals of short surnames, surnames that are split up, EdLi, other families' surnames, and guessing at unknown ones.
+- Telling that two cards are for one child or one family, which birthday a withdrawal covers, and working out a birthday's date.
+- The time estimate, the wording of a greeting, and a page's heading, timings, optional mark and line breaks.
+- That a good card is accepted and finds a place, joining siblings, and giving first choice to children who missed out.
+
+A generated test checks all seven rules in NOTES.md over three years, with two breaks a day, late logs and an announcer with an old page. The tests also cover crashes, two runs at once, and 100,000 cards, which take a second or two a run.
+
+**Checked at run time:** the planner only books a break that's listed and hasn't been logged. A saved desk is refused if its cards or places contradict each other.
 
 NOTES.md has the open questions, including what the surname check can't catch, and the smaller rules.
