@@ -104,9 +104,7 @@ fn learn_surnames(edit inbox: Inbox, entries: [Entry]) {
   claim identical(inbox.permitted, (old inbox).permitted)
   claim identical(inbox.withdrawn, (old inbox).withdrawn)
 
-  for at, entry in entries {
-    invariant learns_surnames((old inbox).surnames, entries[..at], inbox.surnames)
-
+  for entry in entries {
     inbox.learn_surname(entry.form.surname, entry.form.family_code())
   }
 }

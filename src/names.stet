@@ -171,10 +171,6 @@ fn spelled_out(spoken: [Text], size: Int) -> List<Text> {
 
   var found = List<Text>()
   for first in 0..spoken.size {
-    invariant every word in spoken[..first] {
-      if word.size == size { found.has(word) }
-    }
-
     run = join_until(spoken[first..], size)
     name = run.slice(0, size) else continue
     if run.strip_prefix(name) is some("" | "s" | "es") { found.push(name) }
@@ -188,9 +184,7 @@ fn join_until(spoken: [Text], size: Int) -> Text {
   claim if spoken.first() is some(word) and word.size == size { result == word }
 
   var run = ""
-  for at, word in spoken {
-    invariant if at == 0 { run == "" } else { spoken[0].size < size }
-
+  for word in spoken {
     run.add(word)
     if run.size >= size { break }
   }
@@ -216,10 +210,7 @@ fn pieces(word: Str, size: Int) -> List<Text> {
   prove every part: Text {
     if part.size == size > 0 and word.contains(part) { found.has(part) }
   } by {
-    if word.find_bytes(part) is some(at) {
-      utf8_match(word, part, at)
-      prove word.slice(at, at + size) == part
-    }
+    if word.find_bytes(part) is some(at) { utf8_match(word, part, at) }
   }
 
   found

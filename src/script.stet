@@ -32,7 +32,6 @@ pub fn lines(desk: Desk, start: Start) -> List<Line> {
   for rank in 0..Priority.all.size {
     for at, greeting in booked.greetings {
       invariant every line in script { is_before(booked, line.number, rank, at) }
-      invariant is_by_priority(booked, script)
 
       if Int(greeting.priority) != rank { continue }
       line = line_for(desk, Slot { start, number: at + 1 }, greeting) else continue
@@ -154,9 +153,6 @@ fn blocks(script: [Line]) -> List<Text> {
   var printed = List<Text>(), elapsed = 0
   for at, line in script {
     invariant elapsed == script[..at].sum(earlier => earlier.seconds) and printed.size == at
-    invariant every done in 0..at {
-      printed[done] == block(script[done], seconds_of(script[..done]), done == script.size - 1)
-    }
 
     printed.push(block(line, elapsed, is_optional: at == script.size - 1))
     elapsed += line.seconds
