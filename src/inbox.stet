@@ -155,6 +155,19 @@ pub fn Inbox.screen(edit self) -> List<Card> {
     if @surnames.is_in_first_name(card) { _ = @set_aside.add(card.number) }
   }
 
+  // The proof needs a long search without this step, which names the card that each one was.
+  prove every card: Card {
+    if @allows(card) { (old self).allows_version_of(card) }
+  } by {
+    if (old self).permitted.get(card.birthday) is some(before) {
+      prove any whole in before { card == whole or card == whole.without_message() }
+      if before.first_where(whole => card == whole or card == whole.without_message())
+          is some(was) {
+        prove (old self).allows(was)
+      }
+    }
+  }
+
   caught
 }
 
