@@ -5,7 +5,7 @@ SPEC.md is a brief, so these were decided here. Each leans toward a missed greet
 
 - **How near is "near"?** Up to three days before or after the birthday.
 - **When are two cards for the same child?** When the first name, the surname and the day and month of birth agree, whoever sent them. So two children who share all of those get one greeting, and "Tom" and "Thomas" are taken for two children, since they can't be told from twins.
-- **How is a surname recognized in a message?** The family's are known, and are found in any case or form. Any other that the desk has been told is found as a whole word or a plural, so one viewer called Star costs everyone "our little star". The rest can only be guessed, so a message isn't read if it has a title such as Mrs, an address or handle, or a capitalized word that's neither a listed first name nor an everyday word. A surname from outside the family gets through if it's an everyday word such as Love, if it was typed in as a first name, or if it's in lower case and is unknown, split up or inside another word. Should messages be read at all?
+- **How is a surname recognized in a message?** The family's are known, and are found in any case, as plurals, split up, or inside another word if they have more than three letters. Any other that the desk has been told is found as a whole word or a plural, so one viewer called Star costs everyone "our little star". The rest can only be guessed, so a message isn't read if it has a title such as Mrs, an address or handle, or a capitalized word that's neither a listed first name nor an everyday word. A surname from outside the family gets through if it's an everyday word such as Love, if it was typed in as a first name, or if it's in lower case and is unknown, split up or inside another word. Should messages be read at all?
 - **May a card without permission leave anything behind?** A hash of its surname is kept, and is only used to keep that surname off the air.
 - **What if a break's log never comes?** Its greetings may have aired, so they get no other place. They don't count as aired either.
 - **Does a sibling share the first choice of a child who missed out?** Yes, when they're greeted together. So their longer greeting can take the last room from another child who missed out.
