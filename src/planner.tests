@@ -183,3 +183,13 @@ test "a child who missed out stays with a sibling if any near day has room for b
   desk = mia_wants_the_gap([(at(4), 60)])
   expect lineup(desk, at(4)) == "Mia+Leo" and lineup(desk, at(7)) == "Ada Sam"
 }
+
+test "a longer message costs neither its own child nor another their place" {
+  var desk = planned([card(5, "Mia"), card(6, "Leo")], [(at(7), 2 * one_greeting)])
+  message = "Lots of love from Mum and Dad. ".repeat(each(1, 9))
+
+  // This is either a repeat with a lower number or a correction.
+  _ = desk.inbox.add(card(each(1, 5), "Mia", message: message))
+  fill_breaks(edit desk, at(1))
+  expect lineup(desk, at(7)) == "Mia Leo"
+}
