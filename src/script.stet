@@ -27,6 +27,16 @@ pub fn lines(desk: Desk, start: Start) -> List<Line> {
   // Nothing is read before a greeting that was booked with a higher priority.
   claim is_by_priority(desk.schedule.breaks[start], result)
 
+  // No child is cut while there'd be room for them if every message were left out.
+  claim every at, greeting in desk.schedule.breaks[start].greetings {
+    if usable_cards(desk, Slot { start, number: at + 1 }, greeting) returns cards
+        and 0 < cards.size == greeting.birthdays.size {
+      result.any(line => line.number == at + 1)
+        or result.sum(line => plain_seconds(line.cards, start)) + plain_seconds(cards, start)
+          > desk.schedule.breaks[start].seconds
+    }
+  }
+
   booked = desk.schedule.breaks[start]
   var script = List<Line>(), room: Int = booked.seconds
   for rank in 0..Priority.all.size {
@@ -42,6 +52,12 @@ pub fn lines(desk: Desk, start: Start) -> List<Line> {
   }
 
   script
+}
+
+// How long these children's greeting takes without its messages.
+spec fn plain_seconds(cards: [Card], start: Start) -> Int {
+  if cards.is_empty() { return 0 }
+  wording.speaking_seconds(wording.greeting(cards, start.date, has_messages: false))
 }
 
 spec fn is_by_priority(booked: Break, script: [Line]) -> Bool {
