@@ -39,7 +39,7 @@ SPEC.md is a brief, so these were decided here. Each leans toward a missed greet
 ### Places
 - Children who missed out last year choose first, then dropped cards, and then the rest. Missing out means having had a card with permission that never aired, even one that came too late.
 - In each of those groups, the birthday itself is tried first, then the three days after, then the three before. Ties go to the lower card number, and a card takes the day's first break with room.
-- A greeting that has a place is never displaced by a later card. Later runs add to a script until its break starts.
+- A greeting that has a place is never displaced by another child's new card, or by a message. Later runs add to a script until its break starts.
 - Waiting siblings share a greeting if both birthdays are near the break. They wait for room together, unless none of the day's breaks could hold them even if it were empty. A child who missed out last year doesn't wait: if no near day has room for them together, that child takes a gap alone.
 - Messages are left out if no break that day has room for them.
 
@@ -47,7 +47,9 @@ SPEC.md is a brief, so these were decided here. Each leans toward a missed greet
 - Speech is 150 words a minute, rounded up, plus a second for each greeting. A word counts once for every eight letters or part of that, and each digit counts as a word.
 - A script is read in the order of those three groups, and then by number, so its numbers may be out of order.
 - A script's last greeting is always the optional one, even if it's the only one.
-- A greeting is cut if it no longer fits or loses its permission. It gets no other break until this one is logged, since an old page may be read.
+- If a script no longer fits, messages are left out before any greeting is. Those read first keep theirs, if they fit.
+- A greeting is cut if it loses its permission, or no longer fits even without messages. It gets no other break until this one is logged, since an old page may be read.
+- A greeting whose permission comes back returns to its script, even if that cuts one that took its time meanwhile.
 - If a joined greeting loses a child, the others stay in that script under a new number.
 - A later log line can add to what aired, which takes those children out of other scripts. Nothing can take back what aired.
 - A script's file is removed once its break is logged.

@@ -37,16 +37,106 @@ pub fn lines(desk: Desk, start: Start) -> List<Line> {
     }
   }
 
+  // Every child gets their time before any message does, since a card can be changed at any point.
+  with_messages(desk.schedule.breaks[start], start, plain_lines(desk, start))
+}
+
+// Returns the greetings that fit the break without their messages.
+fn plain_lines(desk: Desk, start: Start) -> List<Line> {
+  require desk.schedule.breaks.has(start)
+  claim result.sum(line => line.seconds) <= desk.schedule.breaks[start].seconds
+  claim every line in result { line.seconds == wording.speaking_seconds(line.text) }
+  claim every line in result { line.seconds == plain_seconds(line.cards, start) }
+  claim every line in result { may_be_read(desk, start, line) }
+  claim every line in result { is_as_booked(desk.schedule.breaks[start], start, line) }
+  claim every i in 0..result.size {
+    every j in 0..i { result[j].number != result[i].number }
+  }
+
+  claim is_by_priority(desk.schedule.breaks[start], result)
+  claim result.sum(line => line.seconds) == result.sum(line => plain_seconds(line.cards, start))
+  claim every at in 0..desk.schedule.breaks[start].greetings.size {
+    has_had_turn(
+      desk,
+      start,
+      at,
+      result,
+      desk.schedule.breaks[start].seconds - result.sum(line => line.seconds),
+    )
+  }
+
   booked = desk.schedule.breaks[start]
   var script = List<Line>(), room: Int = booked.seconds
   for rank in 0..Priority.all.size {
+    invariant room == booked.seconds - script.sum(line => line.seconds)
+    invariant every done in 0..booked.greetings.size {
+      if is_before(booked, done + 1, rank, 0) { has_had_turn(desk, start, done, script, room) }
+    }
+
     for at, greeting in booked.greetings {
       invariant every line in script { is_before(booked, line.number, rank, at) }
+      invariant room == booked.seconds - script.sum(line => line.seconds)
+      invariant every done in 0..booked.greetings.size {
+        if is_before(booked, done + 1, rank, at) { has_had_turn(desk, start, done, script, room) }
+      }
 
       if Int(greeting.priority) != rank { continue }
-      line = line_for(desk, Slot { start, number: at + 1 }, greeting) else continue
+      line = plain_line(desk, Slot { start, number: at + 1 }, greeting) else continue
       if line.seconds > room { continue }
       room -= line.seconds
+      script.push(line)
+    }
+  }
+
+  script
+}
+
+// The greeting at this position is in the script, can't be read, or needs more than the room left.
+spec fn has_had_turn(desk: Desk, start: Start, at: Int, script: [Line], room: Int) -> Bool {
+  greeting = desk.schedule.breaks.get(start)?.greetings.get(at) else return true
+  if usable_cards(desk, Slot { start, number: at + 1 }, greeting) returns cards
+      and 0 < cards.size == greeting.birthdays.size {
+    script.any(line => line.number == at + 1) or plain_seconds(cards, start) > room
+  }
+}
+
+// Adds each greeting's messages in turn, if the break still has room for them.
+fn with_messages(booked: Break, start: Start, plain: [Line]) -> List<Line> {
+  claim result.size == plain.size
+  claim every at, line in result {
+    line == plain[at]
+      or (line.number == plain[at].number
+        and line.cards == plain[at].cards
+        and line.seconds == wording.speaking_seconds(line.text)
+        and line.text == wording.greeting(
+          line.cards,
+          start.date,
+          booked.greetings[line.number - 1].has_messages,
+        ))
+  }
+
+  claim if plain.sum(line => line.seconds) <= booked.seconds {
+    result.sum(line => line.seconds) <= booked.seconds
+  }
+
+  claim result.sum(line => plain_seconds(line.cards, start))
+    == plain.sum(line => plain_seconds(line.cards, start))
+
+  var script = List<Line>(), room = booked.seconds - seconds_of(plain)
+  for at, line in plain {
+    invariant script.size == at
+    invariant room >= 0 or plain.sum(each => each.seconds) > booked.seconds
+    invariant room
+      == booked.seconds - script.sum(each => each.seconds) - plain[at..].sum(each => each.seconds)
+    invariant script.sum(each => plain_seconds(each.cards, start))
+      == plain[..at].sum(each => plain_seconds(each.cards, start))
+
+    text = wording.greeting(line.cards, start.date, booked.greetings[line.number - 1].has_messages)
+    seconds = wording.speaking_seconds(text)
+    if seconds - line.seconds <= room {
+      room -= seconds - line.seconds
+      script.push(Line { ..line, text, seconds })
+    } else {
       script.push(line)
     }
   }
@@ -82,7 +172,8 @@ spec fn is_as_booked(booked: Break, start: Start, line: Line) -> Bool {
   booked.greetings.get(line.number - 1) is some(greeting)
     and line.cards.map(card => card.birthday) == greeting.birthdays
     and not line.cards.is_empty()
-    and line.text == wording.greeting(line.cards, start.date, greeting.has_messages)
+    and (line.text == wording.greeting(line.cards, start.date, greeting.has_messages)
+      or line.text == wording.greeting(line.cards, start.date, has_messages: false))
 }
 
 spec fn may_be_read(desk: Desk, start: Start, line: Line) -> Bool {
@@ -95,19 +186,20 @@ spec fn may_be_read(desk: Desk, start: Start, line: Line) -> Bool {
 }
 
 // A greeting is read whole or not at all, so that its number in the log says just who was greeted.
-fn line_for(desk: Desk, slot: Slot, greeting: Greeting) -> Line? {
+fn plain_line(desk: Desk, slot: Slot, greeting: Greeting) -> Line? {
   claim if result is some(line) {
     line.number == slot.number
       and not line.cards.is_empty()
       and line.cards.map(card => card.birthday) == greeting.birthdays
       and may_be_read(desk, slot.start, line)
-      and line.text == wording.greeting(line.cards, slot.start.date, greeting.has_messages)
+      and line.text == wording.greeting(line.cards, slot.start.date, has_messages: false)
       and line.seconds == wording.speaking_seconds(line.text)
+      and line.seconds == plain_seconds(line.cards, slot.start)
   }
 
   cards = usable_cards(desk, slot, greeting)
   if cards.is_empty() or cards.size != greeting.birthdays.size { return none }
-  text = wording.greeting(cards, slot.start.date, greeting.has_messages)
+  text = wording.greeting(cards, slot.start.date, has_messages: false)
   Line { number: slot.number, cards, text, seconds: wording.speaking_seconds(text) }
 }
 

@@ -32,11 +32,21 @@ test "a page is timed, and its last greeting is optional" {
     """
 }
 
-test "a shortened break loses what doesn't fit, and the rest keep their numbers" {
-  expect numbers(ada_then_twins(16)) == [1, 2]
-  expect numbers(ada_then_twins(15)) == [1]
-  expect numbers(ada_then_twins(9)) == [2]
-  expect page(ada_then_twins(5), at(7)).ends_with("script 0:00\n\nNo greetings for this break.\n")
+test "a shortened break loses messages first, then greetings, and the rest keep their numbers" {
+  (seconds, timings) =
+    each((16, "1:10 2:6"), (15, "1:5 2:6"), (11, "1:5 2:6"), (10, "1:10"), (9, "1:5"))
+  expect lines(ada_then_twins(seconds), at(7)).map(line => "{line.number}:{line.seconds}").join(" ")
+    == timings
+  expect page(ada_then_twins(4), at(7)).ends_with("script 0:00\n\nNo greetings for this break.\n")
+}
+
+test "a greeting that's too long doesn't keep out a shorter one after it" {
+  var desk = ada_then_twins(5)
+  desk.inbox.remove(1)
+  sam = card(4, "Sam")
+  _ = desk.inbox.add(sam)
+  desk.schedule.book(at(7), Greeting { birthdays: [sam.birthday], has_messages: true })
+  expect numbers(desk) == [3]
 }
 
 test "a greeting leaves the script if any of its children loses permission" {
