@@ -64,3 +64,8 @@ test "the lowest card whose last line says yes is read" (sent: List<(Number, Per
   is_withdrawn = sent.any(line => line.1 == :withdrawn)
   expect outcome(lines).1 == if is_withdrawn { none } else { usable.first() }
 }
+
+test "a withdrawal that misses its child isn't reported as done" {
+  expect outcome(mia + "2,Mia Jones,Jones,2022-01-07,withdrawn,\n").0
+    == ["2 is withdrawn, but matches no card on file: check the name and date, or use its number"]
+}
