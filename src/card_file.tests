@@ -69,3 +69,15 @@ test "a withdrawal that misses its child isn't reported as done" {
   expect outcome(mia + "2,Mia Jones,Jones,2022-01-07,withdrawn,\n").0
     == ["2 is withdrawn, but matches no card on file: check the name and date, or use its number"]
 }
+
+test "however a withdrawal is typed, it stops the child or asks to be checked" {
+  number = each(1, 2)
+  first_name = each("Mia", "MÍA", "Mia Jones", "Amelia", "")
+  surname = each("Jones", "Smith-Jones", "")
+  born = each("2022-01-07", "2021-01-07", "2022-07-01", "2027-01-07", "7/1/22")
+  var inbox = Inbox.new()
+  line = "{number},{first_name},{surname},{born},withdrawn,"
+  notices = take_in(edit inbox, header + mia + line, today())
+  is_stopped = inbox.card_for(card(1, "Mia").birthday) is none
+  expect is_stopped != notices.any(notice => notice.needs_fixing)
+}
