@@ -6,7 +6,7 @@ import ./names
 import ./sheet
 import ./surnames { Surnames }
 
-// A card that `needs_fixing` was set aside, and has to be typed in again.
+// A line that `needs_fixing` has to be checked, and typed in again.
 pub data Notice { card: Int, text: Text, needs_fixing: Bool = false }
 
 // One line of the file. Its permission is in lower case.
@@ -194,8 +194,22 @@ fn refuse(edit inbox: Inbox, entry: Entry, reason: Str) -> Notice {
 fn withdraw(edit inbox: Inbox, number: Int, form: Form, today: Date) -> Notice {
   // The number is enough if the card is known, so the rest of the line may be blank.
   named = some(form.birthday(today)) catch _ { none }
-  if inbox.withdraw(number, named) { return withdrawal(number) }
-  set_aside(number, "the withdrawal needs a known card number, or first_name, surname and born")
+  known = inbox.birthdays.get(number)
+  if not inbox.withdraw(number, named) {
+    return set_aside(
+      number,
+      "the withdrawal needs a known card number, or first_name, surname and born",
+    )
+  }
+
+  if inbox.has_filed(known) or inbox.has_filed(named) { return withdrawal(number) }
+
+  // The card may be still to come, so this is only counted as a flaw the first time that it's sent.
+  Notice {
+    card: number,
+    text: "is withdrawn, but matches no card on file: check the name and date, or use its number",
+    needs_fixing: known is none,
+  }
 }
 
 fn screened(inbox: Inbox, card: Card) -> Notice {

@@ -81,3 +81,11 @@ test "however a withdrawal is typed, it stops the child or asks to be checked" {
   is_stopped = inbox.card_for(card(1, "Mia").birthday) is none
   expect is_stopped != notices.any(notice => notice.needs_fixing)
 }
+
+test "a withdrawal that comes before its card still stops it, and is only a flaw once" {
+  var inbox = Inbox.new()
+  early = "2,Mia,Jones,2022-01-07,withdrawn,\n"
+  notices = take_in(edit inbox, header + early + early + mia, today())
+  expect notices.map(notice => notice.needs_fixing) == [true, false, false]
+  expect notices[1].text == notices[0].text and inbox.card_for(card(1, "Mia").birthday) is none
+}

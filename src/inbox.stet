@@ -66,6 +66,11 @@ pub fn Inbox.card_numbered(self, number: Int) -> Card? {
   filed.first_where(card => card.number == number)
 }
 
+// Returns true if a card with permission was ever filed for this birthday.
+pub fn Inbox.has_filed(self, birthday: Birthday?) -> Bool {
+  birthday is some(known) and @permitted.has(known)
+}
+
 // Whether the card is allowed, or would be with the message that was taken off it.
 pub spec fn Inbox.allows_version_of(self, card: Card) -> Bool {
   any whole: Card {
