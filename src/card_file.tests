@@ -89,3 +89,7 @@ test "a withdrawal that comes before its card still stops it, and is only a flaw
   expect notices.map(notice => notice.needs_fixing) == [true, false, false]
   expect notices[1].text == notices[0].text and inbox.card_for(card(1, "Mia").birthday) is none
 }
+
+test "a no-break space doesn't turn a withdrawal into a plain no" {
+  expect outcome(mia + "2,Mia,Jones,2022-01-07,withdrawn\u{a0},\n").1 is none
+}
