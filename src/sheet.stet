@@ -1,5 +1,6 @@
 // Reads the rows of a CSV file. A mistake never quotes a cell, which could hold a surname.
 import csv
+import unicode
 
 pub data Mistake { line: Int, reason: Text }
 
@@ -14,7 +15,7 @@ pub fn rows(text: Str, required_columns: [Str]) -> List<Row> {
 
 fn read_rows(text: Str, required_columns: [Str]) -> List<Row> {
   var reader = csv.named_reader(text, ','), found = List<Row>()
-  reader.rename_columns(name => name.trim().lower_ascii().replace(" ", "_"))
+  reader.rename_columns(name => unicode.trim(name).lower_ascii().replace(" ", "_"))
   for column in required_columns {
     if not reader.names.has(column) {
       fail Mistake { line: 1, reason: "no column is named {column}" }
@@ -22,9 +23,9 @@ fn read_rows(text: Str, required_columns: [Str]) -> List<Row> {
   }
 
   while reader.next() {
-    if reader.row.all(cell => cell.is_blank()) { continue }
+    if reader.row.all(cell => unicode.trim(cell).is_empty()) { continue }
     var cells = Map<Text, Text>()
-    for at, name in reader.names { cells[name] = reader.row[at].trim() }
+    for at, name in reader.names { cells[name] = unicode.trim(reader.row[at]) }
     found.push(Row { line: reader.line, cells })
   }
 
@@ -42,5 +43,6 @@ test "columns are found by name, as a spreadsheet writes them" {
     == [(3, "Mia", "")]
 }
 
+expect rows("a\u{a0}\n\u{a0}\n\u{2009}1\u{a0}\n", ["a"]).map(row => row.cell("a")) == ["1"]
 expect rows(each("", "b\n"), ["a"]) fails Mistake { line: 1, reason: "no column is named a" }
 expect rows(each("a\n1,2\n", "a\n\"1\n"), ["a"]) fails Mistake { line: 2, .. }
