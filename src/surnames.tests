@@ -115,3 +115,12 @@ test "an older desk is screened when its cards are sent again" {
   expect after_runs([again], old_desk).spoken
     == "Happy birthday to Mia and Leo, who are both 5 today!"
 }
+
+test "a child whose family gives two surnames is greeted once" {
+  other = "3,Mia,Smith-Jones,2022-01-07,F1,yes,,\n"
+  files: List<Text> = each([mia("") + other], [mia(""), other])
+  outcome = after_runs(files.map(file => file[..]))
+  expect outcome.spoken == "Happy birthday to Mia, who is 5 today!"
+  expect outcome.notices
+    == ["3 was set aside: its family's card 1 has the same first name and birthday"]
+}
