@@ -124,3 +124,26 @@ test "a child whose family gives two surnames is greeted once" {
   expect outcome.notices
     == ["3 was set aside: its family's card 1 has the same first name and birthday"]
 }
+
+table Spelling | typed: Str {
+  usual        | "Mia,Jones"
+  capitals     | "MIA,JONES"
+  double       | "Mia,Smith-Jones"
+  slip         | "mia,Jnoes"
+}
+
+type Permission = yes | no | withdrawn
+type Number = Int where 1 <= it <= 4
+type Run = List<(Number, Spelling, Permission)> where it.size <= 5
+
+test "whatever a family sends for one child, the script has that child at most once" (
+  runs: [Run; 3],
+) {
+  files = runs[..].map(run => {
+    run
+      .map(((number, spelling, said)) => "{number},{spelling.typed},2022-01-07,F1,{said.name},,\n")
+      .join("")
+  })
+
+  expect after_runs(files.map(file => file[..])).spoken.lower_ascii().count("mia") <= 1
+}
