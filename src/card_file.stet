@@ -3,6 +3,7 @@ import time { Date }
 import ./cards { Card, Form }
 import ./inbox { Inbox }
 import ./names
+import ./namesakes { Namesakes }
 import ./sheet
 import ./surnames { Surnames }
 
@@ -114,12 +115,12 @@ fn take_cards(edit inbox: Inbox, entries: [Entry], today: Date) -> List<Notice> 
   claim honors_withdrawals(old inbox, entries, today, inbox)
   claim identical(inbox.surnames, (old inbox).surnames)
 
-  var notices = List<Notice>()
+  var notices = List<Notice>(), namesakes = Namesakes.of(inbox)
   for at, entry in entries {
     invariant comes_from(old inbox, entries[..at], inbox)
     invariant honors_withdrawals(old inbox, entries[..at], today, inbox)
 
-    notices.append(take_card(edit inbox, entry, today))
+    notices.append(take_card(edit inbox, edit namesakes, entry, today))
   }
 
   notices
@@ -138,7 +139,12 @@ spec fn comes_from(before: Inbox, entries: [Entry], after: Inbox) -> Bool {
   }
 }
 
-fn take_card(edit inbox: Inbox, entry: Entry, today: Date) -> List<Notice> {
+fn take_card(
+  edit inbox: Inbox,
+  edit namesakes: Namesakes,
+  entry: Entry,
+  today: Date,
+) -> List<Notice> {
   // Only a yes makes a card usable. Anything else stops this card, however flawed its line is.
   claim every card: Card {
     if inbox.allows(card) {
@@ -161,8 +167,16 @@ fn take_card(edit inbox: Inbox, entry: Entry, today: Date) -> List<Notice> {
   }
 
   card = form.to_card(number, today) catch flaw { return [refuse(edit inbox, entry, flaw.message)] }
+  if namesakes.find(inbox, card) is some(other) {
+    inbox.hold_number(number, other.birthday)
+    reason = "its family's card {other.number} has the same first name and birthday"
+    return [refuse(edit inbox, entry, reason)]
+  }
+
   var remarks = List<Text>()
-  match inbox.add(card) {
+  receipt = inbox.add(card)
+  if inbox.card_numbered(number) is some(filed) { namesakes.note(filed) }
+  match receipt {
     :added | :corrected => {}
     :repeats(other) => remarks.push("repeats card {other}, so only one of them is read")
     :unchanged => return []

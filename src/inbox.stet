@@ -12,7 +12,7 @@ pub type Inbox {
 
   pub readonly surnames: Surnames = Surnames.new(),
 
-  // The numbers of filed cards whose first name turned out to include a surname.
+  // Those of these numbers whose card can't be used until it's typed in again.
   pub readonly set_aside: Set<Int> = Set(),
 }
   claim every birthday, filed in @permitted {
@@ -121,6 +121,14 @@ pub fn Inbox.remove(edit self, number: Int) {
 // Stops using one card, until it comes again with a first name that can be read.
 pub fn Inbox.put_aside(edit self, number: Int) {
   @remove(number)
+  _ = @set_aside.add(number)
+}
+
+// Ties a new number to a birthday though its card isn't filed. So its line can't become a card for
+// next year, and a withdrawal under that number covers this birthday.
+pub fn Inbox.hold_number(edit self, number: Int, birthday: Birthday) {
+  if @birthdays.has(number) { return }
+  @birthdays[number] = birthday
   _ = @set_aside.add(number)
 }
 
