@@ -147,3 +147,11 @@ test "whatever a family sends for one child, the script has that child at most o
 
   expect after_runs(files.map(file => file[..])).spoken.lower_ascii().count("mia") <= 1
 }
+
+test "a correction can show that a filed message has the surname" {
+  sent = "1,Mia,Lvoe,2022-01-07,,yes,From the Love family,"
+  outcome = after_runs([sent, sent.replace("Lvoe", "Love")])
+  expect outcome.spoken == "Happy birthday to Mia, who is 5 today!"
+  expect outcome.notices
+    == ["1 was set aside: its number belongs to another child's card", left_out]
+}
