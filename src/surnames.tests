@@ -155,3 +155,20 @@ test "a correction can show that a filed message has the surname" {
   expect outcome.notices
     == ["1 was set aside: its number belongs to another child's card", left_out]
 }
+
+test "a surname that's sent under a card's number is never read from it, even if that line fails" {
+  (first_name, message) = each(
+    ("Mia Best", ""),
+    ("Mia", "From the Best family"),
+    ("Mia", "go miabest"),
+    ("Mia", "the be-sts"),
+  )
+  family = each("", "F1")
+  sent = "1,{first_name},Bset,2022-01-07,{family},yes,{message},\n"
+  again =
+    "1,{each("Mia", "Mia Best", "")},Best,{each("2022-01-07", "soon")},{each(family, "F2")},yes,,\n"
+  files: List<Text> = each([sent + again], [sent, again])
+  outcome = after_runs(files.map(file => file[..]))
+  expect not names.key(outcome.spoken).contains("best")
+  expect outcome.spoken.contains("Mia") == (first_name == "Mia")
+}
