@@ -132,7 +132,8 @@ spec fn comes_from(before: Inbox, entries: [Entry], after: Inbox) -> Bool {
     if after.allows(card) {
       match entries.last_where(entry => entry.number == card.number) {
         some(latest) => latest.permission == "yes"
-          and (before.allows(card) or any entry in entries { is_safe_card_of(entry, card) })
+          and (before.allows_version_of(card)
+            or any entry in entries { is_safe_card_of(entry, card) })
         none => before.allows(card)
       }
     }
@@ -153,7 +154,9 @@ fn take_card(
   }
 
   claim every card: Card {
-    if inbox.allows(card) { (old inbox).allows(card) or is_safe_card_of(entry, card) }
+    if inbox.allows(card) {
+      (old inbox).allows_version_of(card) or is_safe_card_of(entry, card)
+    }
   }
 
   claim identical(inbox.surnames, (old inbox).surnames)
@@ -166,11 +169,11 @@ fn take_card(
     return [Notice { card: number, text: "isn't used: no permission is recorded" }]
   }
 
-  card = form.to_card(number, today) catch flaw { return [refuse(edit inbox, entry, flaw.message)] }
+  card = form.to_card(number, today) catch flaw { return refuse(edit inbox, entry, flaw.message) }
   if namesakes.find(inbox, card) is some(other) {
     inbox.hold_number(number, other.birthday)
     reason = "its family's card {other.number} has the same first name and birthday"
-    return [refuse(edit inbox, entry, reason)]
+    return refuse(edit inbox, entry, reason)
   }
 
   var remarks = List<Text>()
@@ -181,8 +184,7 @@ fn take_card(
     :repeats(other) => remarks.push("repeats card {other}, so only one of them is read")
     :unchanged => return []
     :withdrawn => return [withdrawal(number)]
-    :number_taken =>
-      return [refuse(edit inbox, entry, "its number belongs to another child's card")]
+    :number_taken => return refuse(edit inbox, entry, "its number belongs to another child's card")
   }
 
   if card.is_too_late(today) {
@@ -194,15 +196,18 @@ fn take_card(
   remarks.map(text => Notice { card: number, text })
 }
 
-// The card's earlier version stays in use, unless this line shows that its first name has a
-// surname.
-fn refuse(edit inbox: Inbox, entry: Entry, reason: Str) -> Notice {
-  if inbox.card_numbered(entry.number) is some(earlier)
-      and names.includes_surname(earlier.first_name, entry.form.surname) {
+// The card's earlier version stays in use, as far as it doesn't have this line's surname.
+fn refuse(edit inbox: Inbox, entry: Entry, reason: Str) -> List<Notice> {
+  refusal = set_aside(entry.number, reason)
+  earlier = inbox.card_numbered(entry.number) else return [refusal]
+  if names.includes_surname(earlier.first_name, entry.form.surname) {
     inbox.put_aside(entry.number)
+  } else if names.has_surname(earlier.message, entry.form.surname) {
+    _ = inbox.add(earlier.without_message())
+    return [refusal, Notice { card: entry.number, text: message_left_out }]
   }
 
-  set_aside(entry.number, reason)
+  [refusal]
 }
 
 fn withdraw(edit inbox: Inbox, number: Int, form: Form, today: Date) -> Notice {

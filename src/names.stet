@@ -67,15 +67,21 @@ pub fn includes_surname(first_name: Str, surname: Str) -> Bool {
   surname_parts(surname).any(part => spellings_in_first_name(first_name, part.size).has(part))
 }
 
+pub fn has_surname(message: Str, surname: Str) -> Bool {
+  claim if mentions(message, surname) { result }
+
+  spoken = word_keys(message)
+  surname_parts(surname).any(part => spellings_in_message(spoken, part.size).has(part))
+}
+
 // Returns true if the message has this surname, or a word that could be someone else's.
 pub fn may_reveal_surname(message: Str, surname: Str, first_names: Str) -> Bool {
   claim if mentions(message, surname) { result }
 
-  spoken = word_keys(message)
   known_names = word_keys(first_names)
   message.chars.any(c => c is '@' | '#' | '/' | '_')  // An address or a handle can hide a surname.
-    or surname_parts(surname).any(part => spellings_in_message(spoken, part.size).has(part))
-    or spoken.any(plain => titles.has(plain))
+    or has_surname(message, surname)
+    or word_keys(message).any(plain => titles.has(plain))
     or words(message)
       .filter(word => could_be_name(word))
       .map(word => key(word))
