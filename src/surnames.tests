@@ -172,3 +172,9 @@ test "a surname that's sent under a card's number is never read from it, even if
   expect not names.key(outcome.spoken).contains("best")
   expect outcome.spoken.contains("Mia") == (first_name == "Mia")
 }
+
+test "siblings are joined and screened even if only a repeat gives the family" {
+  from_granny = "0,Mia,Jones,2022-01-07,,yes,go leopatel,\n"
+  expect after_runs([from_granny + mia("") + leo]).spoken
+    == "Happy birthday to Mia and Leo, who are both 5 today!"
+}
