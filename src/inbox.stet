@@ -39,6 +39,13 @@ pub fn Inbox.card_for(self, birthday: Birthday) -> Card? {
     @withdrawn.has(birthday) or not @permitted.has(birthday) or @permitted[birthday].is_empty()
   }
 
+  // Removing repeats never parts a child from their family.
+  claim every card: Card {
+    if @allows(card) and card.birthday == birthday and card.family is not none {
+      result is some(chosen) and chosen.family is not none
+    }
+  }
+
   if @withdrawn.has(birthday) { return none }
   filed = try @permitted.get(birthday)
   filed.min_by(card => card.number)
