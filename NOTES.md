@@ -23,7 +23,7 @@ SPEC.md is a brief, so these were decided here. Each leans toward a missed greet
 ## Other rules
 ### Cards
 - A card is for the child's nearest birthday when it first comes in. 29 February is kept on the 28th in other years.
-- Of several cards for one birthday, the lowest number with permission is read.
+- Of several cards for one birthday, the lowest number with permission is read. One with a family reference comes before any without.
 - A card is set aside if its family already has one with permission for the same first name and birthday, under another surname. Its number is then taken for that child's, so it can be sent again with that surname, or withdrawn.
 - A card's number stays with its child. To mend a name or a birthday, stop that card with `no` and use a new number. The desk takes that for another child, so check first that the old card hasn't aired.
 - A card whose first name includes the surname is set aside, even if that's the child's real name. A surname of up to three letters has to be a word of its own or start at a capital, as in EdLi, so Olivia Li is greeted. So is Paula Paul, whose name only adds an A.

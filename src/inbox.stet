@@ -48,7 +48,7 @@ pub fn Inbox.card_for(self, birthday: Birthday) -> Card? {
 
   if @withdrawn.has(birthday) { return none }
   filed = try @permitted.get(birthday)
-  filed.min_by(card => card.number)
+  filed.min_by(card => (card.family is none, card.number))
 }
 
 // Returns the card to read for each of these birthdays that has one.
