@@ -165,3 +165,16 @@ test "two runs at once act as if one ran after the other" with scenarios {
     check_concurrent(log_run, "run desk --cards more.csv --now 2027-01-07T09:00")
   })
 }
+
+test "wherever a run is cut short, it or the next calls for the reprint" with scenarios {
+  set_time_limit(120s)
+  with_desk(() => {
+    _ = run_command(first_run)
+    write_file("cards.csv", "card,first_name,surname,born,permission\n3,,,,withdrawn")
+    var told = ""
+    simulate(() => { told.add(run_command(first_run).stdout) })
+    told.add(run_command(first_run).stdout)
+    expect told.contains("Revised scripts/2027-01-07_0800.txt\n")
+    expect read_file(thursday)?.contains("Ada") == false
+  })
+}
