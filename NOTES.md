@@ -54,3 +54,4 @@ SPEC.md is a brief, so these were decided here. Each leans toward a missed greet
 - If a joined greeting loses a child, the others stay in that script under a new number.
 - A later log line can add to what aired, which takes those children out of other scripts. Nothing can take back what aired.
 - A script's file is removed once its break is logged.
+- After a run that was cut short, or whose output was lost, the next calls every script "Revised".

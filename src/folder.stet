@@ -1,4 +1,5 @@
 // Keeps a desk in a folder: desk.json is its memory, and scripts/ has the pages still in use.
+// An empty file named unreported is there from when a run starts saving until its report is out.
 import error
 import io
 import json
@@ -38,6 +39,10 @@ pub fn save(folder: Path, desk: Desk, now: Start) -> List<Written> {
   // What's written is a break's page, as the saved desk has it, under that break's name.
   claim before write_page(_, name, text) { is_page(desk, name, text) }
 
+  // If the last run never gave its report, any page may differ from the one that was printed.
+  was_cut_short = io.exists("{folder}/unreported")
+  _ = io.open_to_write("{folder}/unreported")
+
   io.make_folders("{folder}/scripts")
   existing = Set.of(io.list_names("{folder}/scripts"))
   var pages = List<(Written, Text)>()
@@ -52,12 +57,13 @@ pub fn save(folder: Path, desk: Desk, now: Start) -> List<Written> {
     }
 
     if existing.has(name) {
-      if page is some(text) and io.read("{folder}/scripts/{name}") == text.bytes { continue }
+      is_current = page is some(text) and io.read("{folder}/scripts/{name}") == text.bytes
+      if is_current and not was_cut_short { continue }
       io.remove("{folder}/scripts/{name}")
     }
 
     if page is some(text) {
-      pages.push((Written { name, is_revised: existing.has(name) }, text))
+      pages.push((Written { name, is_revised: existing.has(name) or was_cut_short }, text))
     }
   }
 
@@ -65,6 +71,9 @@ pub fn save(folder: Path, desk: Desk, now: Start) -> List<Written> {
   for (written, text) in pages { write_page(folder, written.name, text) }
   pages.map(((written, _)) => written)
 }
+
+// Notes that the operator has been told which pages `save` wrote.
+pub fn mark_reported(folder: Path) { io.remove("{folder}/unreported") }
 
 spec fn is_page(desk: Desk, name: Str, text: Str) -> Bool {
   any start, _ in desk.schedule.breaks {

@@ -85,6 +85,7 @@ fn run(path: Path, inputs: Inputs) -> u8 {
   }
 
   Console.print(report.summary(desk, now))
+  if Stdout.flush() is :done { folder.mark_reported(path) }
   if notices.any(notice => notice.needs_fixing) { cards_need_fixing } else { 0 }
 }
 
