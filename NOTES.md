@@ -4,8 +4,14 @@
 SPEC.md is a brief, so these were decided here. Each leans toward a missed greeting over a broken rule.
 
 - **How near is "near"?** Up to three days before or after the birthday.
-- **When are two cards for the same child?** When the first name, the surname and the day and month of birth agree, whoever sent them. So two children who share all of those get one greeting, and "Tom" and "Thomas" are taken for two children, since they can't be told from twins.
-- **How is a surname recognized in a message?** The family's are known, and are found in any case, as plurals, split up, or inside another word if they have more than three letters. Any other that the desk has been told is found as a whole word or a plural, so one viewer called Star costs everyone "our little star". The rest can only be guessed, so a message isn't read if it has a title such as Mrs, an address or handle, or a capitalized word that's neither a listed first name nor an everyday word. A surname from outside the family gets through if it's an everyday word such as Love, if it was typed in as a first name, or if it's in lower case and is unknown, split up or inside another word. Should messages be read at all?
+- **When are two cards for the same child?** When the first name, the surname and the day and month of birth agree, whoever sent them. So two children who share all of those get one greeting, and "Tom" and "Thomas" are taken for two children, since they can't be told from twins. So are Mia Jones and Mia Smith-Jones, or Müller and Mueller, unless they have the same family reference. Such a child is greeted twice. Should a run point out cards that look alike?
+- **How is a surname recognized in a message?** The family's are known, and are found in any case, as plurals, split up, or inside another word if they have more than three letters. Any other that the desk has been told is found as a whole word or a plural, so one viewer called Star costs everyone "our little star". The rest can only be guessed, so a message isn't read if it has a title such as Mrs, an address or handle, or a capitalized word that's neither a listed first name nor an everyday word. A surname from outside the family gets through if it's an everyday word such as Love, if it was typed in as a first name, or if it's in lower case and is unknown, split up or inside another word, as in "love from granny patel". So does the child's own, if it has up to three letters and is run into a word without a capital. A phone number or a street in lower case is read too. Should messages be read at all, or only once a person has passed them?
+- **May a child whose real name contains the surname be greeted?** No, so Isabella Bell is always set aside. The alternative is a way to mark a name as checked.
+- **Does a `no` stop the child's other cards?** No, and nor does a word such as "revoked". Only `withdrawn` does.
+- **Does a withdrawal last into the next year?** Only if its line is sent again once the next birthday is the nearest. That can't be told from a new withdrawal, so it stops that year's cards too, for good.
+- **Which family references are the same?** Those with the same letters and digits, so 1-23 and 12-3 are joined as siblings. So are all cards that say N/A or none, and 20,000 of those take over a minute. Should such words count as blank?
+- **Should a canceled or shortened break free its children at once?** It doesn't, since an old page may be read. They wait until it has started and is logged, so they miss out if it's their last near day, even though earlier breaks are empty. Only `status` says who was cut.
+- **Are siblings joined if one already has a place?** No, so twins whose cards come in different runs are greeted apart.
 - **May a card without permission leave anything behind?** A hash of its surname is kept, and is only used to keep that surname off the air.
 - **What if a break's log never comes?** Its greetings may have aired, so they get no other place. They don't count as aired either.
 - **Does a sibling share the first choice of a child who missed out?** Yes, when they're greeted together. So their longer greeting can take the last room from another child who missed out.
@@ -50,7 +56,7 @@ SPEC.md is a brief, so these were decided here. Each leans toward a missed greet
 - A script's last greeting is always the optional one, even if it's the only one.
 - If a script no longer fits, messages are left out before any greeting is. Those read first keep theirs, if they fit.
 - A greeting is cut if it loses its permission, or no longer fits even without messages. It gets no other break until this one is logged, since an old page may be read.
-- A greeting whose permission comes back returns to its script, even if that cuts one that took its time meanwhile.
+- A greeting whose permission comes back returns to its script, even if that cuts one that took its time meanwhile. A corrected age can also make a greeting longer, and so cut another.
 - If a joined greeting loses a child, the others stay in that script under a new number.
 - A later log line can add to what aired, which takes those children out of other scripts. Nothing can take back what aired.
 - A script's file is removed once its break is logged.

@@ -28,9 +28,9 @@ The log says that only #1 aired, so Ada moves to the next day:
     tmp/main run tmp/desk --aired example/aired.csv --now "2027-01-07 09:00"
     tmp/main status tmp/desk --now "2027-01-07 09:00"
 
-Without `--now`, it goes by the machine's local time. Each file is optional, and may repeat earlier lines. Reprint any script that a run calls "Revised". List breaks a few days ahead, so that children can be greeted on the day itself.
+Without `--now`, it goes by the machine's local time. Each file is optional, and may repeat earlier lines. But a repeated line counts afresh, so don't send an old `yes` without the `no` that followed it, or last year's `withdrawn` lines. Reprint any script that a run calls "Revised". List breaks a few days ahead, so that children can be greeted on the day itself.
 
-The exit code is 0 for success, 1 if the run finished but some cards have to be typed in again, and 2 if it failed. A mistake in a file changes nothing, and a run that was cut short can be run again.
+The exit code is 0 for success, 1 if the run finished but some lines have to be checked and typed in again, and 2 if it failed. A mistake in a file changes nothing, and a run that was cut short can be run again.
 
 ## The files
 They're UTF-8 CSV with a header row. Other columns are ignored.
@@ -40,7 +40,7 @@ They're UTF-8 CSV with a header row. Other columns are ignored.
 | `--cards` | `card` | A number that's never reused. Send it again to correct the card. |
 | | `first_name`, `surname`, `born` | The child, with a date of birth such as 2022-01-07. |
 | | `permission` | `yes` if a parent's permission is recorded. Anything else stops this card, and `withdrawn` stops every card for this birthday, for good. |
-| | `family` (optional) | A reference that just these siblings share. Their cards are screened for each other's surnames. |
+| | `family` (optional) | A reference that just these siblings share. Case and punctuation are ignored, and N/A would make one big family, so leave it blank if there's none. Siblings' cards are screened for each other's surnames. |
 | | `message` (optional) | What to read after the greeting. It's left out if it may reveal a surname. |
 | | `other_names` (optional) | First names or other capitalized words that the message may use. |
 | `--breaks` | `break` | When it starts, such as 2027-01-07 08:25. |
@@ -56,21 +56,23 @@ They're UTF-8 CSV with a header row. Other columns are ignored.
 - Each is worded from the cards of just the children that its number stands for in the log.
 - Each is read from usable cards, for birthdays within three days of the break.
 - They're in order of the priority that they were booked with.
+- A booked greeting that may still be read is only cut if it wouldn't fit beside the others, even with every message left out.
 
 **Proved,** of the cards after any file has been taken in:
 - A card is usable only if its last line said `yes`, or it has no line in the file and was usable before. A withdrawal is never undone. A file with a mistake changes no card.
-- A usable card doesn't have the surname that it came with, or any that the desk has kept for its family, as a word of its first name or message. A surname of four letters or more isn't inside one of those words either, apart from a first name that only adds an A, such as Paula Paul. Each part of a double surname counts too, unless it's a single letter.
+- A usable card doesn't have the surname that it came with, or any that the desk has kept for its family, as a word of its first name or message. A surname of four letters or more isn't inside one of those words either, apart from a first name that only adds an A, such as Paula Paul. Each part of a double surname counts too, if a space or a hyphen parts them and it isn't a single letter.
+- If any usable card for a birthday has a family reference, the one that's read has one.
 
 **Proved,** of what the announcer gets: a page is a heading and then each chosen greeting, once, in order and under its own number. Only such a page is written, under its break's name, and only after the desk has been saved.
 
 **Only tested,** and so where those proofs stop:
-- Reading the files into lines, saving and loading the desk, and removing pages that are out of date.
-- Splitting text into words, and ignoring case and accents. So is the rest of the surname screen: plurals of short surnames, surnames that are split up, EdLi, other families' surnames, and guessing at unknown ones.
-- Telling that two cards are for one child or one family, which birthday a withdrawal covers, and working out a birthday's date.
+- Reading the files into lines, saving and loading the desk, removing pages that are out of date, and saying which to reprint.
+- Splitting text into words, and ignoring case and accents. So is the rest of the surname screen: plurals of short surnames, surnames that are split up, EdLi, other families' surnames, the surname on a refused correction, and guessing at unknown ones.
+- Telling that two cards are for one child or one family, which birthday a withdrawal covers, warning that it matches no card, and working out a birthday's date.
 - The time estimate, the wording of a greeting, and a page's heading, timings, optional mark and line breaks.
-- That a good card is accepted and finds a place, joining siblings, and giving first choice to children who missed out.
+- That a good card is accepted and finds a place, that a message is read when there's room, joining siblings, and giving first choice to children who missed out.
 
-A generated test checks all seven rules in NOTES.md over three years, with two breaks a day, late logs and an announcer with an old page. The tests also cover crashes, two runs at once, and 100,000 cards, which take a second or two a run.
+A generated test checks all seven rules in NOTES.md over three years, with two breaks a day, late logs and an announcer with an old page. The tests also cover crashes, two runs at once, and 100,000 cards, which take two or three seconds a run.
 
 **Checked at run time:** the planner only books a break that's listed and hasn't been logged. A saved desk is refused if its cards or places contradict each other.
 
