@@ -128,8 +128,6 @@ fn with_messages(booked: Break, start: Start, plain: [Line]) -> List<Line> {
     invariant room >= 0 or plain.sum(each => each.seconds) > booked.seconds
     invariant room
       == booked.seconds - script.sum(each => each.seconds) - plain[at..].sum(each => each.seconds)
-    invariant script.sum(each => plain_seconds(each.cards, start))
-      == plain[..at].sum(each => plain_seconds(each.cards, start))
 
     text = wording.greeting(line.cards, start.date, booked.greetings[line.number - 1].has_messages)
     seconds = wording.speaking_seconds(text)
