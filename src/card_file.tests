@@ -93,3 +93,9 @@ test "a withdrawal that comes before its card still stops it, and is only a flaw
 test "a no-break space doesn't turn a withdrawal into a plain no" {
   expect outcome(mia + "2,Mia,Jones,2022-01-07,withdrawn\u{a0},\n").1 is none
 }
+
+test "a withdrawal under the number from before a name was mended asks to be checked" {
+  var inbox = Inbox.new()
+  _ = take_in(edit inbox, header + "2,Mai,Jones,2022-01-07,yes,\n2,,,,no,\n" + mia, today())
+  expect take_in(edit inbox, header + "2,,,,withdrawn,", today())[0].needs_fixing
+}
