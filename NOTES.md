@@ -37,7 +37,7 @@ SPEC.md is a brief, so these were decided here. Each leans toward a missed greet
 - To use a word that's a stranger's surname, give it a capital and list it in `other_names`.
 - A desk that was saved before surnames were kept only learns them as its cards are sent again.
 - A correction that's set aside leaves the earlier version in use, unless that one's first name includes the line's surname. Its message is left out if that does.
-- A `withdrawn` line covers the birthday filed under its number, and the nearest birthday of the child that it names. If neither has had a card with permission, the run says so, and exits with 1 the first time.
+- A `withdrawn` line covers the birthday filed under its number, and the nearest birthday of the child that it names. If neither has a card with permission, the run says so, and exits with 1 the first time.
 - A card that has never had permission isn't kept, so `status` doesn't list it.
 - A greeting's own words aren't screened, so a child whose surname is Friday may hear "on Friday".
 - Emoji are removed from messages.

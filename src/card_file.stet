@@ -214,6 +214,7 @@ fn withdraw(edit inbox: Inbox, number: Int, form: Form, today: Date) -> Notice {
   // The number is enough if the card is known, so the rest of the line may be blank.
   named = some(form.birthday(today)) catch _ { none }
   known = inbox.birthdays.get(number)
+  earlier_withdrawals = inbox.withdrawn.size
   if not inbox.withdraw(number, named) {
     return set_aside(
       number,
@@ -227,7 +228,7 @@ fn withdraw(edit inbox: Inbox, number: Int, form: Form, today: Date) -> Notice {
   Notice {
     card: number,
     text: "is withdrawn, but matches no card on file: check the name and date, or use its number",
-    needs_fixing: known is none,
+    needs_fixing: inbox.withdrawn.size > earlier_withdrawals,
   }
 }
 

@@ -73,9 +73,9 @@ pub fn Inbox.card_numbered(self, number: Int) -> Card? {
   filed.first_where(card => card.number == number)
 }
 
-// Returns true if a card with permission was ever filed for this birthday.
+// Returns true if a card with permission is filed for this birthday, even if it's been withdrawn.
 pub fn Inbox.has_filed(self, birthday: Birthday?) -> Bool {
-  birthday is some(known) and @permitted.has(known)
+  birthday is some(known) and @permitted.get(known) is some(filed) and not filed.is_empty()
 }
 
 // Whether the card is allowed, or would be with the message that was taken off it.
