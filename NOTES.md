@@ -1,21 +1,7 @@
 # Notes
 
 ## Open questions
-SPEC.md is a brief, so these were decided here. Each leans toward a missed greeting over a broken rule.
-
-- **How near is "near"?** Up to three days before or after the birthday.
-- **When are two cards for the same child?** When the first name, the surname and the day and month of birth agree, whoever sent them. So two children who share all of those get one greeting, and "Tom" and "Thomas" are taken for two children, since they can't be told from twins. So are Mia Jones and Mia Smith-Jones, or Müller and Mueller, unless they have the same family reference. Such a child is greeted twice. Should a run point out cards that look alike?
-- **How is a surname recognized in a message?** The family's are known, and are found in any case, as plurals, split up, or inside another word if they have more than three letters. Any other that the desk has been told is found as a whole word or a plural, so one viewer called Star costs everyone "our little star". The rest can only be guessed, so a message isn't read if it has a title such as Mrs, an address or handle, or a capitalized word that's neither a listed first name nor an everyday word. A surname from outside the family gets through if it's an everyday word such as Love, if it was typed in as a first name, or if it's in lower case and is unknown, split up or inside another word, as in "love from granny patel". So does the child's own, if it has up to three letters and is run into a word without a capital. A phone number or a street in lower case is read too. Should messages be read at all, or only once a person has passed them?
-- **May a child whose real name contains the surname be greeted?** No, so Isabella Bell is always set aside. The alternative is a way to mark a name as checked.
-- **Does a `no` stop the child's other cards?** No, and nor does a word such as "revoked". Only `withdrawn` does.
-- **Does a withdrawal last into the next year?** Only if its line is sent again once the next birthday is the nearest. That can't be told from a new withdrawal, so it stops that year's cards too, for good.
-- **Which family references are the same?** Those with the same letters and digits, so 1-23 and 12-3 are joined as siblings. So are all cards that say N/A or none, and 20,000 of those take over a minute. Should such words count as blank?
-- **Should a canceled or shortened break free its children at once?** It doesn't, since an old page may be read. They wait until it has started and is logged, so they miss out if it's their last near day, even though earlier breaks are empty. Only `status` says who was cut.
-- **Are siblings joined if one already has a place?** No, so twins whose cards come in different runs are greeted apart.
-- **May a card without permission leave anything behind?** A hash of its surname is kept, and is only used to keep that surname off the air.
-- **What if a break's log never comes?** Its greetings may have aired, so they get no other place. They don't count as aired either.
-- **Does a sibling share the first choice of a child who missed out?** Yes, when they're greeted together. So their longer greeting can take the last room from another child who missed out.
-- **Does the optional greeting count toward the break's length?** Yes. The script fits even if all of it is read.
+None.
 
 ## Rules that must always hold
 1. No child is greeted twice for one birthday.
@@ -29,33 +15,47 @@ SPEC.md is a brief, so these were decided here. Each leans toward a missed greet
 ## Other rules
 ### Cards
 - A card is for the child's nearest birthday when it first comes in. 29 February is kept on the 28th in other years.
+- Two cards are for the same child when the first name, the surname and the day and month of birth agree, whoever sent them. So two children who share all of those get one greeting. Tom and Thomas are taken for two children, and each is greeted. So are Mia Jones and Mia Smith-Jones, or Müller and Mueller, unless they have the same family reference.
+- Family references are the same if they have the same letters and digits, so 1-23 and 12-3 are joined as siblings.
 - Of several cards for one birthday, the lowest number with permission is read. One with a family reference comes before any without.
 - A card is set aside if its family already has one with permission for the same first name and birthday, under another surname. Its number is then taken for that child's, so it can be sent again with that surname, or withdrawn.
 - A card's number stays with its child. To mend a name or a birthday, stop that card with `no` and use a new number. The desk takes that for another child, so check first that the old card hasn't aired.
-- A card whose first name includes the surname is set aside, even if that's the child's real name. A surname of up to three letters has to be a word of its own or start at a capital, as in EdLi, so Olivia Li is greeted. So is Paula Paul, whose name only adds an A.
-- A card is screened for every surname that any line has given with its family reference, as it is for the child's own. That applies to cards that are already filed or scripted too. To greet a child whose first name is a sibling's surname, or after a first name was typed as a surname, send the card with a new family reference.
-- To use a word that's a stranger's surname, give it a capital and list it in `other_names`.
-- A desk that was saved before surnames were kept only learns them as its cards are sent again.
 - A correction that's set aside leaves the earlier version in use, unless that one's first name includes the line's surname. Its message is left out if that does.
+- Only `withdrawn` stops the child's other cards. A `no` doesn't, and nor does a word such as "revoked".
 - A `withdrawn` line covers the birthday filed under its number, and the nearest birthday of the child that it names. If neither has a card with permission, the run says so, and exits with 1 the first time.
-- A card that has never had permission isn't kept, so `status` doesn't list it.
-- A greeting's own words aren't screened, so a child whose surname is Friday may hear "on Friday".
+- A withdrawal only lasts into the next year if its line is sent again once the next birthday is the nearest. It then stops that year's cards too, for good.
+- A card that has never had permission isn't kept, so `status` doesn't list it. A hash of its surname is, and is only used to keep that surname off the air.
 - Emoji are removed from messages.
 - The desk keeps first names, dates of birth and messages, and never forgets them. Surnames and family references are kept only as hashes, which someone with the file could guess.
 
+### Surnames
+- A card whose first name includes the surname is set aside, even if that's the child's real name. A surname of up to three letters has to be a word of its own or start at a capital, as in EdLi, so Olivia Li is greeted. So is Paula Paul, whose name only adds an A.
+- A card is screened for every surname that any line has given with its family reference, as it is for the child's own. That applies to cards that are already filed or scripted too. To greet a child whose first name is a sibling's surname, or after a first name was typed as a surname, send the card with a new family reference.
+- In a message, the child's and family's surnames are found in any case, as plurals, split up, or inside another word if they have more than three letters. Any other that the desk has been told is found as a whole word or a plural, so one viewer called Star costs everyone "our little star".
+- Other surnames can only be guessed, so a message isn't read if it has a title such as Mrs, an address or handle, or a capitalized word that's neither a listed first name nor an everyday word.
+- A message that passes the screen is read without waiting for a person to pass it. So a surname from outside the family gets through if it's an everyday word such as Love, if it was typed in as a first name, or if it's in lower case and is unknown, split up or inside another word, as in "love from granny patel". So does the child's own, if it has up to three letters and is run into a word without a capital. A phone number or a street in lower case is read too.
+- To use a word that's a stranger's surname, give it a capital and list it in `other_names`.
+- A desk that was saved before surnames were kept only learns them as its cards are sent again.
+- A greeting's own words aren't screened, so a child whose surname is Friday may hear "on Friday".
+
 ### Places
+- A birthday is near for three days before it and three days after.
 - Children who missed out last year choose first, then dropped cards, and then the rest. Missing out means having had a card with permission that never aired, even one that came too late.
 - In each of those groups, the birthday itself is tried first, then the three days after, then the three before. Ties go to the lower card number, and a card takes the day's first break with room.
 - A greeting that has a place is never displaced by another child's new card, or by a message. Later runs add to a script until its break starts.
 - Waiting siblings share a greeting if both birthdays are near the break. They wait for room together, unless none of the day's breaks could hold them even if it were empty. A child who missed out last year doesn't wait: if no near day has room for them together, that child takes a gap alone.
+- Siblings aren't joined if one already has a place, so twins whose cards come in different runs are greeted apart.
+- A sibling shares the first choice of a child who missed out, when they're greeted together. So their longer greeting can take the last room from another child who missed out.
 - Messages are left out if no break that day has room for them.
 
 ### Scripts and the log
 - Speech is 150 words a minute, rounded up, plus a second for each greeting. A word counts once for every eight letters or part of that, and each digit counts as a word.
 - A script is read in the order of those three groups, and then by number, so its numbers may be out of order.
-- A script's last greeting is always the optional one, even if it's the only one.
+- A script's last greeting is always the optional one, even if it's the only one. It counts toward the break's length.
 - If a script no longer fits, messages are left out before any greeting is. Those read first keep theirs, if they fit.
 - A greeting is cut if it loses its permission, or no longer fits even without messages. It gets no other break until this one is logged, since an old page may be read.
+- The children cut from a canceled or shortened break wait until it has started and is logged. So they miss out if it's their last near day, even though earlier breaks are empty. Only `status` says who was cut.
+- If a break's log never comes, its greetings get no other place, and don't count as aired.
 - A greeting whose permission comes back returns to its script, even if that cuts one that took its time meanwhile. A corrected age can also make a greeting longer, and so cut another.
 - If a joined greeting loses a child, the others stay in that script under a new number.
 - A later log line can add to what aired, which takes those children out of other scripts. Nothing can take back what aired.

@@ -76,4 +76,4 @@ A generated test checks all seven rules in NOTES.md over three years, with two b
 
 **Checked at run time:** the planner only books a break that's listed and hasn't been logged. A saved desk is refused if its cards or places contradict each other.
 
-NOTES.md has the open questions, including what the surname check can't catch, and the smaller rules.
+NOTES.md has any open questions and the smaller rules, including what the surname check can't catch.
