@@ -87,6 +87,23 @@ test "a flawed card doesn't hold up the others" with scenarios {
   })
 }
 
+test "a permission that isn't understood is pointed out, as is the card still used" with scenarios {
+  with_desk(() => {
+    write_file("cards.csv", "{cards}\n8,Mia,Jones,2022-01-07,F1,yes,")
+    _ = run_command(first_run)
+    write_file("cards.csv", "card,first_name,surname,born,permission\n1,,,,revoked")
+    expect run_command(first_run) == CommandResult {
+      exit_code: 1,
+      stdout: """
+        Card 1 isn't used: permission has to be yes, no, withdrawn or blank.
+        Card 1 is stopped, but card 8 is still used for this child.
+        0 cards are waiting for a place.
+
+        """,
+    }
+  })
+}
+
 test "a desk is never started afresh by accident" with scenarios {
   with_desk(() => {
     expect run_command("run dsek")
