@@ -1,4 +1,4 @@
-import ./samples { card, today }
+import ./samples { card, date, today }
 
 const header = "card,first_name,surname,born,permission,message\n"
 const mia = "1,Mia,Jones,2022-01-07,Yes,\n"
@@ -98,4 +98,55 @@ test "a withdrawal under the number from before a name was mended asks to be che
   var inbox = Inbox.new()
   _ = take_in(edit inbox, header + "2,Mai,Jones,2022-01-07,yes,\n2,,,,no,\n" + mia, today())
   expect take_in(edit inbox, header + "2,,,,withdrawn,", today())[0].needs_fixing
+}
+
+// The lines that can be sent under the number of one of Mia's cards.
+table Sent           | cells: Str {
+  plain              | "Mia,Jones,2022-01-07,,yes"
+  with_family        | "Mia,Jones,2022-01-07,F1,yes"
+  no                 | "Mia,Jones,2022-01-07,,no"
+  blank              | ",,,,"
+  revoked            | ",,,,revoked"
+  withdrawn          | ",,,,withdrawn"
+  name_as_surname    | "Mia,Mia,2022-01-07,,yes"
+  as_familys_surname | ",Mia,,F1,no"
+}
+
+type MiasNumber = Int where 0 <= it <= 3  // Card 0 is last year's.
+type MiasLines = List<(MiasNumber, Sent)> where it.size <= 4
+
+fn send(edit inbox: Inbox, sent: [(MiasNumber, Sent)], day: Date = today()) -> List<Notice> {
+  lines = sent.map(((number, line)) => "{number},{line.cells}\n").join("")
+  take_in(edit inbox, "card,first_name,surname,born,family,permission\n{lines}", day)
+}
+
+fn is_usable(inbox: Inbox, number: Int) -> Bool {
+  inbox.card_numbered(number) is some(filed) and not inbox.withdrawn.has(filed.birthday)
+}
+
+test "however a card is stopped, the run ends by naming the child's card that's still used" (
+  files: [MiasLines; 3],
+) {
+  var inbox = Inbox.new()
+  _ = send(edit inbox, [(0, :plain)], date("2026-01-07"))
+  _ = send(edit inbox, [(1, :with_family), (2, :plain)])
+  for sent in files {
+    usable_before = [0, 1, 2, 3].filter(number => is_usable(inbox, number))
+    notices = send(edit inbox, sent)
+    told = notices.last_items(notices.count(notice => notice.text.starts_with("is stopped")))
+    used = inbox.card_for(card(1, "Mia").birthday) else {
+      expect told.is_empty()
+      continue
+    }
+
+    for number in usable_before {
+      expect told.count(notice => notice.card == number)
+        == if is_usable(inbox, number) { 0 } else { 1 }
+    }
+
+    for notice in told {
+      expect notice.text == "is stopped, but card {used.number} is still used for this child"
+      expect not is_usable(inbox, notice.card) and not notice.needs_fixing
+    }
+  }
 }
