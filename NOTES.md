@@ -11,6 +11,7 @@ None.
 5. Surnames never appear.
 6. A dropped card goes back in the queue, and is only ever read while the birthday is near.
 7. Among waiting children, those who missed out last year get first choice of places.
+8. A line that stops a filed card never leaves that child in use without saying so.
 
 ## Other rules
 ### Cards
@@ -22,6 +23,7 @@ None.
 - A card's number stays with its child. To mend a name or a birthday, stop that card with `no` and use a new number. The desk takes that for another child, so check first that the old card hasn't aired.
 - A correction that's set aside leaves the earlier version in use, unless that one's first name includes the line's surname. Its message is left out if that does.
 - Only `withdrawn` stops the child's other cards. A `no` doesn't, and nor does a word such as "revoked".
+- A stopped card is reported with the child's card for the same birthday, or else for one that can still be greeted. That goes for a filed card that's set aside too, and is said again whenever a line without a `yes` has its number.
 - A `withdrawn` line covers the birthday filed under its number, and the nearest birthday of the child that it names. If neither has a card with permission, the run says so, and exits with 1 the first time.
 - A withdrawal only lasts into the next year if its line is sent again once the next birthday is the nearest. It then stops that year's cards too, for good.
 - A card that has never had permission isn't kept, so `status` doesn't list it. A hash of its surname is, and is only used to keep that surname off the air.

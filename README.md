@@ -39,7 +39,7 @@ They're UTF-8 CSV with a header row. Other columns are ignored.
 |-|-|-|
 | `--cards` | `card` | A number that's never reused. Send it again to correct the card. |
 | | `first_name`, `surname`, `born` | The child, with a date of birth such as 2022-01-07. |
-| | `permission` | `yes` if a parent's permission is recorded. Anything else stops this card, and `withdrawn` stops every card for this birthday, for good. |
+| | `permission` | `yes` if a parent's permission is recorded. `no` or a blank stops this card, and `withdrawn` stops every card for this birthday, for good. Anything else stops this card, and has to be typed in again. |
 | | `family` (optional) | A reference that just these siblings share. Case and punctuation are ignored, and N/A would make one big family, so leave it blank if there's none. Siblings' cards are screened for each other's surnames. |
 | | `message` (optional) | What to read after the greeting. It's left out if it may reveal a surname. |
 | | `other_names` (optional) | First names or other capitalized words that the message may use. |
@@ -47,6 +47,9 @@ They're UTF-8 CSV with a header row. Other columns are ignored.
 | | `seconds` | Its length. List it again to change that, or with 0 to cancel it. |
 | `--aired` | `break` | A break that has started. |
 | | `aired` | The numbers of the greetings that were read, such as `1 2`, or `none`. |
+
+## What a run looks for
+- **A stopped card whose child has another in use.** The run names the other card, without changing the exit code. Send `withdrawn` to stop them all. It only knows the child by the card's number, so a `no` under a new number stops nothing, and Tom's card isn't named when Thomas's is stopped.
 
 ## How sure it is
 **Proved,** of the greetings that are chosen for each script:
@@ -72,7 +75,7 @@ They're UTF-8 CSV with a header row. Other columns are ignored.
 - The time estimate, the wording of a greeting, and a page's heading, timings, optional mark and line breaks.
 - That a good card is accepted and finds a place, that a message is read when there's room, joining siblings, and giving first choice to children who missed out.
 
-A generated test checks all seven rules in NOTES.md over three years, with two breaks a day, late logs and an announcer with an old page. The tests also cover crashes, two runs at once, and 100,000 cards, which take two or three seconds a run.
+A generated test checks the first seven rules in NOTES.md over three years, with two breaks a day, late logs and an announcer with an old page. The tests also cover crashes, two runs at once, and 100,000 cards, which take two or three seconds a run.
 
 **Checked at run time:** the planner only books a break that's listed and hasn't been logged. A saved desk is refused if its cards or places contradict each other.
 

@@ -7,8 +7,12 @@ import ./namesakes { Namesakes }
 import ./sheet
 import ./surnames { Surnames }
 
-// A line that `needs_fixing` has to be checked, and typed in again.
-pub data Notice { card: Int, text: Text, needs_fixing: Bool = false }
+pub data Notice {
+  card: Int,
+  text: Text,
+  needs_fixing: Bool = false,  // The line has to be checked, and typed in again.
+  stops_card: Bool = false,
+}
 
 // One line of the file. Its permission is in lower case.
 data Entry { number: Int, permission: Text, form: Form }
@@ -28,13 +32,34 @@ pub fn take_in(edit inbox: Inbox, text: Str, today: Date) -> List<Notice> {
   // No card gives away a surname that this file or an earlier one has for its family.
   claim if succeeds { inbox.hides_family_surnames() }
 
+  // No line without a yes leaves its child in use without saying so.
+  claim if succeeds and read_entries(text) returns entries {
+    every entry in entries {
+      if entry.permission != "yes" and inbox.used_instead_of(entry.number, today) is some(other) {
+        result.has(still_used(entry.number, other))
+      }
+    }
+  }
+
   entries = read_entries(text)
   notices = take_cards(edit inbox, entries, today)
   learn_surnames(edit inbox, entries)
 
   // This comes last and covers every card, since siblings' cards can come in any order.
   caught = inbox.screen()
-  notices + caught.filter(card => not card.is_too_late(today)).map(card => screened(inbox, card))
+  stopped = notices.filter(notice => notice.stops_card).map(notice => notice.card)
+  notices
+    + caught.filter(card => not card.is_too_late(today)).map(card => screened(inbox, card))
+    + children_still_used(inbox, stopped + caught.map(card => card.number), today)
+}
+
+// Returns a notice for each of these cards that's out of use while its child has another.
+fn children_still_used(inbox: Inbox, numbers: [Int], today: Date) -> List<Notice> {
+  claim every number in numbers {
+    if inbox.used_instead_of(number, today) is some(other) { result.has(still_used(number, other)) }
+  }
+
+  Set.of(numbers).filter_map(number => still_used(number, try inbox.used_instead_of(number, today)))
 }
 
 // A card is usable only if its last line says yes, or if it has no line and was usable before.
@@ -114,16 +139,25 @@ fn take_cards(edit inbox: Inbox, entries: [Entry], today: Date) -> List<Notice> 
   claim comes_from(old inbox, entries, inbox)
   claim honors_withdrawals(old inbox, entries, today, inbox)
   claim identical(inbox.surnames, (old inbox).surnames)
+  claim notes_stops(entries, result)
 
   var notices = List<Notice>(), namesakes = Namesakes.of(inbox)
   for at, entry in entries {
     invariant comes_from(old inbox, entries[..at], inbox)
     invariant honors_withdrawals(old inbox, entries[..at], today, inbox)
+    invariant notes_stops(entries[..at], notices)
 
     notices.append(take_card(edit inbox, edit namesakes, entry, today))
   }
 
   notices
+}
+
+spec fn notes_stops(entries: [Entry], notices: [Notice]) -> Bool {
+  every entry in entries {
+    entry.permission == "yes"
+      or any notice in notices { notice.stops_card and notice.card == entry.number }
+  }
 }
 
 // Each usable card was usable before or comes from a line, and its last line, if any, says yes.
@@ -161,12 +195,13 @@ fn take_card(
 
   claim identical(inbox.surnames, (old inbox).surnames)
   claim honors_withdrawals(old inbox, [entry], today, inbox)
+  claim notes_stops([entry], result)
 
   Entry { number, permission, form } = entry
-  if permission == "withdrawn" { return [withdraw(edit inbox, number, form, today)] }
+  if permission == "withdrawn" { return [stop(withdraw(edit inbox, number, form, today))] }
   if permission != "yes" {
     inbox.remove(number)
-    return [Notice { card: number, text: "isn't used: no permission is recorded" }]
+    return [stop(not_permitted(number, permission))]
   }
 
   card = form.to_card(number, today) catch flaw { return refuse(edit inbox, entry, flaw.message) }
@@ -202,7 +237,10 @@ fn refuse(edit inbox: Inbox, entry: Entry, reason: Str) -> List<Notice> {
   earlier = inbox.card_numbered(entry.number) else return [refusal]
   if names.includes_surname(earlier.first_name, entry.form.surname) {
     inbox.put_aside(entry.number)
-  } else if names.has_surname(earlier.message, entry.form.surname) {
+    return [stop(refusal)]
+  }
+
+  if names.has_surname(earlier.message, entry.form.surname) {
     _ = inbox.add(earlier.without_message())
     return [refusal, Notice { card: entry.number, text: message_left_out }]
   }
@@ -238,6 +276,21 @@ fn screened(inbox: Inbox, card: Card) -> Notice {
   } else {
     Notice { card: card.number, text: message_left_out }
   }
+}
+
+fn stop(notice: Notice) -> Notice { Notice { ..notice, stops_card: true } }
+
+fn still_used(number: Int, other: Card) -> Notice {
+  Notice { card: number, text: "is stopped, but card {other.number} is still used for this child" }
+}
+
+fn not_permitted(number: Int, permission: Str) -> Notice {
+  if permission is "no" | "" {
+    return Notice { card: number, text: "isn't used: no permission is recorded" }
+  }
+
+  text = "isn't used: permission has to be yes, no, withdrawn or blank"
+  Notice { card: number, text, needs_fixing: true }
 }
 
 fn withdrawal(number: Int) -> Notice {

@@ -16,8 +16,10 @@ fn outcome(lines: Str) -> (List<Text>, Int?) {
 expect outcome(mia + mia) == ([], 1)
 
 test "only yes is permission" {
-  expect outcome("1,Mia,Jones,2022-01-07,{each("", "no", "y", "yes?", "pending")},\n")
+  expect outcome("1,Mia,Jones,2022-01-07,{each("", "no", "No")},\n")
     == (["1 isn't used: no permission is recorded"], none)
+  expect outcome("1,Mia,Jones,2022-01-07,{each("y", "yes?", "pending")},\n")
+    == (["1 isn't used: permission has to be yes, no, withdrawn or blank"], none)
 }
 
 test "a card loses its permission even if the rest of the line is blank" {
@@ -148,5 +150,17 @@ test "however a card is stopped, the run ends by naming the child's card that's 
       expect notice.text == "is stopped, but card {used.number} is still used for this child"
       expect not is_usable(inbox, notice.card) and not notice.needs_fixing
     }
+  }
+}
+
+test "a card that's still used is named each time a line says no, unless that line has no card" {
+  var inbox = Inbox.new()
+  _ = send(edit inbox, [(1, :plain), (2, :plain)])
+  for _ in 0..2 {
+    expect send(edit inbox, [(2, :no), (3, :no)]).map(notice => "{notice.card} {notice.text}") == [
+      "2 isn't used: no permission is recorded",
+      "3 isn't used: no permission is recorded",
+      "2 is stopped, but card 1 is still used for this child",
+    ]
   }
 }

@@ -97,10 +97,14 @@ fn Form.has_risky_message(self) -> Bool {
 }
 
 fn nearest_birthday_year(born: Date, today: Date) -> time.Year? {
-  years = [today.year + 1, today.year, today.year - 1].filter_map(year => time.Year.of(year))
-  years
+  years_around(today)
     .filter(year => year > born.year)
     .min_by(year => time.days_between(today, birthday_in(born, year)).abs())
+}
+
+// Returns the years that a card sent today could be for, latest first.
+pub fn years_around(today: Date) -> List<time.Year> {
+  [today.year + 1, today.year, today.year - 1].filter_map(year => time.Year.of(year))
 }
 
 // A child who was born on 29 February has a birthday on the 28th in other years.

@@ -1,5 +1,6 @@
 // Holds the cards that have a parent's permission, and chooses one for each birthday.
 import json { Json }
+import time { Date }
 import ./cards { Birthday, Card, are_for_distinct_birthdays }
 import ./surnames { Surnames }
 
@@ -71,6 +72,31 @@ pub spec fn Inbox.allows(self, card: Card) -> Bool {
 pub fn Inbox.card_numbered(self, number: Int) -> Card? {
   filed = try @permitted.get(try @birthdays.get(number))
   filed.first_where(card => card.number == number)
+}
+
+// If this number's card is out of use, returns the one that's read for its child. That's for the
+// same birthday, or else for one that can still be greeted.
+pub fn Inbox.used_instead_of(self, number: Int, today: Date) -> Card? {
+  claim if result is some(other) {
+    @allows(other) and @birthdays.get(number)?.child == other.birthday.child
+  }
+
+  // A card that's out of use never hides another for the same birthday.
+  claim every other: Card {
+    if @allows(other) and @birthdays.get(number) == other.birthday {
+      result is not none or any own: Card { @allows(own) and own.number == number }
+    }
+  }
+
+  birthday = try @birthdays.get(number)
+  if @card_numbered(number) is not none and not @withdrawn.has(birthday) { return none }
+  if @card_for(birthday) is some(other) { return other }
+  for year in cards.years_around(today) {
+    other = @card_for(Birthday { ..birthday, year }) else continue
+    if not other.is_too_late(today) { return other }
+  }
+
+  none
 }
 
 // Returns true if a card with permission is filed for this birthday, even if it's been withdrawn.
