@@ -178,3 +178,14 @@ test "siblings are joined and screened even if only a repeat gives the family" {
   expect after_runs([from_granny + mia("") + leo]).spoken
     == "Happy birthday to Mia and Leo, who are both 5 today!"
 }
+
+test "strangers whose family is N/A are greeted apart" {
+  outcome = after_runs([
+    """
+      1,Mia,Jones,2022-01-07,N/A,yes,,
+      2,Leo,Patel,2021-01-07,N/A,yes,,
+      3,Mia,Chen,2019-01-07,N/A,yes,,
+      """,
+  ])
+  expect outcome.notices == [] and outcome.spoken.count("Happy birthday") == 3
+}
