@@ -189,3 +189,54 @@ test "strangers whose family is N/A are greeted apart" {
   ])
   expect outcome.notices == [] and outcome.spoken.count("Happy birthday") == 3
 }
+
+table NoFamily   | word: Str {
+  not_applicable | "na"
+  nothing        | "none"
+  nil            | "nil"
+  no             | "no"
+  unknown        | "unknown"
+  zero           | "0"
+}
+
+table Mark | text: Str {
+  nothing  | ""
+  slash    | "/"
+  dot      | "."
+  dash     | "-"
+  space    | " "
+  query    | "?"
+}
+
+// Whether a letter is a capital, and what follows it.
+type Keystroke = (Bool, Mark)
+
+fn strangers(family: Str) -> Outcome {
+  after_runs([
+    """
+      1,Mia,Jones,2022-01-07,{family},yes,Love from Taylor,Taylor
+      2,Leo,Taylor,2021-01-07,{family},yes,,
+      3,Mia,Chen,2019-01-07,{family},yes,,
+      4,Taylor,Singh,2018-01-07,{family},yes,,
+      """,
+  ])
+}
+
+test "however no family is written, the desk ends up as if it were blank" (
+  said: NoFamily,
+  before: Mark,
+  keystrokes: [Keystroke; 7],
+) {
+  var typed = copy before.text
+  for at, letter in said.word.bytes {
+    (is_capital, after) = keystrokes[at]
+    typed.add("{Char(if is_capital { letter.upper_ascii() } else { letter })}{after.text}")
+  }
+
+  expect json.encode(strangers(typed).desk) == json.encode(strangers("").desk)
+}
+
+test "any other reference makes a family" {
+  expect strangers(each("Nash", "No. 1", "00", "10", "N", "unknown 2")).spoken
+    == "Happy birthday to Mia, who is 5 today, and to Leo, who is 6 today!"
+}
