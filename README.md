@@ -40,7 +40,7 @@ They're UTF-8 CSV with a header row. Other columns are ignored.
 | `--cards` | `card` | A number that's never reused. Send it again to correct the card. |
 | | `first_name`, `surname`, `born` | The child, with a date of birth such as 2022-01-07. |
 | | `permission` | `yes` if a parent's permission is recorded. `no` or a blank stops this card, and `withdrawn` stops every card for this birthday, for good. Anything else stops this card, and has to be typed in again. |
-| | `family` (optional) | A reference that just these siblings share. Case and punctuation are ignored, and N/A would make one big family, so leave it blank if there's none. Siblings' cards are screened for each other's surnames. |
+| | `family` (optional) | A reference that just these siblings share. Case and punctuation are ignored. Siblings' cards are screened for each other's surnames. |
 | | `message` (optional) | What to read after the greeting. It's left out if it may reveal a surname. |
 | | `other_names` (optional) | First names or other capitalized words that the message may use. |
 | `--breaks` | `break` | When it starts, such as 2027-01-07 08:25. |
@@ -50,6 +50,7 @@ They're UTF-8 CSV with a header row. Other columns are ignored.
 
 ## What a run looks for
 - **A stopped card whose child has another in use.** The run names the other card, without changing the exit code. Send `withdrawn` to stop them all. It only knows the child by the card's number, so a `no` under a new number stops nothing, and Tom's card isn't named when Thomas's is stopped.
+- **No family.** N/A, none, nil, no, unknown and 0 count as blank, whatever their case and punctuation. Any other word, such as "tbc" or "not known", makes siblings of all who share it. Cards that were filed under N/A before this rule have to be sent again, and one that was set aside as its family's second card needs a new number. A greeting that's already joined stays joined.
 
 ## How sure it is
 **Proved,** of the greetings that are chosen for each script:

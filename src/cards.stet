@@ -5,6 +5,9 @@ import ./names
 
 pub const near_days = 3
 
+// The keys of what people write when there's no family reference.
+const no_family: List<Text> = ["", "na", "none", "nil", "no", "unknown", "0"]
+
 // A card as it was typed in. `other_names` has first names that the message may use.
 pub data Form {
   first_name: Text,
@@ -50,7 +53,7 @@ pub fn Form.birthday(self, today: Date) -> Birthday {
 }
 
 pub fn Form.family_code(self) -> Text? {
-  if names.key(@family).is_empty() { none } else { names.fingerprint([@family]) }
+  if no_family.has(names.key(@family)) { none } else { names.fingerprint([@family]) }
 }
 
 fn Form.birth_date(self, today: Date) -> Date {

@@ -240,3 +240,19 @@ test "any other reference makes a family" {
   expect strangers(each("Nash", "No. 1", "00", "10", "N", "unknown 2")).spoken
     == "Happy birthday to Mia, who is 5 today, and to Leo, who is 6 today!"
 }
+
+// This was saved while N/A was a family. It has cards 1 and 2 below, and Mia Chen's 3 set aside.
+// Card 4 is Tom Baker's, with a phone number, and card 5 is for a birthday that has passed.
+const unmended_desk: Str = embed "golden/unmended_desk.json"
+
+test "strangers filed under N/A are parted when sent again, but one set aside needs a new number" {
+  again = """
+    1,Mia,Jones,2022-01-07,N/A,yes,,
+    2,Leo,Patel,2021-01-07,N/A,yes,,
+    3,Mia,Chen,2019-01-07,N/A,yes,,
+    6,Mia,Chen,2019-01-07,N/A,yes,,
+    """
+  outcome = after_runs([again], unmended_desk)
+  expect outcome.notices == ["3 was set aside: its number belongs to another child's card"]
+  expect outcome.spoken.count("Happy birthday") == 4 and not outcome.spoken.contains("and to")
+}
