@@ -1,6 +1,6 @@
 import ./card_file
 import ./inbox { Inbox }
-import ./samples { today }
+import ./samples { date, today }
 
 const header = "card,first_name,surname,born,family,permission\n"
 
@@ -16,4 +16,95 @@ test "Tom and Thomas are both used, and the desk asks once if they're one child"
   expect flaws(edit inbox, lines) == ["16 may be for the same child as card 15"]
   expect flaws(edit inbox, lines) == []
   expect inbox.cards_for(inbox.permitted.keys()).size == 2
+}
+
+table FirstName   | typed: Str | person: Int {
+  tom             | "Tom"      | 1
+  tom_in_capitals | "TÓM"      | 1
+  thomas          | "Thomas"   | 2
+  max             | "Max"      | 3
+}
+
+table Surname      | typed: Str | household: Int {
+  lund             | "Lund"     | 1
+  lund_in_capitals | "LUND"     | 1
+  lund_lee         | "Lund-Lee" | 2
+}
+
+table Born   | typed: Str {
+  usual      | "2021-01-07"
+  other_year | "2020-01-07"
+}
+
+table Family | typed: Str {
+  blank      | ""
+  first      | "F1"
+  second     | "F2"
+}
+
+// Most lines say yes, so that cards build up.
+table Permission | typed: Str {
+  yes            | "yes"
+  capitalized    | "Yes"
+  capitals       | "YES"
+  no             | "no"
+  withdrawn      | "withdrawn"
+}
+
+type Number = Int where 1 <= it <= 6
+
+data Line {
+  number: Number,
+  first_name: FirstName,
+  surname: Surname,
+  born: Born,
+  family: Family,
+  permission: Permission,
+}
+
+type Lines = List<Line> where it.size <= 8
+
+fn Line.text(self) -> Text {
+  "{@number},{@first_name.typed},{@surname.typed},{@born.typed},{@family.typed},{@permission.typed}\n"
+}
+
+// Takes a line at a time, and compares each new card with every other.
+type Model { inbox: Inbox, first_filed: Map<Int, Line> = Map() }
+
+fn Model.warning(edit self, line: Line) -> Text? {
+  _ = flaws(edit @inbox, line.text())
+  card = try @inbox.card_numbered(line.number)
+  if @first_filed.has(line.number) { return none }
+  @first_filed[line.number] = line
+  if @inbox.permitted[card.birthday].size > 1 { return none }
+  for number in @first_filed.keys().sorted() {
+    other = @inbox.card_numbered(number) else continue
+    if number == line.number or @inbox.withdrawn.has(other.birthday) { continue }
+    if other.born != card.born or (card.family is not none and other.family == card.family) {
+      continue
+    }
+
+    sent = @first_filed[number]
+    if sent.first_name.person == line.first_name.person
+        or sent.surname.household == line.surname.household {
+      return "{line.number} may be for the same child as card {number}"
+    }
+  }
+
+  none
+}
+
+test "each new card is queried just if it looks like another for this year" (files: [Lines; 3]) {
+  var inbox = Inbox.new()
+  _ = card_file.take_in(edit inbox, header + "0,Tom,Lund,2021-01-07,,yes", date("2026-01-07"))
+  var model = Model { inbox }
+  for lines in files {
+    var expected = List<Text>()
+    for line in lines {
+      if model.warning(line) is some(warning) { expected.push(warning) }
+    }
+
+    found = flaws(edit inbox, lines.map(line => line.text()).join(""))
+    expect found.filter(flaw => flaw.contains("may be")) == expected
+  }
 }
