@@ -16,7 +16,7 @@ None.
 ## Other rules
 ### Cards
 - A card is for the child's nearest birthday when it first comes in. 29 February is kept on the 28th in other years.
-- Two cards are for the same child when the first name, the surname and the day and month of birth agree, whoever sent them. So two children who share all of those get one greeting. Tom and Thomas are taken for two children, and each is greeted. So are Mia Jones and Mia Smith-Jones, or Müller and Mueller, unless they have the same family reference.
+- Two cards are for the same child when the first name, the surname and the day and month of birth agree, whoever sent them. So two children who share all of those get one greeting. Tom and Thomas are taken for two children, and each is greeted unless a person stops one. So are Mia Jones and Mia Smith-Jones, or Müller and Mueller, unless they have the same family reference.
 - Family references are the same if they have the same letters and digits, so 1-23 and 12-3 are joined as siblings.
 - Of several cards for one birthday, the lowest number with permission is read. One with a family reference comes before any without.
 - A card is set aside if its family already has one with permission for the same first name and birthday, under another surname. Its number is then taken for that child's, so it can be sent again with that surname, or withdrawn.

@@ -30,7 +30,7 @@ The log says that only #1 aired, so Ada moves to the next day:
 
 Without `--now`, it goes by the machine's local time. Each file is optional, and may repeat earlier lines. But a repeated line counts afresh, so don't send an old `yes` without the `no` that followed it, or last year's `withdrawn` lines. Reprint any script that a run calls "Revised". List breaks a few days ahead, so that children can be greeted on the day itself.
 
-The exit code is 0 for success, 1 if the run finished but some lines have to be checked and typed in again, and 2 if it failed. A mistake in a file changes nothing, and a run that was cut short can be run again.
+The exit code is 0 for success, 1 if the run finished but some lines have to be checked or typed in again, and 2 if it failed. A mistake in a file changes nothing, and a run that was cut short can be run again.
 
 ## The files
 They're UTF-8 CSV with a header row. Other columns are ignored.
@@ -51,6 +51,7 @@ They're UTF-8 CSV with a header row. Other columns are ignored.
 ## What a run looks for
 - **A stopped card whose child has another in use.** The run names the other card, without changing the exit code. Send `withdrawn` to stop them all. It only knows the child by the card's number, so a `no` under a new number stops nothing, and Tom's card isn't named when Thomas's is stopped.
 - **No family.** N/A, none, nil, no, unknown and 0 count as blank, whatever their case and punctuation. Any other word, such as "tbc" or "not known", makes siblings of all who share it. Cards that were filed under N/A before this rule have to be sent again, and one that was set aside as its family's second card needs a new number. A greeting that's already joined stays joined.
+- **Two cards that may be for one child.** A new card that isn't a repeat is compared with those that have permission for the same year's birthday, aired or not. If one outside its family has the same date of birth, and the same first name or surname, the run names the lowest such number and exits with 1. Both stay in use, so stop one with `no` if they're one child. It asks only once, even if that run's report is lost, and never about a correction. It misses a card whose date of birth differs, or whose names both do, and Tom and Thomas with one family reference are taken for twins. A card that was filed before this rule is only matched by its surname once it's sent again, and two such cards are never compared.
 
 ## How sure it is
 **Proved,** of the greetings that are chosen for each script:

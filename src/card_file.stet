@@ -2,6 +2,7 @@
 import time { Date }
 import ./cards { Card, Form }
 import ./inbox { Inbox }
+import ./lookalikes { Lookalikes }
 import ./names
 import ./namesakes { Namesakes }
 import ./sheet
@@ -10,7 +11,7 @@ import ./surnames { Surnames }
 pub data Notice {
   card: Int,
   text: Text,
-  needs_fixing: Bool = false,  // The line has to be checked, and typed in again.
+  needs_fixing: Bool = false,  // The line has to be checked, and perhaps typed in again.
   stops_card: Bool = false,
 }
 
@@ -141,13 +142,13 @@ fn take_cards(edit inbox: Inbox, entries: [Entry], today: Date) -> List<Notice> 
   claim identical(inbox.surnames, (old inbox).surnames)
   claim notes_stops(entries, result)
 
-  var notices = List<Notice>(), namesakes = Namesakes.of(inbox)
+  var notices = List<Notice>(), namesakes = Namesakes.of(inbox), lookalikes = Lookalikes.of(inbox)
   for at, entry in entries {
     invariant comes_from(old inbox, entries[..at], inbox)
     invariant honors_withdrawals(old inbox, entries[..at], today, inbox)
     invariant notes_stops(entries[..at], notices)
 
-    notices.append(take_card(edit inbox, edit namesakes, entry, today))
+    notices.append(take_card(edit inbox, edit namesakes, edit lookalikes, entry, today))
   }
 
   notices
@@ -177,6 +178,7 @@ spec fn comes_from(before: Inbox, entries: [Entry], after: Inbox) -> Bool {
 fn take_card(
   edit inbox: Inbox,
   edit namesakes: Namesakes,
+  edit lookalikes: Lookalikes,
   entry: Entry,
   today: Date,
 ) -> List<Notice> {
@@ -211,24 +213,32 @@ fn take_card(
     return refuse(edit inbox, entry, reason)
   }
 
-  var remarks = List<Text>()
+  var remarks = List<Notice>()
+  is_new = inbox.is_new(number)
   receipt = inbox.add(card)
-  if inbox.card_numbered(number) is some(filed) { namesakes.note(filed) }
+  if inbox.card_numbered(number) is some(filed) {
+    namesakes.note(filed)
+    lookalikes.note(filed)
+  }
+
   match receipt {
-    :added | :corrected => {}
-    :repeats(other) => remarks.push("repeats card {other}, so only one of them is read")
+    :added => if is_new and lookalikes.find(inbox, number) is some(other) {
+      remarks.push(lookalike(number, other))
+    }
+    :corrected => {}
+    :repeats(other) => remarks.push(repeat(number, other))
     :unchanged => return []
     :withdrawn => return [withdrawal(number)]
     :number_taken => return refuse(edit inbox, entry, "its number belongs to another child's card")
   }
 
   if card.is_too_late(today) {
-    remarks.push("came too late for the birthday on {card.date()}")
+    remarks.push(Notice { card: number, text: "came too late for the birthday on {card.date()}" })
   } else if card.is_message_withheld {
-    remarks.push(message_left_out)
+    remarks.push(Notice { card: number, text: message_left_out })
   }
 
-  remarks.map(text => Notice { card: number, text })
+  remarks
 }
 
 // The card's earlier version stays in use, as far as it doesn't have this line's surname.
@@ -291,6 +301,14 @@ fn not_permitted(number: Int, permission: Str) -> Notice {
 
   text = "isn't used: permission has to be yes, no, withdrawn or blank"
   Notice { card: number, text, needs_fixing: true }
+}
+
+fn lookalike(number: Int, other: Int) -> Notice {
+  Notice { card: number, text: "may be for the same child as card {other}", needs_fixing: true }
+}
+
+fn repeat(number: Int, other: Int) -> Notice {
+  Notice { card: number, text: "repeats card {other}, so only one of them is read" }
 }
 
 fn withdrawal(number: Int) -> Notice {

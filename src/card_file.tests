@@ -38,7 +38,7 @@ test "each card that isn't read as it was sent gets a notice" {
     ("2,Leo Jones,Jones,2022-01-07,yes,", "2 was set aside: first_name includes the surname"),
     ("1,Leo,Jones,2022-01-07,yes,", "1 was set aside: its number belongs to another child's card"),
     (
-      "2,Leo,Jones,2022-01-07,yes,From the Joneses",
+      "2,Leo,Jones,2020-01-07,yes,From the Joneses",
       "2 has a message that may reveal a surname, so the message is left out",
     ),
     (

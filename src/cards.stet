@@ -26,7 +26,8 @@ pub data Card {
   birthday: Birthday,
   born: Date,
   first_name: Text,
-  family: Text?,  // A fingerprint, which siblings share.
+  surname_code: Text?,  // A fingerprint, which older desks didn't keep.
+  family: Text?,        // A fingerprint, which siblings share.
   message: Text,
   is_message_withheld: Bool,
 }
@@ -79,6 +80,7 @@ pub fn Form.to_card(self, number: Int, today: Date) -> Card {
     birthday,
     born: @birth_date(today),
     first_name,
+    surname_code: names.fingerprint([@surname]),
     family: @family_code(),
     message: if is_withheld { "" } else { message },
     is_message_withheld: is_withheld,

@@ -15,6 +15,9 @@ pub type Inbox {
 
   // Those of these numbers whose card can't be used until it's typed in again.
   pub readonly set_aside: Set<Int> = Set(),
+
+  // Those of these numbers that `hold_number` took, and whose card has still never been filed.
+  held: Set<Int> = Set(),
 }
   claim every birthday, filed in @permitted {
     every card in filed {
@@ -74,6 +77,15 @@ pub fn Inbox.card_numbered(self, number: Int) -> Card? {
   filed.first_where(card => card.number == number)
 }
 
+// The same, unless its birthday has been withdrawn.
+pub fn Inbox.usable_card(self, number: Int) -> Card? {
+  card = try @card_numbered(number)
+  if @withdrawn.has(card.birthday) { none } else { card }
+}
+
+// Returns true if a card with this number would be filed for the first time.
+pub fn Inbox.is_new(self, number: Int) -> Bool { not @birthdays.has(number) or @held.has(number) }
+
 // If this number's card is out of use, returns the one that's read for its child. That's for the
 // same birthday, or else for one that can still be greeted.
 pub fn Inbox.used_instead_of(self, number: Int, today: Date) -> Card? {
@@ -89,7 +101,7 @@ pub fn Inbox.used_instead_of(self, number: Int, today: Date) -> Card? {
   }
 
   birthday = try @birthdays.get(number)
-  if @card_numbered(number) is not none and not @withdrawn.has(birthday) { return none }
+  if @usable_card(number) is not none { return none }
   if @card_for(birthday) is some(other) { return other }
   for year in cards.years_around(today) {
     other = @card_for(Birthday { ..birthday, year }) else continue
@@ -128,11 +140,14 @@ pub fn Inbox.add(edit self, take card: Card) -> Receipt {
 
   @birthdays[card.number] = card.birthday
   _ = @set_aside.swap_remove(card.number)
+  _ = @held.swap_remove(card.number)
   if @withdrawn.has(card.birthday) { return :withdrawn }
 
   edit filed = @permitted.get_or_insert(card.birthday, [])
   if filed.find_where(other => other.number == card.number) is some(at) {
-    return if replace(edit filed[at], card) == card { :unchanged } else { :corrected }
+    // An older desk's card isn't corrected just because it gains a surname's code.
+    earlier = Card { ..replace(edit filed[at], card), surname_code: card.surname_code }
+    return if earlier == card { :unchanged } else { :corrected }
   }
 
   filed.push(card)
@@ -163,6 +178,7 @@ pub fn Inbox.hold_number(edit self, number: Int, birthday: Birthday) {
   if @birthdays.has(number) { return }
   @birthdays[number] = birthday
   _ = @set_aside.add(number)
+  _ = @held.add(number)
 }
 
 // Notes a surname for `screen` to look for.

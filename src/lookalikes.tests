@@ -108,3 +108,21 @@ test "each new card is queried just if it looks like another for this year" (fil
     expect found.filter(flaw => flaw.contains("may be")) == expected
   }
 }
+
+test "a card that was set aside is queried when it's first filed" {
+  var inbox = Inbox.new()
+  _ = flaws(edit inbox, "1,Mia,Jones,2022-01-07,F1,yes\n2,Mia,Smith,2022-01-07,F1,yes\n1,,,,,no")
+  expect flaws(edit inbox, "3,Maya,Jones,2022-01-07,,yes\n2,Mia,Jones,2022-01-07,F1,yes")
+    == ["2 may be for the same child as card 3"]
+}
+
+test "a card is compared by its corrected date of birth" {
+  var inbox = Inbox.new()
+  lines = """
+    1,Tom,Baker,2020-01-07,,yes
+    1,Tom,Baker,2021-01-07,,yes
+    2,Max,Baker,2020-01-07,,yes
+    3,Thomas,Baker,2021-01-07,,yes
+    """
+  expect flaws(edit inbox, lines) == ["3 may be for the same child as card 1"]
+}

@@ -4,7 +4,7 @@ import ./samples { date, today }
 const header = "card,first_name,surname,born,family,permission\n"
 const mia = "1,Mia,Jones,2022-01-07,F1,yes\n"
 
-fn set_aside(edit inbox: Inbox, lines: Str, day: Date = today()) -> List<Int> {
+fn to_check(edit inbox: Inbox, lines: Str, day: Date = today()) -> List<Int> {
   card_file.take_in(edit inbox, header + lines, day)
     .filter(notice => notice.needs_fixing)
     .map(notice => notice.card)
@@ -12,50 +12,50 @@ fn set_aside(edit inbox: Inbox, lines: Str, day: Date = today()) -> List<Int> {
 
 test "another first name, birthday or family is another child, and the same surname a repeat" {
   var inbox = Inbox.new()
-  other = each(
-    "2,Leo,Smith,2022-01-07,F1,yes",
-    "2,Mia,Smith,2022-01-08,F1,yes",
-    "2,Mia,Smith,2022-01-07,F2,yes",
-    "2,Mia,Smith,2022-01-07,,yes",
-    "2,Mia,Jones,2022-01-07,F1,yes",
+  (other, queries) = each(
+    ("2,Leo,Smith,2022-01-07,F1,yes", 0),
+    ("2,Mia,Smith,2022-01-08,F1,yes", 0),
+    ("2,Mia,Smith,2022-01-07,F2,yes", 1),
+    ("2,Mia,Smith,2022-01-07,,yes", 1),
+    ("2,Mia,Jones,2022-01-07,F1,yes", 0),
   )
-  expect set_aside(edit inbox, mia + other) == [] and inbox.card_numbered(2) is not none
+  expect to_check(edit inbox, mia + other).size == queries and inbox.card_numbered(2) is not none
 }
 
 test "a surname can be mended by stopping the first card, but a withdrawal still holds" {
   var inbox = Inbox.new()
   (said, refused) = each(("no", 0), ("withdrawn", 1))
-  expect set_aside(edit inbox, "{mia}1,,,,,{said}\n2,Mia,Smith,2022-01-07,F1,yes").size == refused
+  expect to_check(edit inbox, "{mia}1,,,,,{said}\n2,Mia,Smith,2022-01-07,F1,yes").size == refused
 }
 
 test "a card can be sent again with the right surname" {
   var inbox = Inbox.new()
-  expect set_aside(edit inbox, mia + "2,Mia,Smith,2022-01-07,F1,yes") == [2]
-  expect set_aside(edit inbox, "2,Mia,Jones,2022-01-07,F1,yes") == []
+  expect to_check(edit inbox, mia + "2,Mia,Smith,2022-01-07,F1,yes") == [2]
+  expect to_check(edit inbox, "2,Mia,Jones,2022-01-07,F1,yes") == []
 }
 
 test "a child may have a new surname next year, even if the old file is read again" {
   var inbox = Inbox.new()
-  expect set_aside(edit inbox, mia) == []
+  expect to_check(edit inbox, mia) == []
   renamed = "2,Mia,Smith,2022-01-07,F1,yes\n"
-  expect set_aside(edit inbox, each(mia + renamed, renamed + mia), date("2028-01-01")) == []
+  expect to_check(edit inbox, each(mia + renamed, renamed + mia), date("2028-01-01")) == []
 }
 
 test "an old file's repeats and refused lines stay as they were next year" {
   var inbox = Inbox.new()
   lines = mia + "2,Mia,Jones,2022-01-07,F1,yes\n3,Mia,Smith,2022-01-07,F1,yes"
-  expect set_aside(edit inbox, lines) == [3]
-  expect set_aside(edit inbox, lines, date("2028-01-01")) == [3] and inbox.permitted.size == 1
+  expect to_check(edit inbox, lines) == [3]
+  expect to_check(edit inbox, lines, date("2028-01-01")) == [3] and inbox.permitted.size == 1
 }
 
 test "a withdrawal of the refused card stops the child" {
   var inbox = Inbox.new()
   lines = mia + "2,Mia,Smith,2022-01-07,F1,yes\n2,,,,,withdrawn"
-  expect set_aside(edit inbox, lines) == [2] and inbox.card_for(inbox.birthdays[1]) is none
+  expect to_check(edit inbox, lines) == [2] and inbox.card_for(inbox.birthdays[1]) is none
 }
 
 test "29 February and the 28th are one birthday in other years" {
   var inbox = Inbox.new()
   lines = "1,Mia,Jones,2024-02-29,F1,yes\n2,Mia,Jones,2024-02-28,F1,yes"
-  expect set_aside(edit inbox, lines) == [2]
+  expect to_check(edit inbox, lines) == [2]
 }

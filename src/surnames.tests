@@ -256,3 +256,12 @@ test "strangers filed under N/A are parted when sent again, but one set aside ne
   expect outcome.notices == ["3 was set aside: its number belongs to another child's card"]
   expect outcome.spoken.count("Happy birthday") == 4 and not outcome.spoken.contains("and to")
 }
+
+test "an older desk's card is only compared by its surname once it's sent again" {
+  again = "4,Tom,Baker,2020-01-07,,yes,,\n5,Ivy,Lund,2020-01-01,,yes,,\n"
+  thomas = "7,Thomas,Baker,2020-01-07,,yes,,"
+  warning = "7 may be for the same child as card 4"
+  expect after_runs([thomas], unmended_desk).notices == []
+  expect after_runs([again, thomas], unmended_desk).notices == [warning]
+  expect after_runs(["7,Tom,Lee,2020-01-07,,yes,,"], unmended_desk).notices == [warning]
+}

@@ -23,7 +23,14 @@ awk 'BEGIN {
 }' > breaks.csv
 
 "$PROGRAM" init desk
-"$PROGRAM" run desk --cards cards.csv --breaks breaks.csv --now '2027-03-07 20:00' > first.out
+
+# The 81,000 children with permission have 28 dates of birth, and one surname for each. So the first
+# run asks about all but 28 of them.
+code=0
+"$PROGRAM" run desk --cards cards.csv --breaks breaks.csv --now '2027-03-07 20:00' > first.out \
+  || code=$?
+test "$code" = 1
+test "$(grep -c 'may be for the same child' first.out)" = 80972
 test "$(ls desk/scripts | wc -l)" = 91
 
 # On the 8th, only the first greeting of each break airs. The next breaks are added afterward.
