@@ -12,6 +12,7 @@ None.
 6. A dropped card goes back in the queue, and is only ever read while the birthday is near.
 7. Among waiting children, those who missed out last year get first choice of places.
 8. A line that stops a filed card never leaves that child in use without saying so.
+9. Checked or not, no surname given for the child or their family is read as a word of a first name or message.
 
 ## Other rules
 ### Cards
@@ -21,7 +22,7 @@ None.
 - Of several cards for one birthday, the lowest number with permission is read. One with a family reference comes before any without.
 - A card is set aside if its family already has one with permission for the same first name and birthday, under another surname. Its number is then taken for that child's, so it can be sent again with that surname, or withdrawn.
 - A card's number stays with its child. To mend a name or a birthday, stop that card with `no` and use a new number. The desk takes that for another child, so check first that the old card hasn't aired.
-- A correction that's set aside leaves the earlier version in use, unless that one's first name includes the line's surname. Its message is left out if that does.
+- A correction that's set aside leaves the earlier version in use, unless that one's first name includes the line's surname. Its message is left out if that does. The earlier version keeps its own check, but its first name is only judged as checked if the correction is checked too.
 - Only `withdrawn` stops the child's other cards. A `no` doesn't, and nor does a word such as "revoked".
 - A stopped card is reported with the child's card for the same birthday, or else for one that can still be greeted. That goes for a filed card that's set aside too, and is said again whenever a line without a `yes` has its number.
 - A `withdrawn` line covers the birthday filed under its number, and the nearest birthday of the child that it names. If neither has a card with permission, the run says so, and exits with 1 the first time.
@@ -31,12 +32,12 @@ None.
 - The desk keeps first names, dates of birth and messages, and never forgets them. Surnames and family references are kept only as hashes, which someone with the file could guess.
 
 ### Surnames
-- A card whose first name includes the surname is set aside, even if that's the child's real name. A surname of up to three letters has to be a word of its own or start at a capital, as in EdLi, so Olivia Li is greeted. So is Paula Paul, whose name only adds an A.
+- A card whose first name includes the surname is set aside, even if that's the child's real name. A surname of up to three letters, or any on a checked line, has to be a word of its own or start at a capital, as in EdLi, so Olivia Li is greeted. So is Paula Paul, whose name only adds an A.
 - A card is screened for every surname that any line has given with its family reference, as it is for the child's own. That applies to cards that are already filed or scripted too. To greet a child whose first name is a sibling's surname, or after a first name was typed as a surname, send the card with a new family reference.
-- In a message, the child's and family's surnames are found in any case, as plurals, split up, or inside another word if they have more than three letters. Any other that the desk has been told is found as a whole word or a plural, so one viewer called Star costs everyone "our little star".
-- Other surnames can only be guessed, so a message isn't read if it has a title such as Mrs, an address or handle, or a capitalized word that's neither a listed first name nor an everyday word.
+- In a message, the child's and family's surnames are found in any case, as plurals, split up, or inside another word if they have more than three letters. Any other that the desk has been told is found as a whole word or a plural, so one viewer called Star costs every unchecked card "our little star".
+- Other surnames can only be guessed, so a message isn't read if it has a title such as Mrs, an address or handle, or a capitalized word that's neither a listed first name nor an everyday word. A word in a script without capitals counts as capitalized. On a checked line, such words are all let through.
 - A message that passes the screen is read without waiting for a person to pass it. So a surname from outside the family gets through if it's an everyday word such as Love, if it was typed in as a first name, or if it's in lower case and is unknown, split up or inside another word, as in "love from granny patel". So does the child's own, if it has up to three letters and is run into a word without a capital. A phone number or a street in lower case is read too.
-- To use a word that's a stranger's surname, give it a capital and list it in `other_names`.
+- To use a word that's a stranger's surname, mark the line as checked, or give the word a capital and list it in `other_names`.
 - A desk that was saved before surnames were kept only learns them as its cards are sent again.
 - A greeting's own words aren't screened, so a child whose surname is Friday may hear "on Friday".
 

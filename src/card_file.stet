@@ -98,6 +98,7 @@ spec fn hides_own_surnames(before: Inbox, entries: [Entry], after: Inbox) -> Boo
 spec fn is_safe_card_of(entry: Entry, card: Card) -> Bool {
   card.number == entry.number
     and card.family == entry.form.family_code()
+    and card.is_checked == entry.form.is_checked
     and not card.reveals(entry.form.surname)
 }
 
@@ -121,6 +122,7 @@ fn read_entries(text: Str) -> List<Entry> {
       family: row.cell("family"),
       message: row.cell("message"),
       other_names: row.cell("other_names"),
+      is_checked: row.cell("checked").lower_ascii() == "yes",
     },
   })
 }
@@ -245,7 +247,10 @@ fn take_card(
 fn refuse(edit inbox: Inbox, entry: Entry, reason: Str) -> List<Notice> {
   refusal = set_aside(entry.number, reason)
   earlier = inbox.card_numbered(entry.number) else return [refusal]
-  if names.includes_surname(earlier.first_name, entry.form.surname) {
+
+  // A correction has to be checked again, and its check doesn't cover what was sent before.
+  is_checked = entry.form.is_checked and earlier.is_checked
+  if names.includes_surname(earlier.first_name, entry.form.surname, is_checked) {
     inbox.put_aside(entry.number)
     return [stop(refusal)]
   }

@@ -16,6 +16,7 @@ pub data Form {
   family: Text = "",
   message: Text = "",
   other_names: Text = "",
+  is_checked: Bool = false,  // A person has found no surname in the first name or the message.
 }
 
 // One birthday of one child, who is known by a fingerprint.
@@ -30,6 +31,7 @@ pub data Card {
   family: Text?,        // A fingerprint, which siblings share.
   message: Text,
   is_message_withheld: Bool,
+  is_checked: Bool = false,
 }
 
 pub Birthday is Json
@@ -71,10 +73,11 @@ pub fn Form.to_card(self, number: Int, today: Date) -> Card {
 
   birthday = @birthday(today)
   first_name = names.tidy(@first_name)
-  if names.includes_surname(first_name, @surname) { fail Flaw.surname_in_first_name }
+  if names.includes_surname(first_name, @surname, @is_checked) { fail Flaw.surname_in_first_name }
 
   message = names.tidy(@message)
-  is_withheld = names.may_reveal_surname(message, @surname, "{first_name} {@other_names}")
+  is_withheld =
+    names.may_reveal_surname(message, @surname, "{first_name} {@other_names}", @is_checked)
   Card {
     number,
     birthday,
@@ -84,6 +87,7 @@ pub fn Form.to_card(self, number: Int, today: Date) -> Card {
     family: @family_code(),
     message: if is_withheld { "" } else { message },
     is_message_withheld: is_withheld,
+    is_checked: @is_checked,
   }
 }
 
@@ -91,14 +95,15 @@ pub fn Form.to_card(self, number: Int, today: Date) -> Card {
 // surname, and a message is only withheld if it didn't.
 spec fn Form.is_screened_as(self, card: Card) -> Bool {
   card.first_name == names.tidy(@first_name)
-    and not names.includes_surname(card.first_name, @surname)
+    and card.is_checked == @is_checked
+    and not names.includes_surname(card.first_name, @surname, @is_checked)
     and card.is_message_withheld == @has_risky_message()
     and card.message == if card.is_message_withheld { "" } else { names.tidy(@message) }
 }
 
 fn Form.has_risky_message(self) -> Bool {
   first_names = "{names.tidy(@first_name)} {@other_names}"
-  names.may_reveal_surname(names.tidy(@message), @surname, first_names)
+  names.may_reveal_surname(names.tidy(@message), @surname, first_names, @is_checked)
 }
 
 fn nearest_birthday_year(born: Date, today: Date) -> time.Year? {
@@ -131,7 +136,7 @@ pub fn Card.without_message(self) -> Card {
 
 // Whether a part of the surname is in what the announcer would read from this card.
 pub spec fn Card.reveals(self, surname: Str) -> Bool {
-  names.is_named_in(@first_name, surname) or names.mentions(@message, surname)
+  names.is_named_in(@first_name, surname, @is_checked) or names.mentions(@message, surname)
 }
 
 pub fn Card.date(self) -> Date { birthday_in(@born, @birthday.year) }

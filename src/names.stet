@@ -61,10 +61,11 @@ pub fn is_name(text: Str) -> Bool {
     and text.chars.all(c => is_word_char(c) or c is ' ' | '-' | '.' | '\'' | '’')
 }
 
-pub fn includes_surname(first_name: Str, surname: Str) -> Bool {
-  claim if is_named_in(first_name, surname) { result }
+pub fn includes_surname(first_name: Str, surname: Str, is_checked: Bool = false) -> Bool {
+  claim if is_named_in(first_name, surname, is_checked) { result }
 
-  surname_parts(surname).any(part => spellings_in_first_name(first_name, part.size).has(part))
+  surname_parts(surname)
+    .any(part => spellings_in_first_name(first_name, part.size, is_checked).has(part))
 }
 
 pub fn has_surname(message: Str, surname: Str) -> Bool {
@@ -74,33 +75,45 @@ pub fn has_surname(message: Str, surname: Str) -> Bool {
   surname_parts(surname).any(part => spellings_in_message(spoken, part.size).has(part))
 }
 
-// Returns true if the message has this surname, or a word that could be someone else's.
-pub fn may_reveal_surname(message: Str, surname: Str, first_names: Str) -> Bool {
+// Returns true if the message has this surname, or a word that could be someone else's. A
+// capital is no sign of that once a person has checked the message.
+pub fn may_reveal_surname(
+  message: Str,
+  surname: Str,
+  first_names: Str,
+  is_checked: Bool = false,
+) -> Bool {
   claim if mentions(message, surname) { result }
 
-  known_names = word_keys(first_names)
   message.chars.any(c => c is '@' | '#' | '/' | '_')  // An address or a handle can hide a surname.
     or has_surname(message, surname)
     or word_keys(message).any(plain => titles.has(plain))
-    or words(message)
-      .filter(word => could_be_name(word))
-      .map(word => key(word))
-      .any(plain => not known_names.has(plain) and not everyday_words.has(plain))
+    or (not is_checked and has_unknown_name(message, first_names))
+}
+
+fn has_unknown_name(message: Str, first_names: Str) -> Bool {
+  known_names = word_keys(first_names)
+  words(message)
+    .filter(word => could_be_name(word))
+    .map(word => key(word))
+    .any(plain => not known_names.has(plain) and not everyday_words.has(plain))
 }
 
 // These say what the screen must never let through. It catches more than they do.
-pub spec fn is_named_in(first_name: Str, surname: Str) -> Bool {
-  any part in surname_parts(surname) { is_among(word_keys(first_name), part) }
+pub spec fn is_named_in(first_name: Str, surname: Str, is_checked: Bool) -> Bool {
+  any part in surname_parts(surname) { is_among(word_keys(first_name), part, is_checked) }
 }
 
 pub spec fn mentions(message: Str, surname: Str) -> Bool {
   not message.is_empty() and any part in surname_parts(surname) { says(word_keys(message), part) }
 }
 
-// Whether one of these names is the surname, or has it inside as EdJones does and Paula doesn't.
-pub spec fn is_among(given: [Text], part: Str) -> Bool {
+// Whether one of these names is the surname, or has it inside as EdJones does and Paula doesn't. A
+// name that a person has checked may have it inside.
+pub spec fn is_among(given: [Text], part: Str, is_checked: Bool) -> Bool {
   any word in given {
-    word == part or (part.char_count() > 3 and word.contains(part) and word != part + "a")
+    word == part
+      or (not is_checked and part.char_count() > 3 and word.contains(part) and word != part + "a")
   }
 }
 
@@ -121,19 +134,20 @@ pub fn surname_parts(surname: Str) -> List<Text> {
 
 // Returns the key of every surname of this many bytes that a first name could be giving away. A
 // short surname isn't looked for inside a name, or Olivia Li couldn't be greeted. Nor is one that
-// the name only adds an A to, for the sake of Paula Paul.
-pub fn spellings_in_first_name(first_name: Str, size: Int) -> List<Text> {
+// the name only adds an A to, for the sake of Paula Paul, or any if a person has checked the name.
+pub fn spellings_in_first_name(first_name: Str, size: Int, is_checked: Bool) -> List<Text> {
   claim every part: Text {
-    if part.size == size and is_among(word_keys(first_name), part) { result.has(part) }
+    if part.size == size and is_among(word_keys(first_name), part, is_checked) { result.has(part) }
   }
 
   runs = words(first_name).flat_map(word => split_at_capitals(word))
-  spelled_out(word_keys(first_name), size)
+  in_plain_sight = spelled_out(word_keys(first_name), size)
     + spelled_out(runs.map(run => key(run)), size)
     + pieces(key(first_name), size).filter(piece => is_caseless(piece))
-    + word_keys(first_name).flat_map(word => {
-      pieces(word, size).filter(piece => piece.char_count() > 3 and word != piece + "a")
-    })
+  if is_checked { return in_plain_sight }
+  in_plain_sight + word_keys(first_name).flat_map(word => {
+    pieces(word, size).filter(piece => piece.char_count() > 3 and word != piece + "a")
+  })
 }
 
 // The same for a message, given the keys of its words. Li isn't found in "little".

@@ -54,21 +54,26 @@ pub fn Surnames.readable(self, card: Card) -> Card? {
 // Only the family's surnames count here, since many first names are also some stranger's surname.
 pub fn Surnames.is_in_first_name(self, card: Card) -> Bool {
   claim every surname: Text {
-    if @knows(surname, card.family) and names.is_named_in(card.first_name, surname) { result }
+    if @knows(surname, card.family)
+        and names.is_named_in(card.first_name, surname, card.is_checked) {
+      result
+    }
   }
 
   known = @of_family(card.family) else return false
-  known.is_in_first_name(card.first_name)
+  known.is_in_first_name(card.first_name, card.is_checked)
 }
 
-// The family's surnames are looked for as strictly as the child's own, and others as whole words.
+// The family's surnames are looked for as strictly as the child's own, and others as whole words
+// unless a person has checked the card.
 fn Surnames.is_in_message(self, card: Card) -> Bool {
   claim every surname: Text {
     if @knows(surname, card.family) and names.mentions(card.message, surname) { result }
   }
 
   if card.message.is_empty() { return false }
-  if names.unexplained_words(card.message, card.first_name).any(word => @everyone.has(word)) {
+  if not card.is_checked
+      and names.unexplained_words(card.message, card.first_name).any(word => @everyone.has(word)) {
     return true
   }
 
@@ -92,12 +97,12 @@ fn Hashed.add(edit self, parts: [Text]) {
 
 fn Hashed.has(self, part: Str) -> Bool { @sizes.has(part.size) and @codes.has(names.hash(part)) }
 
-fn Hashed.is_in_first_name(self, first_name: Str) -> Bool {
+fn Hashed.is_in_first_name(self, first_name: Str, is_checked: Bool) -> Bool {
   claim every part: Text {
-    if @has(part) and names.is_among(names.word_keys(first_name), part) { result }
+    if @has(part) and names.is_among(names.word_keys(first_name), part, is_checked) { result }
   }
 
-  @sizes.any(size => @has_any(names.spellings_in_first_name(first_name, size)))
+  @sizes.any(size => @has_any(names.spellings_in_first_name(first_name, size, is_checked)))
 }
 
 fn Hashed.is_in_message(self, spoken: [Text]) -> Bool {
