@@ -164,3 +164,8 @@ test "a card that's still used is named each time a line says no, unless that li
     ]
   }
 }
+
+test "a phone number isn't read out" {
+  expect outcome("1,Mia,Jones,2022-01-07,yes,Love from Nanny on 07700 900123")
+    == (["1 has a message that may reveal a surname, so the message is left out"], 1)
+}
