@@ -1,6 +1,7 @@
 // Turns what a family wrote into a card that's safe to read from. A card has no surname.
 import json { Json }
 import time { Date }
+import unicode
 import ./names
 
 pub const near_days = 3
@@ -69,6 +70,11 @@ pub fn Form.to_card(self, number: Int, today: Date) -> Card {
   claim if succeeds { result.number == number and @is_screened_as(result) }
   claim if succeeds {
     not result.reveals(@surname) and result.family == @family_code()
+  }
+
+  // No message has enough digits for a phone number.
+  claim if succeeds {
+    result.message.char_list().count(c => unicode.is_digit(c)) <= 4
   }
 
   birthday = @birthday(today)

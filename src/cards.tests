@@ -54,6 +54,34 @@ test "a message may use the first names that were listed" {
   expect Form { ..form, other_names: "Jo" }.to_card(1, today()).message == form.message
 }
 
+table Digit  | text: Str {
+  plain      | "7"
+  wide       | "７"
+  raised     | "²"
+  keycap     | "7\u{fe0f}\u{20e3}"
+  arabic     | "٧"
+  devanagari | "७"
+}
+
+table Gap | text: Str {
+  nothing | ""
+  space   | " "
+  dash    | "-"
+  word    | " and then "
+}
+
+type Digits = List<(Digit, Gap)> where it.size <= 8
+
+test "a message is read just if it has up to four digits, however they're written" (
+  digits: Digits,
+  is_checked: Bool,
+) {
+  message = "love from " + digits.map(((digit, gap)) => "{digit.text}{gap.text}").join("")
+  made = Form { ..mia(), message, is_checked }.to_card(1, today())
+  expect made.is_message_withheld == (digits.size > 4)
+  expect made.message.is_empty() == made.is_message_withheld
+}
+
 test "a birthday is near for three days on each side" {
   near = date("2027-01-01").through(date("2027-01-14")).filter(day => card(1, "Mia").is_near(day))
   expect near == date("2027-01-04").through(date("2027-01-10"))
