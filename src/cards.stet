@@ -5,6 +5,7 @@ import unicode
 import ./names
 
 pub const near_days = 3
+const max_message_digits = 4
 
 // The keys of what people write when there's no family reference.
 const no_family: List<Text> = ["", "na", "none", "nil", "no", "unknown", "0"]
@@ -82,8 +83,12 @@ pub fn Form.to_card(self, number: Int, today: Date) -> Card {
   if names.includes_surname(first_name, @surname, @is_checked) { fail Flaw.surname_in_first_name }
 
   message = names.tidy(@message)
-  is_withheld =
-    names.may_reveal_surname(message, @surname, "{first_name} {@other_names}", @is_checked)
+  is_withheld = names.may_reveal_surname(
+    message,
+    @surname,
+    "{first_name} {@other_names}",
+    @is_checked,
+  ) or could_have_phone_number(message)
   Card {
     number,
     birthday,
@@ -110,6 +115,11 @@ spec fn Form.is_screened_as(self, card: Card) -> Bool {
 fn Form.has_risky_message(self) -> Bool {
   first_names = "{names.tidy(@first_name)} {@other_names}"
   names.may_reveal_surname(names.tidy(@message), @surname, first_names, @is_checked)
+    or could_have_phone_number(names.tidy(@message))
+}
+
+fn could_have_phone_number(message: Str) -> Bool {
+  message.char_list().count(c => unicode.is_digit(c)) > max_message_digits
 }
 
 fn nearest_birthday_year(born: Date, today: Date) -> time.Year? {

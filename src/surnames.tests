@@ -265,3 +265,8 @@ test "an older desk's card is only compared by its surname once it's sent again"
   expect after_runs([again, thomas], unmended_desk).notices == [warning]
   expect after_runs(["7,Tom,Lee,2020-01-07,,yes,,"], unmended_desk).notices == [warning]
 }
+
+test "an older desk's phone number is left out when its card is sent again" {
+  again = "4,Tom,Baker,2020-01-07,,yes,ring 07700 900123,"
+  expect after_runs([again], unmended_desk).spoken.ends_with("to Tom, who is 7 today!")
+}
