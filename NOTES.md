@@ -13,6 +13,7 @@ None.
 7. Among waiting children, those who missed out last year get first choice of places.
 8. A line that stops a filed card never leaves that child in use without saying so.
 9. Checked or not, no surname given for the child or their family is read as a word of a first name or message.
+10. A booked message is left out for time only if it wouldn't fit.
 
 ## Other rules
 ### Cards
@@ -55,7 +56,7 @@ None.
 - Speech is 150 words a minute, rounded up, plus a second for each greeting. A word counts once for every eight letters or part of that, and each digit counts as a word.
 - A script is read in the order of those three groups, and then by number, so its numbers may be out of order.
 - A script's last greeting is always the optional one, even if it's the only one. It counts toward the break's length.
-- If a script no longer fits, messages are left out before any greeting is. Those read first keep theirs, if they fit.
+- If a script no longer fits, messages are left out before any greeting is. Those read first keep theirs, if they fit. A joined greeting's messages are read or left out together.
 - A greeting is cut if it loses its permission, or no longer fits even without messages. It gets no other break until this one is logged, since an old page may be read.
 - The children cut from a canceled or shortened break wait until it has started and is logged. So they miss out if it's their last near day, even though earlier breaks are empty. Only `status` says who was cut.
 - If a break's log never comes, its greetings get no other place, and don't count as aired.

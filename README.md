@@ -65,6 +65,7 @@ They're UTF-8 CSV with a header row. Other columns are ignored.
 - Each is read from usable cards, for birthdays within three days of the break.
 - They're in order of the priority that they were booked with.
 - A booked greeting that may still be read is only cut if it wouldn't fit beside the others, even with every message left out.
+- A booked greeting's messages are read unless they wouldn't fit beside the greetings before it and, without their messages, those after it.
 
 **Proved,** of the cards after any file has been taken in:
 - A card is usable only if its last line said `yes`, or it has no line in the file and was usable before. A withdrawal is never undone. A file with a mistake changes no card.
@@ -78,7 +79,7 @@ They're UTF-8 CSV with a header row. Other columns are ignored.
 - Splitting text into words, and ignoring case and accents. So is the rest of the surname screen: plurals of short surnames, surnames that are split up, EdLi, other families' surnames, the surname on a refused correction, and guessing at unknown ones.
 - Telling that two cards are for one child or one family, which birthday a withdrawal covers, warning that it matches no card, and working out a birthday's date.
 - The time estimate, the wording of a greeting, and a page's heading, timings, optional mark and line breaks.
-- That a good card is accepted and finds a place, that a message is read when there's room, joining siblings, and giving first choice to children who missed out.
+- That a good card is accepted and finds a place, that it's booked with its message when there's room, joining siblings, and giving first choice to children who missed out.
 
 A generated test checks the first seven rules in NOTES.md over three years, with two breaks a day, late logs and an announcer with an old page. The tests also cover crashes, two runs at once, and 100,000 cards, which take two or three seconds a run.
 

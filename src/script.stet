@@ -37,6 +37,11 @@ pub fn lines(desk: Desk, start: Start) -> List<Line> {
     }
   }
 
+  // A booked message is only left out if it wouldn't fit.
+  claim every at in 0..result.size {
+    has_messages_if_room(desk.schedule.breaks[start], start, result, at)
+  }
+
   // Every child gets their time before any message does, since a card can be changed at any point.
   with_messages(desk.schedule.breaks[start], start, plain_lines(desk, start))
 }
@@ -122,6 +127,13 @@ fn with_messages(booked: Break, start: Start, plain: [Line]) -> List<Line> {
   claim result.sum(line => plain_seconds(line.cards, start))
     == plain.sum(line => plain_seconds(line.cards, start))
 
+  // A line is as it was booked, unless that would overrun the break when its turn comes.
+  claim every at, line in result {
+    whole = wording.greeting(line.cards, start.date, booked.greetings[line.number - 1].has_messages)
+    others = result[..at].sum(each => each.seconds) + plain[at + 1..].sum(each => each.seconds)
+    line.text == whole or others + wording.speaking_seconds(whole) > booked.seconds
+  }
+
   var script = List<Line>(), room = booked.seconds - seconds_of(plain)
   for at, line in plain {
     invariant script.size == at
@@ -140,6 +152,20 @@ fn with_messages(booked: Break, start: Start, plain: [Line]) -> List<Line> {
   }
 
   script
+}
+
+// The line at this position is worded as it was booked, or else the break couldn't hold that after
+// the lines before it, even if those after it had no messages.
+spec fn has_messages_if_room(booked: Break, start: Start, script: [Line], at: Int) -> Bool {
+  line = script.get(at) else return false
+  greeting = booked.greetings.get(line.number - 1) else return false
+  if line.cards.is_empty() { return false }
+  whole = wording.greeting(line.cards, start.date, greeting.has_messages)
+  line.text == whole
+    or script[..at].sum(earlier => earlier.seconds)
+        + wording.speaking_seconds(whole)
+        + script[at + 1..].sum(later => plain_seconds(later.cards, start))
+      > booked.seconds
 }
 
 // How long these children's greeting takes without its messages.

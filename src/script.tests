@@ -40,6 +40,18 @@ test "a shortened break loses messages first, then greetings, and the rest keep 
   expect page(ada_then_twins(4), at(7)).ends_with("script 0:00\n\nNo greetings for this break.\n")
 }
 
+test "a message that doesn't fit doesn't keep out a shorter one after it" {
+  var desk = ada_then_twins(11)
+  desk.inbox.remove(2)
+  sam = card(4, "Sam", message: "Love from Mum")
+  _ = desk.inbox.add(sam)
+  desk.schedule.book(at(7), Greeting { birthdays: [sam.birthday], has_messages: true })
+  expect lines(desk, at(7)).map(line => line.text) == [
+    "Happy birthday to Ada, who is 5 today!",
+    "Happy birthday to Sam, who is 5 today! Love from Mum.",
+  ]
+}
+
 test "a greeting that's too long doesn't keep out a shorter one after it" {
   var desk = ada_then_twins(5)
   desk.inbox.remove(1)
