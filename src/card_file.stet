@@ -86,7 +86,7 @@ spec fn honors_withdrawals(before: Inbox, entries: [Entry], today: Date, after: 
 }
 
 // A card that's new or changed comes from a line of this file, and doesn't reveal that line's
-// surname.
+// surname or a phone number.
 spec fn hides_own_surnames(before: Inbox, entries: [Entry], after: Inbox) -> Bool {
   every card: Card {
     if after.allows(card) and not before.allows_version_of(card) {
@@ -100,6 +100,7 @@ spec fn is_safe_card_of(entry: Entry, card: Card) -> Bool {
     and card.family == entry.form.family_code()
     and card.is_checked == entry.form.is_checked
     and not card.reveals(entry.form.surname)
+    and card.has_few_digits()
 }
 
 spec fn learns_surnames(before: Surnames, entries: [Entry], after: Surnames) -> Bool {
@@ -215,7 +216,6 @@ fn take_card(
     return refuse(edit inbox, entry, reason)
   }
 
-  var remarks = List<Notice>()
   is_new = inbox.is_new(number)
   receipt = inbox.add(card)
   if inbox.card_numbered(number) is some(filed) {
@@ -224,27 +224,35 @@ fn take_card(
   }
 
   match receipt {
-    :added => if is_new and lookalikes.find(inbox, number) is some(other) {
-      remarks.push(lookalike(number, other))
-    }
-    :corrected => {}
-    :repeats(other) => remarks.push(repeat(number, other))
-    :unchanged => return []
-    :withdrawn => return [withdrawal(number)]
-    :number_taken => return refuse(edit inbox, entry, "its number belongs to another child's card")
+    :added if is_new => query(number, lookalikes.find(inbox, number)) + remarks(card, today)
+    :added | :corrected => remarks(card, today)
+    :repeats(other) => [repeat(number, other)] + remarks(card, today)
+    :unchanged => []
+    :withdrawn => [withdrawal(number)]
+    :number_taken => refuse(edit inbox, entry, "its number belongs to another child's card")
   }
+}
 
+// Says what won't be read of a card that has just been filed.
+fn remarks(card: Card, today: Date) -> List<Notice> {
   if card.is_too_late(today) {
-    remarks.push(Notice { card: number, text: "came too late for the birthday on {card.date()}" })
+    [Notice { card: card.number, text: "came too late for the birthday on {card.date()}" }]
   } else if card.is_message_withheld {
-    remarks.push(Notice { card: number, text: message_left_out })
+    [Notice { card: card.number, text: message_left_out }]
+  } else {
+    []
   }
-
-  remarks
 }
 
 // The card's earlier version stays in use, as far as it doesn't have this line's surname.
 fn refuse(edit inbox: Inbox, entry: Entry, reason: Str) -> List<Notice> {
+  claim every card: Card {
+    if inbox.allows(card) {
+      (old inbox).allows(card)
+        or (card.number == entry.number and (old inbox).allows_version_of(card))
+    }
+  }
+
   refusal = set_aside(entry.number, reason)
   earlier = inbox.card_numbered(entry.number) else return [refusal]
 
@@ -308,8 +316,9 @@ fn not_permitted(number: Int, permission: Str) -> Notice {
   Notice { card: number, text, needs_fixing: true }
 }
 
-fn lookalike(number: Int, other: Int) -> Notice {
-  Notice { card: number, text: "may be for the same child as card {other}", needs_fixing: true }
+fn query(number: Int, lookalike: Int?) -> List<Notice> {
+  other = lookalike else return []
+  [Notice { card: number, text: "may be for the same child as card {other}", needs_fixing: true }]
 }
 
 fn repeat(number: Int, other: Int) -> Notice {

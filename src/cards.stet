@@ -73,10 +73,7 @@ pub fn Form.to_card(self, number: Int, today: Date) -> Card {
     not result.reveals(@surname) and result.family == @family_code()
   }
 
-  // No message has enough digits for a phone number.
-  claim if succeeds {
-    result.message.char_list().count(c => unicode.is_digit(c)) <= 4
-  }
+  claim if succeeds { result.has_few_digits() }
 
   birthday = @birthday(today)
   first_name = names.tidy(@first_name)
@@ -153,6 +150,11 @@ pub fn Card.without_message(self) -> Card {
 // Whether a part of the surname is in what the announcer would read from this card.
 pub spec fn Card.reveals(self, surname: Str) -> Bool {
   names.is_named_in(@first_name, surname, @is_checked) or names.mentions(@message, surname)
+}
+
+// Whether the message has too few digits for a phone number.
+pub spec fn Card.has_few_digits(self) -> Bool {
+  @message.char_list().count(c => unicode.is_digit(c)) <= 4
 }
 
 pub fn Card.date(self) -> Date { birthday_in(@born, @birthday.year) }

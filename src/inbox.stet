@@ -131,6 +131,13 @@ pub spec fn Inbox.hides_family_surnames(self) -> Bool {
 
 // Files a card that has permission. It replaces an earlier version with the same number.
 pub fn Inbox.add(edit self, take card: Card) -> Receipt {
+  claim every other: Card {
+    if @allows(other) {
+      (old self).allows(other)
+        or (result != :number_taken and other == Card { ..old card, birthday: other.birthday })
+    }
+  }
+
   if @birthdays.get(card.number) is some(known) {
     if known.child != card.birthday.child or known.year <= card.born.year { return :number_taken }
 
