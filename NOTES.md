@@ -1,7 +1,8 @@
 # Notes
 
 ## Open questions
-None.
+- **Does rule 9 cover a surname that was only given on an earlier line for the child?** A card is screened for its own line's surname, its own family reference's, and that of a refused correction as it comes in. So if the card is sent again after that correction, or has no reference while a stopped repeat had one, the other surname counts as a stranger's, and a checked message may have it. Remembering it for good would let one mistyped line cost a child their greeting.
+- **Is a card reported as stopped again, if it already was?** Yes, whenever a line without a `yes` has its number and the child has a card in use. The first report may have been lost, or the other card may have come since.
 
 ## Rules that must always hold
 1. No child is greeted twice for one birthday.
@@ -25,7 +26,7 @@ None.
 - A card's number stays with its child. To mend a name or a birthday, stop that card with `no` and use a new number. The desk takes that for another child, so check first that the old card hasn't aired.
 - A correction that's set aside leaves the earlier version in use, unless that one's first name includes the line's surname. Its message is left out if that does. The earlier version keeps its own check, but its first name is only judged as checked if the correction is checked too.
 - Only `withdrawn` stops the child's other cards. A `no` doesn't, and nor does a word such as "revoked".
-- A stopped card is reported with the child's card for the same birthday, or else for one that can still be greeted. That goes for a filed card that's set aside too, and is said again whenever a line without a `yes` has its number.
+- A stopped card is reported with the child's card for the same birthday, or else for one that can still be greeted. That goes for a filed card that's set aside too.
 - A `withdrawn` line covers the birthday filed under its number, and the nearest birthday of the child that it names. If neither has a card with permission, the run says so, and exits with 1 the first time.
 - A withdrawal only lasts into the next year if its line is sent again once the next birthday is the nearest. It then stops that year's cards too, for good.
 - A card that has never had permission isn't kept, so `status` doesn't list it. A hash of its surname is, and is only used to keep that surname off the air.

@@ -70,6 +70,8 @@ They're UTF-8 CSV with a header row. Other columns are ignored.
 **Proved,** of the cards after any file has been taken in:
 - A card is usable only if its last line said `yes`, or it has no line in the file and was usable before. A withdrawal is never undone. A file with a mistake changes no card.
 - A usable card doesn't have the surname that it came with, or any that the desk has kept for its family, as a word of its first name or message. A surname of four letters or more isn't inside one of those words either, apart from a first name on a checked line, or one that only adds an A, such as Paula Paul. Each part of a double surname counts too, if a space or a hyphen parts them and it isn't a single letter.
+- A card that the file adds or corrects has no more than four digits in its message, and only counts as checked if a line for it does.
+- If a card's last line isn't a `yes`, and another card for that birthday is still usable, there's a notice that names a usable card of that child.
 - If any usable card for a birthday has a family reference, the one that's read has one.
 
 **Proved,** of what the announcer gets: a page is a heading and then each chosen greeting, once, in order and under its own number. Only such a page is written, under its break's name, and only after the desk has been saved.
@@ -78,6 +80,8 @@ They're UTF-8 CSV with a header row. Other columns are ignored.
 - Reading the files into lines, saving and loading the desk, removing pages that are out of date, and saying which to reprint.
 - Splitting text into words, and ignoring case and accents. So is the rest of the surname screen: plurals of short surnames, surnames that are split up, EdLi, other families' surnames, the surname on a refused correction, and guessing at unknown ones.
 - Telling that two cards are for one child or one family, which birthday a withdrawal covers, warning that it matches no card, and working out a birthday's date.
+- Which words mean no family, asking about cards that look alike, and what a checked line lets through.
+- Naming the card that's still used when one is set aside or is for another year, and printing the notices with the right exit code.
 - The time estimate, the wording of a greeting, and a page's heading, timings, optional mark and line breaks.
 - That a good card is accepted and finds a place, that it's booked with its message when there's room, joining siblings, and giving first choice to children who missed out.
 
