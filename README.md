@@ -50,10 +50,10 @@ They're UTF-8 CSV with a header row. Other columns are ignored.
 | | `aired` | The numbers of the greetings that were read, such as `1 2`, or `none`. |
 
 ## What a run looks for
-- **A stopped card whose child has another in use.** The run names the other card, without changing the exit code. Send `withdrawn` to stop them all. It only knows the child by the card's number, so a `no` under a new number stops nothing, and Tom's card isn't named when Thomas's is stopped.
+- **A stopped card whose child has another in use.** The run names the other card, without changing the exit code. Send `withdrawn` under that card's number to stop every card for its birthday. It only knows the child by the card's number, so a `no` under a new number stops nothing, and Tom's card isn't named when Thomas's is stopped.
 - **No family.** N/A, none, nil, no, unknown and 0 count as blank, whatever their case and punctuation. Any other word, such as "tbc" or "not known", makes siblings of all who share it. Cards that were filed under N/A before this rule have to be sent again, and one that was set aside as its family's second card needs a new number. A greeting that's already joined stays joined.
-- **Two cards that may be for one child.** A new card that isn't a repeat is compared with those that have permission for the same year's birthday, aired or not. If one outside its family has the same date of birth, and the same first name or surname, the run names the lowest such number and exits with 1. Both stay in use, so stop one with `no` if they're one child. It asks only once, even if that run's report is lost, and never about a correction. It misses a card whose date of birth differs, or whose names both do, and Tom and Thomas with one family reference are taken for twins. A card that was filed before this rule is only matched by its surname once it's sent again, and two such cards are never compared.
-- **Surnames on a checked line.** The first name may have the child's or family's surname inside it, so Edward Ward is greeted, but not as a word or from a capital, as in "Ed Ward" and "EdWard". The message may have capitalized words and strangers' surnames, in later runs too. It's still left out for a title, a handle, or the child's or family's surname, even inside a word, so Edward Ward's can't say "Edward". The desk takes the checker's word for the rest: "Edjones" and another family's "Granny Patel" are read.
+- **Two cards that may be for one child.** A new card that isn't a repeat is compared with those that have permission for the same year's birthday, aired or not. If one outside its family has the same date of birth, and the same first name or surname, the run names the lowest such number and exits with 1. Both stay in use, so if they're one child, stop one that hasn't aired with `no`. It asks only once, even if that run's report is lost, and never about a correction. It misses a card whose date of birth differs, or whose names both do, and Tom and Thomas with one family reference are taken for twins. A card that was filed before this rule is only matched by its surname once it's sent again, and two such cards are never compared.
+- **Surnames on a checked line.** The first name may have the child's or family's surname inside it, so Edward Ward is greeted, but not as a word or from a capital, as in "Ed Ward" and "EdWard". The message may have capitalized words and strangers' surnames, in later runs too. It's still left out for a title, a handle, or the child's or family's surname, even inside a word, so Edward Ward's can't say "Edward". The desk takes the checker's word for the rest: a Jones typed as "Edjones" and another family's "Granny Patel" are read.
 - **Phone numbers.** A message with more than four digits in all is left out, checked or not, with the same notice as for a surname. So "5 today, 7/1/27" is read, but "5 today, 7/1/2027" isn't. A number that's spelled in words gets through, and each sibling's message is counted apart. A card that was filed before this rule keeps its digits until it's sent again.
 
 ## How sure it is
@@ -70,8 +70,8 @@ They're UTF-8 CSV with a header row. Other columns are ignored.
 **Proved,** of the cards after any file has been taken in:
 - A card is usable only if its last line said `yes`, or it has no line in the file and was usable before. A withdrawal is never undone. A file with a mistake changes no card.
 - A usable card doesn't have the surname that it came with, or any that the desk has kept for its family, as a word of its first name or message. A surname of four letters or more isn't inside one of those words either, apart from a first name on a checked line, or one that only adds an A, such as Paula Paul. Each part of a double surname counts too, if a space or a hyphen parts them and it isn't a single letter.
-- A card that the file adds or corrects has no more than four digits in its message, and only counts as checked if a line for it does.
-- If a card's last line isn't a `yes`, and another card for that birthday is still usable, there's a notice that names a usable card of that child.
+- A card that the file adds or corrects has no more than four digits in its message, and only counts as checked if a line for it says so.
+- If a card's last line in the file isn't a `yes`, and another card for that birthday is still usable, there's a notice that names a usable card of that child.
 - If any usable card for a birthday has a family reference, the one that's read has one.
 
 **Proved,** of what the announcer gets: a page is a heading and then each chosen greeting, once, in order and under its own number. Only such a page is written, under its break's name, and only after the desk has been saved.
