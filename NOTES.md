@@ -1,8 +1,7 @@
 # Notes
 
 ## Open questions
-- **Does rule 9 cover a surname that was only given on an earlier line for the child?** A card is screened for its own line's surname, its own family reference's, and that of a refused correction as it comes in. So if the card is sent again after that correction, or has no reference while a stopped repeat had one, the other surname counts as a stranger's, and a checked message may have it. Remembering it for good would let one mistyped line cost a child their greeting.
-- **Is a card reported as stopped again, if it already was?** Yes, whenever a line without a `yes` has its number and the child has a card in use. The first report may have been lost, or the other card may have come since.
+None.
 
 ## Rules that must always hold
 1. No child is greeted twice for one birthday.
@@ -13,7 +12,7 @@
 6. A dropped card goes back in the queue, and is only ever read while the birthday is near.
 7. Among waiting children, those who missed out last year get first choice of places.
 8. A line that stops a filed card never leaves that child in use without saying so.
-9. Checked or not, no surname given for the child or their family is read as a word of a first name or message.
+9. Checked or not, no surname given for the child or their family is read as a word of a first name or message. That's the surname on the card's own line, any given with its own family reference, and that of a refused correction as it comes in.
 10. A booked message is left out for time only if it wouldn't fit.
 
 ## Other rules
@@ -27,6 +26,7 @@
 - A correction that's set aside leaves the earlier version in use, unless that one's first name includes the line's surname. Its message is left out if that does. The earlier version keeps its own check, but its first name is only judged as checked if the correction is checked too.
 - Only `withdrawn` stops the child's other cards. A `no` doesn't, and nor does a word such as "revoked".
 - A stopped card is reported with the child's card for the same birthday, or else for one that can still be greeted. That goes for a filed card that's set aside too.
+- A card is reported as stopped whenever a line without a `yes` has its number and the child has a card in use, even if it was reported before.
 - A `withdrawn` line covers the birthday filed under its number, and the nearest birthday of the child that it names. If neither has a card with permission, the run says so, and exits with 1 the first time.
 - A withdrawal only lasts into the next year if its line is sent again once the next birthday is the nearest. It then stops that year's cards too, for good.
 - A card that has never had permission isn't kept, so `status` doesn't list it. A hash of its surname is, and is only used to keep that surname off the air.
@@ -36,6 +36,7 @@
 ### Surnames
 - A card whose first name includes the surname is set aside, even if that's the child's real name. A surname of up to three letters, or any on a checked line, has to be a word of its own or start at a capital, as in EdLi, so Olivia Li is greeted. So is Paula Paul, whose name only adds an A.
 - A card is screened for every surname that any line has given with its family reference, as it is for the child's own. That applies to cards that are already filed or scripted too. To greet a child whose first name is a sibling's surname, or after a first name was typed as a surname, send the card with a new family reference.
+- A surname that was only given on an earlier line for the child counts as a stranger's, so a checked message may have it. That happens if the card is sent again after a refused correction, or has no family reference while a stopped repeat had one.
 - In a message, the child's and family's surnames are found in any case, as plurals, split up, or inside another word if they have more than three letters. Any other that the desk has been told is found as a whole word or a plural, so one viewer called Star costs every unchecked card "our little star".
 - Other surnames can only be guessed, so a message isn't read if it has a title such as Mrs, an address or handle, or a capitalized word that's neither a listed first name nor an everyday word. A word in a script without capitals counts as capitalized. On a checked line, such words are all let through.
 - A message that passes the screen is read without waiting for a person to pass it. So a surname from outside the family gets through if it's an everyday word such as Love, if it was typed in as a first name, or if it's in lower case and is unknown, split up or inside another word, as in "love from granny patel". So does the child's own, if it has up to three letters and is run into a word without a capital. A street in lower case is read too.
