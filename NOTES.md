@@ -1,7 +1,8 @@
 # Notes
 
 ## Open questions
-None.
+- **Is a canceled or empty draft reported when it starts?** Yes. The ticket makes no exception, so a break of 0 seconds that was never issued also "started before it was issued".
+- **Where is a greeting read, if a child who missed out or was dropped is joined early to it?** With that child's group, so they aren't the first to be cut. But its place is chosen in the sibling's turn, since the child's own early days aren't tried.
 
 ## Rules that must always hold
 1. No child is greeted twice for one birthday.
@@ -10,10 +11,13 @@ None.
 4. A card without recorded parental permission is never used.
 5. Surnames never appear.
 6. A dropped card goes back in the queue, and is only ever read while the birthday is near.
-7. Among waiting children, those who missed out last year get first choice of places.
+7. Among waiting children, those who missed out last year get first choice of places, on the days that are tried for them.
 8. A line that stops a filed card never leaves that child in use without saying so.
 9. Checked or not, no surname given for the child or their family is read as a word of a first name or message. That's the surname on the card's own line, any given with its own family reference, and that of a refused correction as it comes in.
 10. A booked message is left out for time only if it wouldn't fit.
+11. What a run issues never depends on what earlier runs drafted.
+12. A draft never reaches the announcer, and never holds a child.
+13. Planning again never takes a child out of an issued script.
 
 ## Other rules
 ### Cards
@@ -48,11 +52,23 @@ None.
 - A birthday is near for three days before it and three days after.
 - Children who missed out last year choose first, then dropped cards, and then the rest. Missing out means having had a card with permission that never aired, even one that came too late.
 - In each of those groups, the birthday itself is tried first, then the three days after, then the three before. Ties go to the lower card number, and a card takes the day's first break with room.
-- A greeting that has a place is never displaced by another child's new card, or by a message. Later runs add to a script until its break starts.
+- The three days before are only tried once some break is listed for the birthday or later, even one of 0 seconds. That goes for children who missed out too. A child may still be joined early to a sibling's greeting.
+- A greeting that has an issued place is never displaced by another child's new card, or by a message. Later runs add to a script until its break starts.
 - Waiting siblings share a greeting if both birthdays are near the break. They wait for room together, unless none of the day's breaks could hold them even if it were empty. A child who missed out last year doesn't wait: if no near day has room for them together, that child takes a gap alone.
-- Siblings aren't joined if one already has a place, so twins whose cards come in different runs are greeted apart.
+- Siblings are joined however far apart their cards came, unless one already has an issued place.
 - A sibling shares the first choice of a child who missed out, when they're greeted together. So their longer greeting can take the last room from another child who missed out.
 - Messages are left out if no break that day has room for them.
+
+### Issuing and drafts
+- Each run issues every break that hasn't started, and starts at or before the last `--issue-until` time that the desk was given, even if that's earlier than the one before. A desk that has never been given one issues them all, and every break in an older desk counts as issued.
+- An issued break stays issued. Any other that's still to start is a draft, and has no script file.
+- Each run empties the drafts, and then plans drafts and issued breaks together. So a child whose best place is a draft isn't put in an issued break instead, and canceling or shortening a draft frees its children at once.
+- Losing a draft place doesn't make a card dropped, and a dropped card keeps its priority through any number of drafts.
+- A script's numbers start at 1, whatever was drafted.
+- The first run at or after a draft's start says that it started before it was issued. That isn't repeated, even if the run's report is lost. These lines come in time order, after any that are "too late for a script", and don't affect the exit code.
+- The children of a draft that has started are planned again, and it needs no log. A log of `none` is accepted, and any number is a mistake.
+- `status` shows the last run's plan, with a draft place as "planned for" its break. A child whose draft has started has no place.
+- Cards with draft places aren't counted as waiting. If there are any, `run` and `status` give their count and earliest place just before the last line.
 
 ### Scripts and the log
 - Speech is 150 words a minute, rounded up, plus a second for each greeting. A word counts once for every eight letters or part of that, and each digit counts as a word.
@@ -60,7 +76,7 @@ None.
 - A script's last greeting is always the optional one, even if it's the only one. It counts toward the break's length.
 - If a script no longer fits, messages are left out before any greeting is. Those read first keep theirs, if they fit. A joined greeting's messages are read or left out together.
 - A greeting is cut if it loses its permission, or no longer fits even without messages. It gets no other break until this one is logged, since an old page may be read.
-- The children cut from a canceled or shortened break wait until it has started and is logged. So they miss out if it's their last near day, even though earlier breaks are empty. Only `status` says who was cut.
+- The children cut from an issued break that's canceled or shortened wait until it has started and is logged. So they miss out if it's their last near day, even though earlier breaks are empty. Only `status` says who was cut.
 - If a break's log never comes, its greetings get no other place, and don't count as aired.
 - A greeting whose permission comes back returns to its script, even if that cuts one that took its time meanwhile. A corrected age can also make a greeting longer, and so cut another.
 - If a joined greeting loses a child, the others stay in that script under a new number.
