@@ -82,6 +82,11 @@ test "a message is read just if it has up to four digits, however they're writte
   expect made.message.is_empty() == made.is_message_withheld
 }
 
+test "a date is read if it has no slash, and no more than four digits with the age" {
+  expect not card(1, "Mia", message: "5 today, 7.1").is_message_withheld
+  expect card(1, "Mia", message: "5 today, {each("7.1.27", "7/1/27", "7/1")}").is_message_withheld
+}
+
 test "a birthday is near for three days on each side" {
   near = date("2027-01-01").through(date("2027-01-14")).filter(day => card(1, "Mia").is_near(day))
   expect near == date("2027-01-04").through(date("2027-01-10"))
