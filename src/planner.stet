@@ -37,9 +37,11 @@ pub fn fill_breaks(edit desk: Desk, now: Start) {
 fn place_waiting(edit desk: Desk, edit openings: Map<Date, List<Opening>>, today: Date) -> Bool {
   waiting = desk.waiting(today)
   families = families_of(waiting)
+  last_listed = desk.schedule.breaks.keys().max()?.date else return false
+  due = waiting.filter(card => has_turn(card, last_listed))
   var has_placed = false
   for round in Round.all {
-    queue = waiting.filter(card => priority_of(desk, card) == round.priority)
+    queue = due.filter(card => priority_of(desk, card) == round.priority)
     for days_late in preferred_days {
       for card in queue {
         if not desk.schedule.is_free(card.birthday) { continue }
@@ -48,12 +50,29 @@ fn place_waiting(edit desk: Desk, edit openings: Map<Date, List<Opening>>, today
         siblings = free_on(desk, families.get(card.family) else [], day)
         is_joined = round.joins_siblings and can_join(siblings, that_day, day)
         party = if is_joined { siblings } else { [card] }
-        if place(edit desk, edit that_day, party, day, round.priority) { has_placed = true }
+        priority = party_priority(desk, party, round, last_listed)
+        if place(edit desk, edit that_day, party, day, priority) { has_placed = true }
       }
     }
   }
 
   has_placed
+}
+
+// Until a break is listed for the birthday or later, a child could only be greeted early. So they
+// wait, unless they're joined to a sibling's greeting.
+fn has_turn(card: Card, last_listed: Date) -> Bool { card.date() <= last_listed }
+
+// A sibling who's joined early has had no turn, but is still read as soon as their priority says.
+fn party_priority(desk: Desk, party: [Card], round: Round, last_listed: Date) -> Priority {
+  var best = round.priority
+  for card in party {
+    if has_turn(card, last_listed) { continue }
+    priority = priority_of(desk, card)
+    if Int(priority) < Int(best) { best = priority }
+  }
+
+  best
 }
 
 fn families_of(waiting: [Card]) -> Map<Text?, List<Card>> {

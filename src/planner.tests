@@ -26,13 +26,13 @@ test "cards fill the day's breaks in order, until they're full" {
 
 test "a card is placed only within three days of the birthday" {
   day = each(2..14)
-  expect lineup(planned([card(1, "Mia")], [(at(day), 60)]), at(day))
+  expect lineup(planned([card(1, "Mia")], [(at(day), 60), (at(20), 0)]), at(day))
     == if 4 <= day <= 10 { "Mia" } else { "" }
 }
 
 test "the birthday itself comes first, and then a child whose birthday has passed" {
   cards = [card(1, "Mia", "2022-01-08"), card(2, "Leo", "2022-01-04"), card(3, "Ada")]
-  expect lineup(planned(cards, [(at(7), 2 * one_greeting + 1)]), at(7)) == "Ada Leo"
+  expect lineup(planned(cards, [(at(7), 2 * one_greeting + 1), (at(8), 0)]), at(7)) == "Ada Leo"
   expect lineup(planned(cards, [(at(7), 60), (at(8), 60)]), at(8)) == "Mia"
 }
 
@@ -90,6 +90,7 @@ test "a child who missed out last year comes first" {
   // Leo has everything else on his side: a lower number, a dropped card and the day itself.
   _ = desk.inbox.add(card(2, "Leo"))
   desk.schedule.set_break(at(6), one_greeting)
+  desk.schedule.set_break(at(7), 0)
   fill_breaks(edit desk, at(1))
   expect desk.schedule.record_log(at(6), []).size == 1
   _ = desk.inbox.add(mia)
@@ -192,4 +193,28 @@ test "a longer message costs neither its own child nor another their place" {
   _ = desk.inbox.add(card(each(1, 5), "Mia", message: message))
   fill_breaks(edit desk, at(1))
   expect lineup(desk, at(7)) == "Mia Leo"
+}
+
+// Returns Mia's card for the 7th, after one for last year that never aired.
+fn mia_who_missed_out() -> List<Card> {
+  mia = card(8, "Mia", family: "F1")
+  [Card { ..mia, number: 1, birthday: Birthday { ..mia.birthday, year: 2026 } }, mia]
+}
+
+test "early days are only tried once a break is listed for the birthday or later" {
+  cards: List<Card> = each([card(8, "Mia")], mia_who_missed_out())
+  early = at(each(4, 5, 6))
+  expect lineup(planned(cards, [(early, 60), (at(6, "23:59"), 60)]), early) == ""
+  expect lineup(planned(cards, [(at(each(7, 8, 31), "00:00"), 0), (early, 60)]), early) == "Mia"
+}
+
+test "a child may be joined early to a sibling's greeting" {
+  desk = planned(mia_and_brother("2020-01-10"), [(at(6), 60), (at(7), 60)])
+  expect lineup(desk, at(6)) == "" and lineup(desk, at(7)) == "Mia+Leo Ada"
+  expect lineup(planned(mia_and_brother("2020-01-08"), [(at(6), 60)]), at(6)) == ""
+}
+
+test "a child who missed out and is joined early isn't the first to be cut" {
+  others = [card(2, "Ada", "2022-01-06"), card(3, "Leo", "2020-01-06", family: "F1")]
+  expect lineup(planned(mia_who_missed_out() + others, [(at(6), 60)]), at(6)) == "Leo+Mia Ada"
 }

@@ -193,6 +193,13 @@ fn Channel.may_greet(self, child: Child, start: Start) -> Bool {
   @has_usable_card((child, @year)) and @days_late(child, start).abs() <= 3
 }
 
+// A day before the birthday is only tried once a break is listed for the birthday or later.
+fn Channel.is_tried(self, child: Child, start: Start) -> Bool {
+  @may_greet(child, start)
+    and (@days_late(child, start) >= 0
+      or @lengths.any((number, _) => @days_late(child, @start_of(number)) >= 0))
+}
+
 fn Channel.missed_out(self, child: Child) -> Bool {
   last_year = (child, @year - 1)
   @has_usable_card(last_year) and not @logged.has(last_year)
@@ -207,7 +214,7 @@ fn Channel.check_first_choice(self, start: Start, added: [Printed], room: Int, w
   for_others = added.filter(greeting => not greeting.children().any(child => @missed_out(child)))
   spare = room + for_others.sum(greeting => greeting.seconds())
   for child in waiting {
-    if @missed_out(child) and @may_greet(child, start) {
+    if @missed_out(child) and @is_tried(child, start) {
       expect spare < @seconds_alone(child, start)
     }
   }
@@ -238,10 +245,11 @@ fn Channel.print_pages(edit self, unplaced_before: [Child]) {
     }
 
     // Nine seconds are enough for any two siblings, so nobody should be left waiting for them.
-    expect room < 9 or not waiting.any(child => @may_greet(child, start))
+    expect room < 9 or not waiting.any(child => @is_tried(child, start))
 
     added = greetings.filter(greeting => unplaced_before.has(greeting.children()[0]))
     @check_first_choice(start, added, room, waiting)
+    expect added.all(greeting => greeting.children().any(child => @is_tried(child, start)))
 
     if not greetings.is_empty() or @printings.has(number) {
       @printings.get_or_insert(number, []).push(page)
