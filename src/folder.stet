@@ -81,9 +81,9 @@ spec fn is_page(desk: Desk, name: Str, text: Str) -> Bool {
   }
 }
 
-// A page stays until its break is logged, since the log goes by its numbers.
+// A draft has no page. One stays until its break is logged, since the log goes by its numbers.
 fn needs_page(booked: Break, start: Start, now: Start) -> Bool {
-  booked.needs_log() or (start > now and not booked.is_logged)
+  booked.needs_log() or (booked.is_issued() and start > now and not booked.is_logged)
 }
 
 fn page_name(start: Start) -> Text { "{start.date}_{start.clock_text().replace(":", "")}.txt" }

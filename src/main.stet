@@ -21,10 +21,11 @@ type Command =
   | status(desk: cli.File, View)  // list every card, and where it stands
 
 data Inputs {
-  cards: cli.File?,   // a CSV file of new cards
-  breaks: cli.File?,  // a CSV file of upcoming breaks
-  aired: cli.File?,   // a CSV log of what aired
-  now: Start?,        // the channel's time, as in "2027-01-07 06:00", if not this machine's
+  cards: cli.File?,     // a CSV file of new cards
+  breaks: cli.File?,    // a CSV file of upcoming breaks
+  aired: cli.File?,     // a CSV log of what aired
+  now: Start?,          // the channel's time, as in "2027-01-07 06:00", if not this machine's
+  issue_until: Start?,  // from now on, keep breaks that start after this time as drafts
 }
 
 data View {
@@ -32,7 +33,7 @@ data View {
 }
 
 Command is cli.Cli
-Inputs is cli.Cli { now as "--now TIME" }
+Inputs is cli.Cli { now as "--now TIME", issue_until as "--issue-until TIME" }
 View is cli.Cli { now as "--now TIME" }
 
 const cards_need_fixing: u8 = 1
@@ -71,6 +72,7 @@ fn run(path: Path, inputs: Inputs) -> u8 {
   late_breaks = take_file(inputs.breaks, text => playout.take_breaks(edit desk.schedule, text, now))
   dropped = take_file(inputs.aired, text => playout.take_log(edit desk.schedule, text, now))
   notices = take_file(inputs.cards, text => card_file.take_in(edit desk.inbox, text, now.date))
+  if inputs.issue_until is some(until) { desk.schedule.set_issue_until(until) }
   planner.fill_breaks(edit desk, now)
   pages = folder.save(path, desk, now)
 

@@ -340,3 +340,49 @@ test "a day of shortened breaks, odd permissions, checked lines and look-alikes"
     }
   })
 }
+
+test "a draft has no script until it's issued" with scenarios {
+  with_desk(() => {
+    expect run_command("{first_run} --issue-until 2027-01-07T07:59").exit_code == 0
+    expect run_command(first_run).exit_code == 0
+    expect read_file(thursday) is none and read_file(friday) is none
+
+    write_file("cards.csv", "card,first_name,surname,born,permission\n1,,,,no\n2,,,,no")
+    expect run_command("{first_run} --issue-until 2027-01-07T08:00").stdout
+      .contains("Wrote scripts/2027-01-07_0800.txt\n")
+    expect read_file(friday) is none
+    expect read_file(thursday) == """
+      BIRTHDAY GREETINGS
+      Thursday 7 January 2027, 08:00
+      Break 0:15, script 0:06
+
+      #1  0:00-0:06  OPTIONAL: leave out if time is short
+      Happy birthday to Ada, who is 4 today! Love from Dad.
+
+      """
+  })
+}
+
+test "a time to issue until is read like the time now" with scenarios {
+  with_desk(() => {
+    refused = run_command("{first_run} --issue-until 2027-01-07")
+    expect refused.exit_code == 2 and refused.stderr.contains("a time such as 2027-01-07 08:25")
+  })
+}
+
+// It has an empty break on Thursday, and Mia in Friday's.
+const desk_before_drafts: Str = embed "golden/desk_before_drafts.json"
+
+test "every break in an older desk counts as issued" with scenarios {
+  with_desk(() => {
+    write_file("desk/desk.json", desk_before_drafts)
+    expect run_command("run desk --issue-until 2027-01-01T00:00 --now 2027-01-07T06:00").stdout
+      == """
+        Wrote scripts/2027-01-07_0800.txt
+        Wrote scripts/2027-01-08_0800.txt
+        0 cards are waiting for a place.
+
+        """
+    expect read_file(friday)?.contains("Mia") == true
+  })
+}

@@ -1,4 +1,4 @@
-// Finds places for waiting cards. It never takes a place away.
+// Finds places for waiting cards. It plans the drafts afresh, but never takes an issued place away.
 import time { Date }
 import ./cards { Card, are_for_distinct_birthdays }
 import ./desk { Desk }
@@ -23,6 +23,8 @@ table Round       | priority: Priority | joins_siblings: Bool {
 data Opening { start: Start, seconds: Int, room: Int }
 
 pub fn fill_breaks(edit desk: Desk, now: Start) {
+  desk.drafted.clear()
+  desk.schedule.issue_breaks(now)
   starts = open_breaks(desk, now)
   for start in starts { rebook_siblings(edit desk, start) }
   var openings =
@@ -30,12 +32,12 @@ pub fn fill_breaks(edit desk: Desk, now: Start) {
 
   // A child who didn't fit along with a sibling may fit once the sibling has a place on another
   // day.
-  while place_waiting(edit desk, edit openings, now.date) {}
+  while place_waiting(edit desk, edit openings, now) {}
 }
 
 // Goes through the queue once. Returns true if any card got a place.
-fn place_waiting(edit desk: Desk, edit openings: Map<Date, List<Opening>>, today: Date) -> Bool {
-  waiting = desk.waiting(today)
+fn place_waiting(edit desk: Desk, edit openings: Map<Date, List<Opening>>, now: Start) -> Bool {
+  waiting = desk.waiting(now)
   families = families_of(waiting)
   last_listed = desk.schedule.breaks.keys().max()?.date else return false
   due = waiting.filter(card => has_turn(card, last_listed))
@@ -44,10 +46,10 @@ fn place_waiting(edit desk: Desk, edit openings: Map<Date, List<Opening>>, today
     queue = due.filter(card => priority_of(desk, card) == round.priority)
     for days_late in preferred_days {
       for card in queue {
-        if not desk.schedule.is_free(card.birthday) { continue }
+        if not desk.needs_place(card.birthday, now) { continue }
         day = card.date().plus_days(days_late) else continue
         edit that_day = openings.get(day) else continue
-        siblings = free_on(desk, families.get(card.family) else [], day)
+        siblings = free_on(desk, families.get(card.family) else [], day, now)
         is_joined = round.joins_siblings and can_join(siblings, that_day, day)
         party = if is_joined { siblings } else { [card] }
         priority = party_priority(desk, party, round, last_listed)
@@ -83,11 +85,11 @@ fn families_of(waiting: [Card]) -> Map<Text?, List<Card>> {
 }
 
 // Returns those of a family who could be given a place on this day.
-fn free_on(desk: Desk, family: [Card], day: Date) -> List<Card> {
+fn free_on(desk: Desk, family: [Card], day: Date, now: Start) -> List<Card> {
   claim if are_for_distinct_birthdays(family) { are_for_distinct_birthdays(result) }
   claim every card in result { desk.schedule.is_free(card.birthday) }
 
-  family.filter(card => desk.schedule.is_free(card.birthday) and card.is_near(day))
+  family.filter(card => desk.needs_place(card.birthday, now) and card.is_near(day))
 }
 
 // Siblings wait for room together, unless even an empty break would be too short for them.
@@ -126,8 +128,8 @@ fn rebook_siblings(edit desk: Desk, start: Start) {
   }
 }
 
-// Books one greeting in the day's first break with room. If there's none, it tries again without
-// the messages. Returns false if that doesn't fit either.
+// Books or drafts one greeting in the day's first break with room. If there's none, it tries again
+// without the messages. Returns false if that doesn't fit either.
 fn place(
   edit desk: Desk,
   edit openings: [Opening],
@@ -143,7 +145,12 @@ fn place(
     edit opening = openings.first_where(each => seconds <= each.room) else continue
     opening.room -= seconds
     birthdays = party.map(card => card.birthday)
-    desk.schedule.book(opening.start, Greeting { birthdays, has_messages, priority })
+    if desk.schedule.breaks[opening.start].is_issued() {
+      desk.schedule.book(opening.start, Greeting { birthdays, has_messages, priority })
+    } else {
+      for birthday in birthdays { desk.drafted[birthday] = opening.start }
+    }
+
     return true
   }
 

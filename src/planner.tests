@@ -21,7 +21,7 @@ test "cards fill the day's breaks in order, until they're full" {
   cards = [card(4, "Sam"), card(2, "Leo"), card(1, "Mia"), card(3, "Ada")]
   desk = planned(cards, [(at(7, "16:00"), 9), (at(7), 10)])
   expect lineup(desk, at(7)) == "Mia Leo" and lineup(desk, at(7, "16:00")) == "Ada"
-  expect desk.waiting(at(7).date) == [card(4, "Sam")]
+  expect desk.waiting(at(7)) == [card(4, "Sam")]
 }
 
 test "a card is placed only within three days of the birthday" {
@@ -217,4 +217,70 @@ test "a child may be joined early to a sibling's greeting" {
 test "a child who missed out and is joined early isn't the first to be cut" {
   others = [card(2, "Ada", "2022-01-06"), card(3, "Leo", "2020-01-06", family: "F1")]
   expect lineup(planned(mia_who_missed_out() + others, [(at(6), 60)]), at(6)) == "Leo+Mia Ada"
+}
+
+// Only the breaks up to the 7th are issued.
+fn with_drafts(cards: [Card], breaks: [(Start, Size)]) -> Desk {
+  var desk = Desk.new()
+  desk.schedule.set_issue_until(at(7, "23:59"))
+  for (start, seconds) in breaks { desk.schedule.set_break(start, seconds) }
+  send(edit desk, cards)
+  desk
+}
+
+fn send(edit desk: Desk, cards: [Card]) {
+  for each in cards { _ = desk.inbox.add(each) }
+  fill_breaks(edit desk, at(1))
+}
+
+fn drafted_in(desk: Desk, start: Start) -> Text {
+  birthdays = desk.drafted.keys().filter(birthday => desk.drafted[birthday] == start)
+  desk.inbox.cards_for(birthdays).map(each => each.first_name).join(" ")
+}
+
+test "a child whose best place is a draft isn't put in an issued break instead" {
+  desk = with_drafts([card(1, "Mia", "2022-01-08")], [(at(7), 60), (at(8), 60)])
+  expect lineup(desk, at(7)) == "" and drafted_in(desk, at(8)) == "Mia"
+}
+
+test "a child who missed out takes a draft place, and its loser isn't counted as dropped" {
+  leo = card(2, "Leo", "2022-01-08")
+  var desk = with_drafts([leo], [(at(8), one_greeting)])
+  send(edit desk, mia_who_missed_out())
+  expect drafted_in(desk, at(8)) == "Mia" and desk.waiting(at(1)) == [leo]
+  expect priority_of(desk, leo) == :ordinary
+}
+
+test "a dropped card takes a draft place, and keeps its priority through any number of them" {
+  cards = [card(1, "Leo", "2022-01-08"), card(2, "Mia")]
+  var desk = with_drafts(cards, [(at(7), one_greeting), (at(8), one_greeting)])
+  expect drafted_in(desk, at(8)) == "Leo"
+  _ = desk.schedule.record_log(at(7), [])
+  for day in [8, 9, 10] {
+    desk.schedule.set_break(at(day), one_greeting)
+    fill_breaks(edit desk, at(day - 1))
+    expect drafted_in(desk, at(day)) == "Mia"
+  }
+
+  desk.schedule.set_issue_until(at(10))
+  fill_breaks(edit desk, at(9))
+  expect desk.schedule.slot_of(cards[1].birthday) == Slot { start: at(10), number: 1 }
+}
+
+test "siblings are joined however far apart their cards came, unless one has an issued place" {
+  day = each(7, 8)
+  var desk = with_drafts([card(1, "Mia", "2022-01-0{day}", family: "F1")], [(at(day), 60)])
+  send(edit desk, [card(2, "Leo", "2022-01-0{day}", family: "F1")])
+  desk.schedule.set_issue_until(at(8))
+  fill_breaks(edit desk, at(1))
+  expect lineup(desk, at(day)) == if day == 7 { "Mia Leo" } else { "Mia+Leo" }
+}
+
+test "canceling or shortening a draft frees its children at once" {
+  cards = [card(1, "Mia", "2022-01-08"), card(2, "Leo", "2022-01-08")]
+  var desk = with_drafts(cards, [(at(7), 60), (at(8), 60)])
+  (seconds, kept, moved) = each((0, "", "Mia Leo"), (one_greeting, "Mia", "Leo"))
+  desk.schedule.set_break(at(8), seconds)
+  fill_breaks(edit desk, at(1))
+  expect drafted_in(desk, at(8)) == kept and lineup(desk, at(7)) == moved
 }

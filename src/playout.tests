@@ -7,6 +7,7 @@ fn birthdays() -> List<Birthday> { [card(1, "Mia").birthday, card(2, "Leo").birt
 fn dropped_by(lines: Str) -> List<Birthday> {
   var schedule = Schedule.new()
   _ = take_breaks(edit schedule, "break,seconds\n2027-01-07 08:00,30\n2027-01-07 09:00,30", at(6))
+  schedule.issue_breaks(at(6))
   for birthday in birthdays() {
     schedule.book(at(7), Greeting { birthdays: [birthday], has_messages: true })
   }

@@ -61,5 +61,5 @@ pub fn summary(desk: Desk, now: Start) -> Text {
     }
   }
 
-  "{text}{desk.waiting(now.date).size.with_noun("card is", "cards are")} waiting for a place."
+  "{text}{desk.waiting(now).size.with_noun("card is", "cards are")} waiting for a place."
 }

@@ -12,11 +12,21 @@ pub type Priority = missed_last_year | dropped | ordinary
 
 pub type Stage = scripted(Slot) | dropped | aired(Start)
 pub data Greeting { birthdays: List<Birthday>, has_messages: Bool, priority: Priority = :ordinary }
-pub data Break { seconds: Size, greetings: List<Greeting> = [], is_logged: Bool = false }
+
+// A break is only `listed` until a run has seen it, or if it started without being issued.
+pub type BreakState = listed | draft | issued
+
+pub data Break {
+  seconds: Size,
+  greetings: List<Greeting> = [],
+  is_logged: Bool = false,
+  state: BreakState = :issued,  // Older desks issued every break.
+}
 
 pub type Schedule {
   pub readonly breaks: Map<Start, Break> = Map(),
   pub readonly stages: Map<Birthday, Stage> = Map(),  // It lacks those that never had a slot.
+  pub readonly issue_until: Start? = none,            // Without it, every break is issued.
 }
   // A birthday's slot is a real one, so its break's log will settle it.
   claim every birthday, stage in @stages {
@@ -24,6 +34,9 @@ pub type Schedule {
       @breaks.get(slot.start) is some(found) and found.greets(birthday, slot.number)
     }
   }
+
+  // Only an issued break has greetings, so no other holds a child or needs a log.
+  claim every _, booked in @breaks { booked.is_issued() or booked.greetings.is_empty() }
 
   // No greeting names a child twice.
   claim every _, booked in @breaks {
@@ -49,6 +62,8 @@ pub type Schedule {
   }
 
 pub Schedule is Json
+
+pub fn Break.is_issued(self) -> Bool { @state == :issued }
 
 pub fn Break.needs_log(self) -> Bool { not @is_logged and not @greetings.is_empty() }
 
@@ -87,12 +102,23 @@ pub fn Schedule.is_free(self, birthday: Birthday) -> Bool {
 pub fn Schedule.set_break(edit self, start: Start, seconds: Size) {
   claim @breaks.get(start)?.seconds == seconds
 
-  @breaks.get_or_insert(start, Break { seconds }).seconds = seconds
+  @breaks.get_or_insert(start, Break { seconds, state: :listed }).seconds = seconds
+}
+
+pub fn Schedule.set_issue_until(edit self, until: Start) { @issue_until = until }
+
+// Issues the breaks that are due, and makes drafts of the others that are still to start.
+pub fn Schedule.issue_breaks(edit self, now: Start) {
+  for start, edit listed in @breaks {
+    if listed.is_issued() { continue }
+    is_held_back = @issue_until is some(until) and start > until
+    listed.state = if start <= now { :listed } else if is_held_back { :draft } else { :issued }
+  }
 }
 
 // Adds a greeting to the end of a break. A birthday may move to it from within the same break.
 pub fn Schedule.book(edit self, start: Start, take greeting: Greeting) {
-  require @breaks.get(start) is some(found) and not found.is_logged
+  require @breaks.get(start) is some(found) and found.is_issued() and not found.is_logged
   proved require are_distinct(greeting.birthdays)
   proved require every birthday in greeting.birthdays {
     @is_free(birthday) or @slot_of(birthday)?.start == start

@@ -8,6 +8,7 @@ fn mia_then_leo() -> Schedule {
   var schedule = Schedule.new()
   schedule.set_break(at(7), 30)
   schedule.set_break(at(8), 30)
+  schedule.issue_breaks(at(1))
   schedule.book(at(7), alone(mia()))
   schedule.book(at(7), alone(leo()))
   schedule
@@ -47,4 +48,25 @@ test "a log has to name a break and its greetings" {
   var schedule = mia_then_leo()
   expect schedule.record_log(at(9), []) fails :no_such_break
   expect schedule.record_log(at(7), [1, each(0, 3)]) fails :no_such_greeting(_)
+}
+
+fn states(schedule: Schedule) -> List<BreakState> { schedule.breaks.map((_, each) => each.state) }
+
+test "a break is issued if it's still to start and due, and stays so" {
+  var schedule = Schedule.new()
+  for day in [6, 7, 8] { schedule.set_break(at(day), 30) }
+  schedule.set_issue_until(at(7))
+  schedule.issue_breaks(at(6))
+  expect states(schedule) == [:listed, :issued, :draft]
+
+  // The last time counts, even if it's earlier.
+  schedule.set_issue_until(at(6))
+  schedule.set_break(at(7), 0)
+  schedule.set_break(at(7, "07:00"), 30)
+  schedule.issue_breaks(at(6))
+  expect states(schedule) == [:listed, :issued, :draft, :draft]
+
+  schedule.set_issue_until(at(31))
+  schedule.issue_breaks(at(7, "07:00"))
+  expect states(schedule) == [:listed, :issued, :issued, :listed]
 }

@@ -4,6 +4,7 @@ import ./samples { at, card }
 fn ada_then_twins(seconds: Size) -> Desk {
   var desk = Desk.new()
   desk.schedule.set_break(at(7), seconds)
+  desk.schedule.issue_breaks(at(1))
   message = "Have a roaring day, our little dinosaur. Lots of love from Mum and Dad."
   for party in [[card(1, "Ada", message: message)][..], [card(2, "Mia"), card(3, "Leo")][..]] {
     for child in party { _ = desk.inbox.add(child) }
