@@ -72,12 +72,17 @@ fn run(path: Path, inputs: Inputs) -> u8 {
   late_breaks = take_file(inputs.breaks, text => playout.take_breaks(edit desk.schedule, text, now))
   dropped = take_file(inputs.aired, text => playout.take_log(edit desk.schedule, text, now))
   notices = take_file(inputs.cards, text => card_file.take_in(edit desk.inbox, text, now.date))
+  started_drafts = desk.schedule.started_drafts(now)
   if inputs.issue_until is some(until) { desk.schedule.set_issue_until(until) }
   planner.fill_breaks(edit desk, now)
   pages = folder.save(path, desk, now)
 
   for start in late_breaks {
     Console.print("The break at {start} is too late for a script.")
+  }
+
+  for start in started_drafts {
+    Console.print("The break at {start} started before it was issued.")
   }
 
   for notice in notices { Console.print("Card {notice.card} {notice.text}.") }

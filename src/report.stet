@@ -39,6 +39,7 @@ fn standing(desk: Desk, card: Card, now: Start) -> Text {
       if is_on_page { "scripted as {place}" } else { "cut from {place}, and held until its log" }
     }
     some(:dropped) | none => {
+      if desk.draft_place(card.birthday, now) is some(start) { return "planned for {start}" }
       if card.is_too_late(now.date) { return "missed out" }
       if desk.missed_last_year(card.birthday) { "waiting, with priority" } else { "waiting" }
     }
@@ -52,13 +53,20 @@ pub fn dropped_cards(desk: Desk, dropped: [Birthday], now: Start) -> List<Text> 
     .map(card => "Card {card.number} was dropped. Now: {standing(desk, card, now)}.")
 }
 
-// Says how many cards are waiting, and which breaks are holding greetings for want of a log.
+// Says how many cards are planned or waiting, and which breaks are holding greetings for want of a
+// log.
 pub fn summary(desk: Desk, now: Start) -> Text {
   var text = ""
   for start in desk.schedule.breaks.keys().sorted() {
     if start <= now and desk.schedule.breaks[start].needs_log() {
       text.add("The break at {start} needs its log.\n")
     }
+  }
+
+  places = desk.drafted.filter_map((birthday, _) => desk.draft_place(birthday, now))
+  if places.min() is some(earliest) {
+    planned = places.size.with_noun("card is", "cards are")
+    text.add("{planned} planned but not issued, from {earliest}.\n")
   }
 
   "{text}{desk.waiting(now).size.with_noun("card is", "cards are")} waiting for a place."

@@ -107,6 +107,11 @@ pub fn Schedule.set_break(edit self, start: Start, seconds: Size) {
 
 pub fn Schedule.set_issue_until(edit self, until: Start) { @issue_until = until }
 
+// Returns the drafts that have started since `issue_breaks` last ran, in time order.
+pub fn Schedule.started_drafts(self, now: Start) -> List<Start> {
+  @breaks.keys().filter(start => start <= now and @breaks[start].state == :draft).sorted()
+}
+
 // Issues the breaks that are due, and makes drafts of the others that are still to start.
 pub fn Schedule.issue_breaks(edit self, now: Start) {
   for start, edit listed in @breaks {
