@@ -39,6 +39,7 @@ type Step =
   | next_break(Announcer)
   | next_day(Announcer)
   | hand_in_logs
+  | issue_until(BreaksAhead)
 
 // The announcer may have an out-of-date page, and may skip any greeting on it.
 data Announcer { uses_first_printing: Bool, skipped: [Bool; 4] }
@@ -49,11 +50,14 @@ type Occasion = (Child, Int)
 type Channel {
   desk: Desk,
   calendar: Calendar,
+  has_drafts: Bool = false,  // If not, the desk is never told what to issue.
   year: Int = 0,
   last_break: Int = 0,  // Breaks count from the morning of the calendar's first day, each year.
   permitted: Set<(Occasion, Bool)> = Set(),
   withdrawn: Set<Occasion> = Set(),
   lengths: Map<Int, Int> = Map(),
+  issue_until: Int = Int.max_value(),
+  issued: Set<Int> = Set(),
   printings: Map<Int, List<Text>> = Map(),
   log: Text = "break,aired\n",
   heard: Set<Occasion> = Set(),
@@ -132,11 +136,54 @@ fn Channel.take_step(edit self, step: Step) {
         }
       }
     }
+    :issue_until(ahead) => if @has_drafts {
+      @issue_until = @last_break + ahead
+      @desk.schedule.set_issue_until(@start_of(@issue_until))
+    }
   }
 
   unplaced = @unplaced()
+  before = @desk
   planner.fill_breaks(edit @desk, @now())
+  for number, _ in @lengths {
+    if @last_break < number <= @issue_until { _ = @issued.add(number) }
+    expect @desk.schedule.breaks[@start_of(number)].is_issued() == @issued.has(number)
+  }
+
+  if @has_drafts { @check_drafts(before) }
   @print_pages(unplaced)
+}
+
+fn Channel.planned_from(self, take desk: Desk) -> Desk {
+  planner.fill_breaks(edit desk, @now())
+  desk
+}
+
+// `before` is the desk that this run started planning from.
+fn Channel.check_drafts(self, before: Desk) {
+  expect @planned_from(Desk { ..before, drafted: Map() }) == @desk
+
+  // Everyone's place is the one that they'd have had if every break were issued.
+  var issues_all = before
+  issues_all.schedule.set_issue_until(@start_of(2 * last_break_of_year))
+  issues_all = @planned_from(issues_all)
+  for child in Child.all {
+    birthday = @birthday_of(child, @year)
+    slot = @desk.schedule.slot_of(birthday)
+    expect slot is none or not @desk.drafted.has(birthday)
+    expect (slot?.start else @desk.drafted.get(birthday))
+      == issues_all.schedule.slot_of(birthday)?.start
+  }
+
+  again = @planned_from(@desk)
+  for number in @issued {
+    greeted = children_on(script.page(again, @start_of(number)))
+    expect children_on(script.page(@desk, @start_of(number))).all(child => greeted.has(child))
+  }
+}
+
+fn children_on(page: Str) -> List<Child> {
+  greetings_on(page).flat_map(greeting => greeting.children())
 }
 
 fn Channel.send(
@@ -227,10 +274,10 @@ fn Channel.seconds_alone(self, child: Child, start: Start) -> Int {
 }
 
 fn Channel.print_pages(edit self, unplaced_before: [Child]) {
-  waiting = @unplaced()
+  waiting = @unplaced().filter(child => not @desk.drafted.has(@birthday_of(child, @year)))
   var on_a_page = List<Child>()
   for number, length in copy @lengths {
-    if number <= @last_break { continue }
+    if number <= @last_break or not @issued.has(number) { continue }
     start = @start_of(number)
     page = script.page(@desk, start)
     greetings = greetings_on(page)
@@ -263,10 +310,12 @@ fn Channel.play_year(edit self, year: Int, steps: [Step]) {
   @year = year
   @last_break = 0
   @lengths.clear()
+  @issued.clear()
   @printings.clear()
 
   // A busy start lets even a few steps meet a full script.
   for child in Child.all { @send(child, false, :yes, :blank) }
+  if @has_drafts { @take_step(:issue_until(1)) }
   for ahead in [1, 2, 3, 4] {
     @take_step(:set_break(ahead, if ahead == 3 { 6 } else { 12 }))
   }
@@ -283,5 +332,13 @@ test "the rules hold whatever is sent, cut, dropped or logged late" (
   years: [List<Step>; 3],
 ) {
   var channel = Channel { desk: Desk.new(), calendar }
+  for year, steps in years { channel.play_year(year, steps) }
+}
+
+test "the rules hold whatever is drafted, and whenever it's issued" (
+  calendar: Calendar,
+  years: [List<Step>; 3],
+) {
+  var channel = Channel { desk: Desk.new(), calendar, has_drafts: true }
   for year, steps in years { channel.play_year(year, steps) }
 }
