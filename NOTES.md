@@ -63,6 +63,7 @@
 - Each run issues every break that hasn't started, and starts at or before the last `--issue-until` time that the desk was given, even if that's earlier than the one before. A desk that has never been given one issues them all, and every break in an older desk counts as issued.
 - An issued break stays issued. Any other that's still to start is a draft, and has no script file.
 - Each run empties the drafts, and then plans drafts and issued breaks together. So a child whose best place is a draft isn't put in an issued break instead, and canceling or shortening a draft frees its children at once.
+- Running again with no new files can change the plan, since a child whose sibling now has an issued place no longer waits for room with them.
 - Losing a draft place doesn't make a card dropped, and a dropped card keeps its priority through any number of drafts.
 - A script's numbers start at 1, whatever was drafted.
 - The first run at or after a draft's start says that it started before it was issued. That isn't repeated, even if the run's report is lost. These lines come in time order, after any that are "too late for a script", and don't affect the exit code.

@@ -322,6 +322,8 @@ fn Channel.play_year(edit self, year: Int, steps: [Step]) {
 
   for step in steps { @take_step(step) }
 
+  // Drafts needn't settle in one run, since a sibling's issued place can change the next plan.
+  if @has_drafts { return }
   settled = @desk
   planner.fill_breaks(edit @desk, @now())
   expect @desk.schedule.stages == settled.schedule.stages
