@@ -1,5 +1,5 @@
 #!/bin/sh
-# Takes 100,000 cards for one month through two runs, and checks the pages that come out.
+# Takes 100,000 cards for one month through two desks, and checks the pages that come out.
 set -eu
 
 awk 'function name(n,  text) {
@@ -52,3 +52,22 @@ cat heard desk/scripts/* | tr '\n' ' ' | sed 's/For Q[a-z]*//g' | grep -o 'Q[a-z
 test "$(wc -l < greeted)" -gt 1000
 test -z "$(sort greeted | uniq -d)"
 test -z "$(grep -il -e zimmer -e yilmaz ./*.out desk/desk.json desk/scripts/*)"
+
+# Another desk only issues the 8th at first, and then the 9th. The 8th's breaks are never logged.
+"$PROGRAM" init drafts
+code=0
+"$PROGRAM" run drafts --cards cards.csv --breaks breaks.csv --issue-until '2027-03-08 23:59' \
+  --now '2027-03-07 20:00' > third.out || code=$?
+test "$code" = 1
+test "$(ls drafts/scripts | wc -l)" = 13
+grep -q 'cards are planned but not issued, from 2027-03-09 06:00' third.out
+
+"$PROGRAM" run drafts --issue-until '2027-03-09 23:59' --now '2027-03-09 06:00' > fourth.out
+test "$(grep -c 'started before it was issued' fourth.out)" = 1
+test "$(ls drafts/scripts | wc -l)" = 38
+
+"$PROGRAM" status drafts --now '2027-03-09 06:00' > status.out
+planned=$(grep -c 'planned for' status.out)
+test "$planned" -gt 1000
+test "$(tail -2 status.out | head -1 | tr -d ,)" \
+  = "$planned cards are planned but not issued from 2027-03-10 06:00."
