@@ -36,7 +36,7 @@ pub fn save(folder: Path, desk: Desk, now: Start) -> List<Written> {
   // No greeting is handed to the announcer until the desk remembers it.
   claim before write_page(_, _, _) { write_desk(folder, desk) returned _ }
 
-  // What's written is a break's page, as the saved desk has it, under that break's name.
+  // What's written is an issued break's page, as the saved desk has it, under that break's name.
   claim before write_page(_, name, text) { is_page(desk, name, text) }
 
   // If the last run never gave its report, any page may differ from the one that was printed.
@@ -77,7 +77,9 @@ pub fn mark_reported(folder: Path) { io.remove("{folder}/unreported") }
 
 spec fn is_page(desk: Desk, name: Str, text: Str) -> Bool {
   any start, _ in desk.schedule.breaks {
-    name == page_name(start) and text == script.page(desk, start)
+    desk.schedule.has_issued(start)
+      and name == page_name(start)
+      and text == script.page(desk, start)
   }
 }
 

@@ -1,8 +1,8 @@
 // Finds places for waiting cards. It plans the drafts afresh, but never takes an issued place away.
 import time { Date }
-import ./cards { Card, are_for_distinct_birthdays }
+import ./cards { Birthday, Card, are_for_distinct_birthdays }
 import ./desk { Desk }
-import ./schedule { Greeting, Priority, Slot }
+import ./schedule { Greeting, Priority, Schedule, Slot }
 import ./script
 import ./start { Start }
 import ./wording
@@ -23,7 +23,19 @@ table Round       | priority: Priority | joins_siblings: Bool {
 data Opening { start: Start, seconds: Int, room: Int }
 
 pub fn fill_breaks(edit desk: Desk, now: Start) {
-  desk.drafted.clear()
+  desk.drafted = Map()
+  issue_and_plan(edit desk, now)
+}
+
+fn issue_and_plan(edit desk: Desk, now: Start) {
+  // Just the breaks that are due come to be issued.
+  claim every start: Start {
+    desk.schedule.has_issued(start)
+      == ((old desk).schedule.has_issued(start) or (old desk).schedule.is_due(start, now))
+  }
+
+  claim keeps_issued_places((old desk).schedule, desk.schedule)
+
   desk.schedule.issue_breaks(now)
   starts = open_breaks(desk, now)
   for start in starts { rebook_siblings(edit desk, start) }
@@ -35,8 +47,30 @@ pub fn fill_breaks(edit desk: Desk, now: Start) {
   while place_waiting(edit desk, edit openings, now) {}
 }
 
+// Each child who had an issued place is still in that break.
+spec fn keeps_issued_places(before: Schedule, after: Schedule) -> Bool {
+  every birthday: Birthday {
+    if before.slot_of(birthday) is some(slot) { after.slot_of(birthday)?.start == slot.start }
+  }
+}
+
+pub proof fn earlier_drafts_make_no_difference(one: Desk, other: Desk, now: Start) {
+  require identical(one.inbox, other.inbox), identical(one.schedule, other.schedule)
+  claim if after_planning(one, now) returns first and after_planning(other, now) returns second {
+    identical(first, second)
+  }
+}
+
+// Only the proof above uses this, since a claim can't edit a desk.
+fn after_planning(take desk: Desk, now: Start) -> Desk {
+  fill_breaks(edit desk, now)
+  desk
+}
+
 // Goes through the queue once. Returns true if any card got a place.
 fn place_waiting(edit desk: Desk, edit openings: Map<Date, List<Opening>>, now: Start) -> Bool {
+  claim keeps_issued_places((old desk).schedule, desk.schedule)
+
   waiting = desk.waiting(now)
   families = families_of(waiting)
   last_listed = desk.schedule.breaks.keys().max()?.date else return false
@@ -117,6 +151,8 @@ fn opening_at(desk: Desk, start: Start) -> Opening {
 
 // If a joined greeting has lost one of its children, the others get a new one in the same break.
 fn rebook_siblings(edit desk: Desk, start: Start) {
+  claim keeps_issued_places((old desk).schedule, desk.schedule)
+
   for at, greeting in copy desk.schedule.breaks[start].greetings {
     remaining = script.usable_cards(desk, Slot { start, number: at + 1 }, greeting)
     if 0 < remaining.size < greeting.birthdays.size {
@@ -139,6 +175,7 @@ fn place(
 ) -> Bool {
   proved require are_for_distinct_birthdays(party)
   proved require every card in party { desk.schedule.is_free(card.birthday) }
+  claim keeps_issued_places((old desk).schedule, desk.schedule)
 
   for has_messages in [true, false] {
     seconds = wording.speaking_seconds(wording.greeting(party, day, has_messages))

@@ -1,4 +1,3 @@
-import ./cards { Birthday }
 import ./report
 import ./samples { at, card }
 

@@ -43,6 +43,13 @@ pub type Schedule {
     every greeting in booked.greetings { are_distinct(greeting.birthdays) }
   }
 
+  // An issued break stays issued.
+  claim every method {
+    every start: Start {
+      if (old self).has_issued(start) { @has_issued(start) }
+    }
+  }
+
   // A birthday that has aired stays aired, so it's never free again.
   claim every method {
     every birthday: Birthday {
@@ -79,6 +86,10 @@ pub spec fn are_distinct(birthdays: [Birthday]) -> Bool {
 
 pub fn Schedule.new() -> Schedule { Schedule {} }
 
+pub spec fn Schedule.has_issued(self, start: Start) -> Bool {
+  @breaks.get(start) is some(found) and found.state == :issued
+}
+
 pub fn Schedule.has_aired(self, birthday: Birthday) -> Bool {
   @stages.get(birthday) is some(:aired(_))
 }
@@ -114,11 +125,23 @@ pub fn Schedule.started_drafts(self, now: Start) -> List<Start> {
 
 // Issues the breaks that are due, and makes drafts of the others that are still to start.
 pub fn Schedule.issue_breaks(edit self, now: Start) {
+  claim every start: Start {
+    @has_issued(start) == ((old self).has_issued(start) or (old self).is_due(start, now))
+  }
+
   for start, edit listed in @breaks {
     if listed.is_issued() { continue }
     is_held_back = @issue_until is some(until) and start > until
     listed.state = if start <= now { :listed } else if is_held_back { :draft } else { :issued }
   }
+}
+
+pub spec fn Schedule.is_due(self, start: Start, now: Start) -> Bool {
+  @breaks.has(start) and now < start and if @issue_until is some(until) { start <= until }
+}
+
+pub proof fn only_an_issued_break_holds_a_child(schedule: Schedule, birthday: Birthday) {
+  claim if schedule.slot_of(birthday) is some(slot) { schedule.has_issued(slot.start) }
 }
 
 // Adds a greeting to the end of a break. A birthday may move to it from within the same break.
