@@ -17,7 +17,7 @@
 10. A booked message is left out for time only if it wouldn't fit.
 11. What a run issues never depends on what earlier runs drafted.
 12. A draft never reaches the announcer, and never holds a child.
-13. Planning again never takes a child out of an issued script.
+13. Planning again never takes a child out of an issued script. Only a change to its length, its children's cards or a log can.
 
 ## Other rules
 ### Cards

@@ -28,9 +28,28 @@ The log says that only #1 aired, so Ada moves to the next day:
     tmp/main run tmp/desk --aired example/aired.csv --now "2027-01-07 09:00"
     tmp/main status tmp/desk --now "2027-01-07 09:00"
 
-Without `--now`, it goes by the machine's local time. Each file is optional, and may repeat earlier lines. But a repeated line counts afresh, so don't send an old `yes` without the `no` that followed it, or last year's `withdrawn` lines. Reprint any script that a run calls "Revised". List breaks a few days ahead, so that children can be greeted on the day itself.
+Without `--now`, it goes by the machine's local time. Each file is optional, and may repeat earlier lines. But a repeated line counts afresh, so don't send an old `yes` without the `no` that followed it, or last year's `withdrawn` lines. Reprint any script that a run calls "Revised".
 
 The exit code is 0 for success, 1 if the run finished but some lines have to be checked or typed in again, and 2 if it failed. A mistake in a file changes nothing, and a run that was cut short can be run again.
+
+## A daily routine with drafts
+A place is final once its break is *issued*, which gives it a script. A desk issues every break as soon as it's listed, until it's given `--issue-until`. From then on, breaks after that time are *drafts*. They have no script, and each run plans them afresh, so there's still room for a dropped card, a child who missed out or a late sibling.
+
+Each morning, before the first break, send the new cards, yesterday's log and the breaks for the next few days, and issue just today's:
+
+    tmp/main init tmp/daily
+    tmp/main run tmp/daily --cards example/cards.csv --breaks example/breaks.csv --issue-until "2027-01-07 23:59" --now "2027-01-07 06:00"
+
+That writes Thursday's script, and says `1 card is planned but not issued, from 2027-01-08 08:25.` Print the scripts for the announcer, and use `status` to see who's planned for when. The next morning's run puts Ada, who was dropped, first in Friday's script:
+
+    tmp/main run tmp/daily --aired example/aired.csv --issue-until "2027-01-08 23:59" --now "2027-01-08 06:00"
+
+The desk remembers the last time that it was given, so other runs that day don't need one. But it never moves on by itself. A draft that starts has no greetings, and the next run says so and plans its children again. An issued break stays issued, so give the option before or along with the breaks that should be drafts.
+
+## Early greetings
+The three days before a birthday are only tried once some break is listed for the birthday or later. A child may still be joined early to a sibling's greeting.
+
+That rule only looks at the latest break on the desk, even one of 0 seconds, and takes every day up to it as fully listed. So list breaks in date order, a whole day at a time. One that's far ahead, or has a mistyped year, lets every birthday before it be greeted early, and canceling it doesn't undo that. A child whose birthday is full may also be greeted early, if the days after it aren't listed yet. And if the channel will be off the air, list a break of 0 seconds after the gap, or the children with birthdays in it won't get the days before.
 
 ## The files
 They're UTF-8 CSV with a header row. Other columns are ignored.
@@ -74,7 +93,13 @@ They're UTF-8 CSV with a header row. Other columns are ignored.
 - If a card's last line in the file isn't a `yes`, and another card for that birthday is still usable, there's a notice that names a usable card of that child.
 - If any usable card for a birthday has a family reference, the one that's read has one.
 
-**Proved,** of what the announcer gets: a page is a heading and then each chosen greeting, once, in order and under its own number. Only such a page is written, under its break's name, and only after the desk has been saved.
+**Proved,** of issuing and drafts:
+- Planning issues just the breaks that are still to start, up to the desk's time if it has one. An issued break stays issued.
+- Only an issued break has greetings, or holds a child until its log.
+- Planning gives the same result whatever draft places the last run left.
+- Planning never moves or frees a child who's held by an issued break.
+
+**Proved,** of what the announcer gets: a page is a heading and then each chosen greeting, once, in order and under its own number. Only such a page is written, for an issued break and under its name, and only after the desk has been saved.
 
 **Only tested,** and so where those proofs stop:
 - Reading the files into lines, saving and loading the desk, removing pages that are out of date, and saying which to reprint.
@@ -84,9 +109,10 @@ They're UTF-8 CSV with a header row. Other columns are ignored.
 - Naming the card that's still used when one is set aside or is for another year, and printing the notices with the right exit code.
 - The time estimate, the wording of a greeting, and a page's heading, timings, optional mark and line breaks.
 - That a good card is accepted and finds a place, that it's booked with its message when there's room, joining siblings, and giving first choice to children who missed out.
+- Remembering `--issue-until`, who gets a draft place, what's reported of drafts, and when early days are tried. So is that planning again leaves a child on the page, and not just held by its break.
 
-A generated test checks the first seven rules in NOTES.md over three years, with two breaks a day, late logs and an announcer with an old page. The tests also cover crashes, two runs at once, and 100,000 cards, which take two or three seconds a run.
+A generated test checks the first seven rules in NOTES.md over three years, with two breaks a day, late logs and an announcer with an old page. Another does the same with drafts, and checks that each child's place is the one that they'd get if that run issued every break. The tests also cover crashes, two runs at once, and 100,000 cards, which take two or three seconds a run.
 
-**Checked at run time:** the planner only books a break that's listed and hasn't been logged. A saved desk is refused if its cards or places contradict each other.
+**Checked at run time:** the planner only books a break that's issued and hasn't been logged. A saved desk is refused if its cards or places contradict each other.
 
 NOTES.md has any open questions and the smaller rules, including what the surname check can't catch.

@@ -22,6 +22,7 @@ table Round       | priority: Priority | joins_siblings: Bool {
 
 data Opening { start: Start, seconds: Int, room: Int }
 
+// Empties the drafts, issues the breaks that are due, and then plans both kinds together.
 pub fn fill_breaks(edit desk: Desk, now: Start) {
   desk.drafted = Map()
   issue_and_plan(edit desk, now)
@@ -99,7 +100,7 @@ fn place_waiting(edit desk: Desk, edit openings: Map<Date, List<Opening>>, now: 
 // wait, unless they're joined to a sibling's greeting.
 fn has_turn(card: Card, last_listed: Date) -> Bool { card.date() <= last_listed }
 
-// A sibling who's joined early has had no turn, but is still read as soon as their priority says.
+// A sibling who's joined early has had no turn, but still keeps their priority within the script.
 fn party_priority(desk: Desk, party: [Card], round: Round, last_listed: Date) -> Priority {
   var best = round.priority
   for card in party {
