@@ -1,8 +1,7 @@
 # Notes
 
 ## Open questions
-- **Is a canceled or empty draft reported when it starts?** Yes. The ticket makes no exception, so a break of 0 seconds that was never issued also "started before it was issued".
-- **Where is a greeting read, if a child who missed out or was dropped is joined early to it?** With that child's group, so they aren't the first to be cut. But its place is chosen in the sibling's turn, since the child's own early days aren't tried.
+None.
 
 ## Rules that must always hold
 1. No child is greeted twice for one birthday.
@@ -53,6 +52,7 @@
 - Children who missed out last year choose first, then dropped cards, and then the rest. Missing out means having had a card with permission that never aired, even one that came too late.
 - In each of those groups, the birthday itself is tried first, then the three days after, then the three before. Ties go to the lower card number, and a card takes the day's first break with room.
 - The three days before are only tried once some break is listed for the birthday or later, even one of 0 seconds. That goes for children who missed out too. A child may still be joined early to a sibling's greeting.
+- If a child who missed out or was dropped is joined early to a sibling, the greeting is read with that child's group. Its place is chosen in the sibling's turn.
 - A greeting that has an issued place is never displaced by another child's new card, or by a message. Later runs add to a script until its break starts.
 - Waiting siblings share a greeting if both birthdays are near the break. They wait for room together, unless none of the day's breaks could hold them even if it were empty. A child who missed out last year doesn't wait: if no near day has room for them together, that child takes a gap alone.
 - Siblings are joined however far apart their cards came, unless one already has an issued place.
@@ -66,7 +66,7 @@
 - Running again with no new files can change the plan, since a child whose sibling now has an issued place no longer waits for room with them.
 - Losing a draft place doesn't make a card dropped, and a dropped card keeps its priority through any number of drafts.
 - A script's numbers start at 1, whatever was drafted.
-- The first run at or after a draft's start says that it started before it was issued. That isn't repeated, even if the run's report is lost. These lines come in time order, after any that are "too late for a script", and don't affect the exit code.
+- The first run at or after a draft's start says that it started before it was issued, even if it was canceled or empty. That isn't repeated, even if the run's report is lost. These lines come in time order, after any that are "too late for a script", and don't affect the exit code.
 - The children of a draft that has started are planned again, and it needs no log. A log of `none` is accepted, and any number is a mistake.
 - `status` shows the last run's plan, with a draft place as "planned for" its break. A child whose draft has started has no place.
 - Cards with draft places aren't counted as waiting. If there are any, `run` and `status` give their count and earliest place just before the last line.
