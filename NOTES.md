@@ -1,7 +1,7 @@
 # Notes
 
 ## Open questions
-None.
+- **Is a town read if it has the child's or the family's surname, as for Mia York from York?** No. The ticket makes no exception, but surnames never appear, so it's a town that can't be used. It's screened as a first name is, so Mia Ford is only "from Oxford" on a checked line. A stranger's surname doesn't count, or one viewer called York would cost a whole city its name.
 
 ## Rules that must always hold
 1. No child is greeted twice for one birthday.
@@ -12,11 +12,13 @@ None.
 6. A dropped card goes back in the queue, and is only ever read while the birthday is near.
 7. Among waiting children, those who missed out last year get first choice of places, on the days that are tried for them.
 8. A line that stops a filed card never leaves that child in use without saying so.
-9. Checked or not, no surname given for the child or their family is read as a word of a first name or message. That's the surname on the card's own line, any given with its own family reference, and that of a refused correction as it comes in.
-10. A booked message is left out for time only if it wouldn't fit.
+9. Checked or not, no surname given for the child or their family is read as a word of a first name, town or message. That's the surname on the card's own line, any given with its own family reference, and that of a refused correction as it comes in.
+10. A greeting's booked town and messages are left out for time only if they wouldn't fit together.
 11. What a run issues never depends on what earlier runs drafted.
 12. A draft never reaches the announcer, and never holds a child.
 13. Planning again never takes a child out of an issued script. Only a change to its length, its children's cards or a log can.
+14. Adding a town to a card never takes a child out of an issued script.
+15. A desk with no towns gives the same scripts and reports as it did before there were towns.
 
 ## Other rules
 ### Cards
@@ -26,7 +28,7 @@ None.
 - Of several cards for one birthday, the lowest number with permission is read. One with a family reference comes before any without.
 - A card is set aside if its family already has one with permission for the same first name and birthday, under another surname. Its number is then taken for that child's, so it can be sent again with that surname, or withdrawn.
 - A card's number stays with its child. To mend a name or a birthday, stop that card with `no` and use a new number. The desk takes that for another child, so check first that the old card hasn't aired.
-- A correction that's set aside leaves the earlier version in use, unless that one's first name includes the line's surname. Its message is left out if that does. The earlier version keeps its own check, but its first name is only judged as checked if the correction is checked too.
+- A correction that's set aside leaves the earlier version in use, unless that one's first name includes the line's surname. Its message or town is left out if that does. The earlier version keeps its own check, but its first name and town are only judged as checked if the correction is checked too.
 - Only `withdrawn` stops the child's other cards. A `no` doesn't, and nor does a word such as "revoked".
 - A stopped card is reported with the child's card for the same birthday, or else for one that can still be greeted. That goes for a filed card that's set aside too.
 - A card is reported as stopped whenever a line without a `yes` has its number and the child has a card in use, even if it was reported before.
@@ -34,7 +36,7 @@ None.
 - A withdrawal only lasts into the next year if its line is sent again once the next birthday is the nearest. It then stops that year's cards too, for good.
 - A card that has never had permission isn't kept, so `status` doesn't list it. A hash of its surname is, and is only used to keep that surname off the air.
 - Emoji are removed from messages.
-- The desk keeps first names, dates of birth and messages, and never forgets them. Surnames and family references are kept only as hashes, which someone with the file could guess.
+- The desk keeps first names, dates of birth, towns and messages, and never forgets them. Surnames and family references are kept only as hashes, which someone with the file could guess.
 
 ### Surnames
 - A card whose first name includes the surname is set aside, even if that's the child's real name. A surname of up to three letters, or any on a checked line, has to be a word of its own or start at a capital, as in EdLi, so Olivia Li is greeted. So is Paula Paul, whose name only adds an A.
@@ -47,17 +49,25 @@ None.
 - A desk that was saved before surnames were kept only learns them as its cards are sent again.
 - A greeting's own words aren't screened, so a child whose surname is Friday may hear "on Friday".
 
+### Towns
+- A town may have the characters that a first name may, and likewise loses its emoji and extra spaces. Any other can't be used and isn't kept, and the child is greeted without it.
+- Whatever would mean no family, including punctuation alone, is no town and gets no notice.
+- A town that can't be used is reported when a left-out message would be: as its card is filed or changed, or a later line gives the surname that's in it. That comes after the notice for the card's message, and doesn't affect the exit code.
+- A joined greeting has a town only if every child's card has the same one. Only case is ignored, so Stoke on Trent isn't Stoke-on-Trent. It's said once, before the first ", who", as the first child's card spells it.
+- Sending a card again replaces its town, so a line without one removes it. A new town is a correction like any other, so a card whose birthday is no longer near is said to have come too late, even if it aired.
+- Towns play no part in spotting repeats, look-alikes or siblings, and a card doesn't borrow its repeat's town. `status` doesn't show them.
+
 ### Places
 - A birthday is near for three days before it and three days after.
 - Children who missed out last year choose first, then dropped cards, and then the rest. Missing out means having had a card with permission that never aired, even one that came too late.
 - In each of those groups, the birthday itself is tried first, then the three days after, then the three before. Ties go to the lower card number, and a card takes the day's first break with room.
 - The three days before are only tried once some break is listed for the birthday or later, even one of 0 seconds. That goes for children who missed out too. A child may still be joined early to a sibling's greeting.
 - If a child who missed out or was dropped is joined early to a sibling, the greeting is read with that child's group. Its place is chosen in the sibling's turn.
-- A greeting that has an issued place is never displaced by another child's new card, or by a message. Later runs add to a script until its break starts.
+- A greeting that has an issued place is never displaced by another child's new card, or by a town or a message. Later runs add to a script until its break starts.
 - Waiting siblings share a greeting if both birthdays are near the break. They wait for room together, unless none of the day's breaks could hold them even if it were empty. A child who missed out last year doesn't wait: if no near day has room for them together, that child takes a gap alone.
 - Siblings are joined however far apart their cards came, unless one already has an issued place.
 - A sibling shares the first choice of a child who missed out, when they're greeted together. So their longer greeting can take the last room from another child who missed out.
-- Messages are left out if no break that day has room for them.
+- A greeting's town and messages are left out if no break that day has room for them.
 
 ### Issuing and drafts
 - Each run issues every break that hasn't started, and starts at or before the last `--issue-until` time that the desk was given, even if that's earlier than the one before. A desk that has never been given one issues them all, and every break in an older desk counts as issued.
@@ -75,7 +85,7 @@ None.
 - Speech is 150 words a minute, rounded up, plus a second for each greeting. A word counts once for every eight letters or part of that, and each digit counts as a word.
 - A script is read in the order of those three groups, and then by number, so its numbers may be out of order.
 - A script's last greeting is always the optional one, even if it's the only one. It counts toward the break's length.
-- If a script no longer fits, messages are left out before any greeting is. Those read first keep theirs, if they fit. A joined greeting's messages are read or left out together.
+- If a script no longer fits, towns and messages are left out before any greeting is. Those read first keep theirs, if they fit. A greeting's town and all its messages are read or left out together.
 - A greeting is cut if it loses its permission, or no longer fits even without messages. It gets no other break until this one is logged, since an old page may be read.
 - The children cut from an issued break that's canceled or shortened wait until it has started and is logged. So they miss out if it's their last near day, even though earlier breaks are empty. Only `status` says who was cut.
 - If a break's log never comes, its greetings get no other place, and don't count as aired.
