@@ -19,6 +19,7 @@ pub data Notice {
 data Entry { number: Int, permission: Text, form: Form }
 
 const message_left_out = "has a message that may reveal a surname, so the message is left out"
+const town_left_out = "has a town that can't be used, so the town is left out"
 
 pub fn take_in(edit inbox: Inbox, text: Str, today: Date) -> List<Notice> {
   claim if fails { identical(inbox, old inbox) }
@@ -121,6 +122,7 @@ fn read_entries(text: Str) -> List<Entry> {
       surname: row.cell("surname"),
       born: row.cell("born"),
       family: row.cell("family"),
+      town: row.cell("town"),
       message: row.cell("message"),
       other_names: row.cell("other_names"),
       is_checked: row.cell("checked").lower_ascii() == "yes",
@@ -237,11 +239,19 @@ fn take_card(
 fn remarks(card: Card, today: Date) -> List<Notice> {
   if card.is_too_late(today) {
     [Notice { card: card.number, text: "came too late for the birthday on {card.date()}" }]
-  } else if card.is_message_withheld {
-    [Notice { card: card.number, text: message_left_out }]
   } else {
-    []
+    left_out(card.number, card.is_message_withheld, card.is_town_withheld)
   }
+}
+
+fn left_out(number: Int, loses_message: Bool, loses_town: Bool) -> List<Notice> {
+  var notices = List<Notice>()
+  if loses_message {
+    notices.push(Notice { card: number, text: message_left_out })
+  }
+
+  if loses_town { notices.push(Notice { card: number, text: town_left_out }) }
+  notices
 }
 
 // The card's earlier version stays in use, as far as it doesn't have this line's surname.

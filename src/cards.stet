@@ -7,8 +7,8 @@ import ./names
 pub const near_days = 3
 const max_message_digits = 4
 
-// The keys of what people write when there's no family reference.
-const no_family: List<Text> = ["", "na", "none", "nil", "no", "unknown", "0"]
+// The keys of what people write when there's no family reference, or no town.
+const no_answer: List<Text> = ["", "na", "none", "nil", "no", "unknown", "0"]
 
 // A card as it was typed in. `other_names` has first names that the message may use.
 pub data Form {
@@ -16,9 +16,10 @@ pub data Form {
   surname: Text,
   born: Text,
   family: Text = "",
+  town: Text = "",
   message: Text = "",
   other_names: Text = "",
-  is_checked: Bool = false,  // A person has found no surname in the first name or the message.
+  is_checked: Bool = false,  // A person has found no surname in the first name, town or message.
 }
 
 // One birthday of one child, who is known by a fingerprint.
@@ -33,6 +34,8 @@ pub data Card {
   family: Text?,        // A fingerprint, which siblings share.
   message: Text,
   is_message_withheld: Bool,
+  town: Text = "",
+  is_town_withheld: Bool = false,
   is_checked: Bool = false,
 }
 
@@ -58,7 +61,16 @@ pub fn Form.birthday(self, today: Date) -> Birthday {
 }
 
 pub fn Form.family_code(self) -> Text? {
-  if no_family.has(names.key(@family)) { none } else { names.fingerprint([@family]) }
+  if no_answer.has(names.key(@family)) { none } else { names.fingerprint([@family]) }
+}
+
+fn Form.given_town(self) -> Text? {
+  if no_answer.has(names.key(@town)) { none } else { names.tidy(@town) }
+}
+
+fn Form.has_unusable_town(self) -> Bool {
+  town = @given_town() else return false
+  not names.is_name(town) or names.includes_surname(town, @surname, @is_checked)
 }
 
 fn Form.birth_date(self, today: Date) -> Date {
@@ -86,6 +98,7 @@ pub fn Form.to_card(self, number: Int, today: Date) -> Card {
     "{first_name} {@other_names}",
     @is_checked,
   ) or could_have_phone_number(message)
+  is_town_withheld = @has_unusable_town()
   Card {
     number,
     birthday,
@@ -95,6 +108,8 @@ pub fn Form.to_card(self, number: Int, today: Date) -> Card {
     family: @family_code(),
     message: if is_withheld { "" } else { message },
     is_message_withheld: is_withheld,
+    town: if is_town_withheld { "" } else { @given_town() else "" },
+    is_town_withheld,
     is_checked: @is_checked,
   }
 }

@@ -1,0 +1,71 @@
+// These tests send files with the `town` column, and look at the notices and the town that's kept.
+import json
+import ./card_file
+import ./inbox { Inbox }
+import ./samples { today }
+
+const header = "card,first_name,surname,born,family,permission,town,message,checked\n"
+const no_town = "1 has a town that can't be used, so the town is left out"
+const no_message = "1 has a message that may reveal a surname, so the message is left out"
+
+fn mia(town: Str, message: Str = "", checked: Str = "") -> Text {
+  "1,Mia,Jones,2022-01-07,F1,yes,\"{town}\",{message},{checked}\n"
+}
+
+data Outcome { town: Text = "", notices: List<Text> = [] }
+
+// Each file is a run of its own, which starts from the saved inbox. Card 1 has to stay in use.
+fn after_runs(files: [Text]) -> Outcome {
+  var inbox = Inbox.new(), notices = List<card_file.Notice>()
+  for lines in files {
+    notices.append(card_file.take_in(edit inbox, header + lines, today()))
+    inbox = json.decode<Inbox>(json.encode(inbox))
+  }
+
+  card = inbox.usable_card(1) else panic("a town never stops a card")
+  Outcome { town: card.town, notices: notices.map(notice => "{notice.card} {notice.text}") }
+}
+
+test "a town may have the characters that a first name may" {
+  town = each("York", "stoke-on-trent", "Bishop's Stortford", "St. John’s", "Ynys Môn", "北京")
+  expect after_runs([mia(town)]) == Outcome { town }
+  expect after_runs([mia(" Milton \n Keynes 🎈")]) == Outcome { town: "Milton Keynes" }
+}
+
+test "any other town is left out" {
+  town = each("LS1 4AP", "Leeds, Yorkshire", "York/Leeds", "@york", "Westward Ho!", "7")
+  expect after_runs([mia(town)]) == Outcome { notices: [no_town] }
+}
+
+test "what means no family means no town" {
+  town = each("", " ", "N/A", "n.a.", "None", "NIL", "no", "Unknown", "0", "-", "?")
+  expect after_runs([mia(town)]) == Outcome {}
+}
+
+test "sending a card again corrects its town" {
+  expect after_runs([mia(each("", "York")), mia("Leeds")]) == Outcome { town: "Leeds" }
+  expect after_runs([mia("York"), mia("")]) == Outcome {}
+  expect after_runs([mia(each("", "York", "LS1 4AP")), mia("LS1 4AP")])
+    == Outcome { notices: [no_town] }
+}
+
+test "a town is reported when a message would be, and after it" {
+  flawed = mia("LS1 4AP", "From the Joneses")
+  expect after_runs([flawed, flawed]).notices == [no_message, no_town]
+  expect after_runs(["2,Mia,Jones,2022-01-07,,yes,York,,\n" + flawed]).notices
+    == ["1 repeats card 2, so only one of them is read", no_message, no_town]
+  expect after_runs([flawed.replace("01-07", "01-03")]).notices
+    == ["1 came too late for the birthday on 2027-01-03"]
+}
+
+test "towns make no difference to which cards look alike" {
+  town = each("", "York", "Leeds")
+  expect after_runs([mia("York"), "2,Mia,Chen,2022-01-07,,yes,{town},,"]).notices
+    == ["2 may be for the same child as card 1"]
+  expect after_runs([mia("York"), "2,Ivy,Chen,2022-01-07,,yes,{town},,"]).notices == []
+}
+
+test "a town with the child's surname is left out, even on a checked line" {
+  town = each("Jones", "JONES", "Port Jónes", "jones-on-sea", "FortJones", "Jo Nes")
+  expect after_runs([mia(town, checked: each("", "yes"))]) == Outcome { notices: [no_town] }
+}
