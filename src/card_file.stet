@@ -50,9 +50,29 @@ pub fn take_in(edit inbox: Inbox, text: Str, today: Date) -> List<Notice> {
   // This comes last and covers every card, since siblings' cards can come in any order.
   caught = inbox.screen()
   stopped = notices.filter(notice => notice.stops_card).map(notice => notice.card)
-  notices
-    + caught.filter(card => not card.is_too_late(today)).map(card => screened(inbox, card))
+  screenings =
+    caught.filter(card => not card.is_too_late(today)).flat_map(card => screened(inbox, card))
+  towns_after_messages(notices + screenings)
     + children_still_used(inbox, stopped + caught.map(card => card.number), today)
+}
+
+// A card's town is reported after its message, even if that's only caught later in the run.
+fn towns_after_messages(take notices: List<Notice>) -> List<Notice> {
+  var to_come = Set.of(notices.filter(each => each.text == message_left_out).map(each => each.card))
+  var ordered = List<Notice>(), waiting = Map<Int, Notice>()
+  for notice in take notices {
+    number = notice.card
+    if notice.text == town_left_out and to_come.has(number) {
+      waiting[number] = notice
+    } else if notice.text == message_left_out and to_come.swap_remove(number) {
+      ordered.push(notice)
+      if waiting.swap_remove(number) is some(for_town) { ordered.push(for_town) }
+    } else {
+      ordered.push(notice)
+    }
+  }
+
+  ordered
 }
 
 // Returns a notice for each of these cards that's out of use while its child has another.
@@ -273,12 +293,14 @@ fn refuse(edit inbox: Inbox, entry: Entry, reason: Str) -> List<Notice> {
     return [stop(refusal)]
   }
 
-  if names.has_surname(earlier.message, entry.form.surname) {
-    _ = inbox.add(earlier.without_message())
-    return [refusal, Notice { card: entry.number, text: message_left_out }]
+  loses_message = names.has_surname(earlier.message, entry.form.surname)
+  loses_town = names.includes_surname(earlier.town, entry.form.surname, is_checked)
+  if loses_message or loses_town {
+    rest = if loses_town { earlier.without_town() } else { earlier }
+    _ = inbox.add(if loses_message { rest.without_message() } else { rest })
   }
 
-  [refusal]
+  [refusal] + left_out(entry.number, loses_message, loses_town)
 }
 
 fn withdraw(edit inbox: Inbox, number: Int, form: Form, today: Date) -> Notice {
@@ -303,12 +325,13 @@ fn withdraw(edit inbox: Inbox, number: Int, form: Form, today: Date) -> Notice {
   }
 }
 
-fn screened(inbox: Inbox, card: Card) -> Notice {
-  if inbox.set_aside.has(card.number) {
-    set_aside(card.number, "first_name includes a surname that was given for its family")
-  } else {
-    Notice { card: card.number, text: message_left_out }
-  }
+// Says what the screen did to a card, which is given as it was before.
+fn screened(inbox: Inbox, card: Card) -> List<Notice> {
+  kept = inbox.card_numbered(card.number) else return [
+    set_aside(card.number, "first_name includes a surname that was given for its family"),
+  ]
+
+  left_out(card.number, kept.message != card.message, kept.town != card.town)
 }
 
 fn stop(notice: Notice) -> Notice { Notice { ..notice, stops_card: true } }

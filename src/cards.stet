@@ -162,6 +162,8 @@ pub fn Card.without_message(self) -> Card {
   Card { ..self, message: "", is_message_withheld: true }
 }
 
+pub fn Card.without_town(self) -> Card { Card { ..self, town: "", is_town_withheld: true } }
+
 // Whether a part of the surname is in what the announcer would read from this card.
 pub spec fn Card.reveals(self, surname: Str) -> Bool {
   names.is_named_in(@first_name, surname, @is_checked) or names.mentions(@message, surname)

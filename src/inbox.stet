@@ -198,8 +198,8 @@ pub fn Inbox.learn_surname(edit self, surname: Str, family: Text?) {
   @surnames.add(surname, family)
 }
 
-// Sets aside each card whose first name has a known surname, and withholds each message that has
-// one. Returns those cards as they were.
+// Sets aside each card whose first name has a known surname, and withholds each town or message
+// that has one. Returns those cards as they were.
 pub fn Inbox.screen(edit self) -> List<Card> {
   claim every card: Card {
     if @allows(card) { (old self).allows_version_of(card) }

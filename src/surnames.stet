@@ -38,7 +38,7 @@ pub fn Surnames.clears(self, card: Card) -> Bool {
     if result and @knows(surname, card.family) { not card.reveals(surname) }
   }
 
-  not @is_in_first_name(card) and not @is_in_message(card)
+  not @is_in_first_name(card) and not @is_in_town(card) and not @is_in_message(card)
 }
 
 // Returns as much of the card as may be read.
@@ -48,7 +48,8 @@ pub fn Surnames.readable(self, card: Card) -> Card? {
   }
 
   if @is_in_first_name(card) { return none }
-  if @is_in_message(card) { card.without_message() } else { card }
+  rest = if @is_in_town(card) { card.without_town() } else { card }
+  if @is_in_message(card) { rest.without_message() } else { rest }
 }
 
 // Only the family's surnames count here, since many first names are also some stranger's surname.
@@ -62,6 +63,13 @@ pub fn Surnames.is_in_first_name(self, card: Card) -> Bool {
 
   known = @of_family(card.family) else return false
   known.is_in_first_name(card.first_name, card.is_checked)
+}
+
+// A town is screened as a first name is, since many towns are some stranger's surname too.
+fn Surnames.is_in_town(self, card: Card) -> Bool {
+  if card.town.is_empty() { return false }
+  known = @of_family(card.family) else return false
+  known.is_in_first_name(card.town, card.is_checked)
 }
 
 // The family's surnames are looked for as strictly as the child's own, and others as whole words

@@ -69,3 +69,51 @@ test "a town with the child's surname is left out, even on a checked line" {
   town = each("Jones", "JONES", "Port Jónes", "jones-on-sea", "FortJones", "Jo Nes")
   expect after_runs([mia(town, checked: each("", "yes"))]) == Outcome { notices: [no_town] }
 }
+
+// Which line gives the surname, and when.
+type Source = own | sibling_before | sibling_after | refused_correction
+
+// Sends card 1, and gives the surname Ford for that child or their family.
+fn with_ford(source: Source, town: Str, message: Str, checked: Str) -> Outcome {
+  sent = mia(town, message, checked)
+  sibling = "2,Sam,Ford,2020-06-01,F1,yes,,,"
+  after_runs(match source {
+    :own => [sent.replace("Jones", "Ford")]
+    :sibling_before => [sibling, sent]
+    :sibling_after => [sent, sibling]
+    :refused_correction => [sent, "1,Mia,Ford,2022-01-07,,yes,,,{checked}"]
+  })
+}
+
+test "a town never has the surname as a word, wherever that was given" {
+  outcome = with_ford(each(Source.all), each("Ford", "Chandler's Ford"), "", each("", "yes"))
+  expect outcome.town == "" and outcome.notices.last() == no_town
+  expect not outcome.notices.has(no_message)
+}
+
+test "only a checked town may have the surname inside a word" {
+  source = each(Source.all)
+  expect with_ford(source, "Oxford", "", "").town == ""
+  expect with_ford(source, "Oxford", "", "yes").town == "Oxford"
+}
+
+test "a message with the surname doesn't cost a card its town" {
+  outcome = with_ford(each(Source.all), "York", "from the fords", "")
+  expect outcome.town == "York" and outcome.notices.last() == no_message
+}
+
+test "a town is reported after the message, whichever line costs the card each of them" {
+  outcome = with_ford(each(Source.all), "Ford", "from the fords", "")
+  expect outcome.notices.filter(notice => notice.contains("left out")) == [no_message, no_town]
+}
+
+test "a town's notice waits for a message that's caught later in the run" {
+  other = each("2,Sam,Ford,2020-06-01,,yes,,,", "1,Mia,Ford,2022-01-07,,yes,,,")
+  outcome = after_runs([mia("LS1 4AP", "from the fords") + other])
+  expect outcome.notices.filter(notice => notice.contains("left out")) == [no_message, no_town]
+}
+
+test "a stranger's surname doesn't rule out a town" {
+  town = each("York", "york")
+  expect after_runs([mia(town) + "2,Ivy,York,2022-06-01,F2,yes,,,"]) == Outcome { town }
+}
