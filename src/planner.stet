@@ -166,7 +166,7 @@ fn rebook_siblings(edit desk: Desk, start: Start) {
 }
 
 // Books or drafts one greeting in the day's first break with room. If there's none, it tries again
-// without the messages. Returns false if that doesn't fit either.
+// without the town and messages. Returns false if that doesn't fit either.
 fn place(
   edit desk: Desk,
   edit openings: [Opening],

@@ -42,6 +42,15 @@ test "a message is left out only if no break that day has room for it" {
   expect script.lines(planned(cards, [(at(7), 6)]), at(7))[0].text.ends_with("today!")
 }
 
+test "a town is left out only if no break that day has room for it and the message" {
+  cards = [card(1, "Mia", message: "Love from Mum", town: "York")]
+  roomy = planned(cards, [(at(7), 6), (at(7, "16:00"), 7)])
+  expect script.lines(roomy, at(7, "16:00"))[0].text
+    == "Happy birthday to Mia from York, who is 5 today! Love from Mum."
+  expect script.lines(planned(cards, [(at(7), 6), (at(8), 60)]), at(7))[0].text
+    == "Happy birthday to Mia, who is 5 today!"
+}
+
 test "a later card is added to a script, unless the break has started" {
   var desk = planned([card(2, "Mia")], [(at(7), 60)])
   _ = desk.inbox.add(card(1, "Leo"))

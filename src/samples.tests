@@ -14,8 +14,9 @@ pub fn card(
   born: Str = "2022-01-07",
   family: Str = "",
   message: Str = "",
+  town: Str = "",
 ) -> Card {
-  Form { first_name, surname: "Jones", born, family, message }.to_card(number, today())
+  Form { first_name, surname: "Jones", born, family, town, message }.to_card(number, today())
 }
 
 // Returns the start of a break in January 2027.

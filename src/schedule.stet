@@ -11,6 +11,8 @@ pub data Slot { start: Start, number: Int }
 pub type Priority = missed_last_year | dropped | ordinary
 
 pub type Stage = scripted(Slot) | dropped | aired(Start)
+
+// A greeting that's booked without its messages has no town either.
 pub data Greeting { birthdays: List<Birthday>, has_messages: Bool, priority: Priority = :ordinary }
 
 // A break is only `listed` until a run has seen it, or if it started without being issued.

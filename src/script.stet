@@ -1,5 +1,5 @@
 // Works out a break's script. It's never stored, so a shorter break, a lost permission or a
-// corrected log changes it at once.
+// corrected log changes it at once. A town counts here as one of its greeting's messages.
 import zone
 import unicode/wrapping
 import ./cards { Card, are_for_distinct_birthdays }

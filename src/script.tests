@@ -76,3 +76,11 @@ test "wrapping keeps every word, in order" (lengths: List<u8>) {
   expect rows.join(" ") == text
   expect rows.all(row => row.char_count() <= 72 or not row.has(' '))
 }
+
+test "a town that's added later takes time, and goes with the message before any child does" {
+  (seconds, timings) = each((17, "1:11 2:6"), (16, "1:5 2:6"), (11, "1:5 2:6"))
+  var desk = ada_then_twins(seconds)
+  ada = desk.inbox.card_numbered(1) else panic("Ada's card is filed")
+  _ = desk.inbox.add(Card { ..ada, town: "York" })
+  expect lines(desk, at(7)).map(line => "{line.number}:{line.seconds}").join(" ") == timings
+}

@@ -8,21 +8,29 @@ const words_per_minute = 150
 const letters_per_word = 8
 const pause_seconds = 1  // The announcer picks up the next card.
 
-// Returns one greeting for all of these children, to be read on a day near their birthdays.
+// Returns one greeting for all of these children, to be read on a day near their birthdays. Their
+// town is read or left out along with their messages.
 pub fn greeting(siblings: [Card], day: Date, has_messages: Bool) -> Text {
   require not siblings.is_empty()
 
+  town = if has_messages { shared_town(siblings) } else { "" }
   var clauses = List<Text>()
   for _, same_age in siblings.group_by(card => (card.date(), card.age())) {
-    clauses.push(age_clause(same_age, day))
+    clauses.push(age_clause(same_age, day, if clauses.is_empty() { town } else { "" }))
   }
 
   opening = "Happy birthday to {clauses.join(", and to ")}!"
   if has_messages { opening + messages(siblings) } else { opening }
 }
 
-// Returns a clause such as "Mia and Leo, who are both 5 today".
-fn age_clause(same_age: [Card], day: Date) -> Text {
+// Returns the town as the first child's card spells it, or a blank unless they all have it.
+fn shared_town(siblings: [Card]) -> Str {
+  town = siblings[0].town
+  if siblings.all(card => unicode.equals_no_case(card.town, town)) { town } else { "" }
+}
+
+// Returns a clause such as "Mia and Leo from York, who are both 5 today".
+fn age_clause(same_age: [Card], day: Date, town: Str) -> Text {
   first = same_age[0]
   days_late = first.days_late(day)
   when = match days_late {
@@ -32,7 +40,8 @@ fn age_clause(same_age: [Card], day: Date) -> Text {
     else => zone.format("on %A", first.date().start_of_day())
   }
 
-  "{first_names(same_age)}, who {verb(same_age.size, days_late.sign())} {first.age()} {when}"
+  home = if town.is_empty() { "" } else { " from {town}" }
+  "{first_names(same_age)}{home}, who {verb(same_age.size, days_late.sign())} {first.age()} {when}"
 }
 
 table verb(children: Int, lateness: Int) -> Str {

@@ -41,3 +41,25 @@ test "long words and numbers take longer" {
   expect speaking_seconds("supercalifragilisticexpialidocious") == 3
   expect speaking_seconds("1234567890") == 5
 }
+
+test "a town follows the name, and is left out with the message" {
+  mia = card(1, "Mia", message: "Hi!", town: "York")
+  expect greeting([mia], today(), true) == "Happy birthday to Mia from York, who is 5 today! Hi!"
+  expect greeting([mia], today(), false) == "Happy birthday to Mia, who is 5 today!"
+}
+
+test "a shared town is said once, as the first child's card spells it" {
+  (leo, ivy) = (card(1, "Leo", town: "Ynys Môn"), card(3, "Ivy", town: "YNYS MÔN"))
+  expect greeting([leo, ivy], today(), true)
+    == "Happy birthday to Leo and Ivy from Ynys Môn, who are both 5 today!"
+  expect greeting([ivy, card(2, "Ada", "2024-01-07", town: "ynys môn"), leo], today(), true)
+    == "Happy birthday to Ivy and Leo from YNYS MÔN, who are both 5 today, and to Ada, who is 3 today!"
+}
+
+test "a joined greeting has no town if any child's is missing or different" {
+  var siblings = [card(1, "Leo"), card(2, "Ivy"), card(3, "Ada", "2024-01-07")]
+  for edit child in siblings { child.town = "Ynys Môn" }
+  siblings[each(0..3)].town = each("", "Crewe", "Ynys Mon", "Ynys-Môn")
+  expect greeting(siblings, today(), true)
+    == "Happy birthday to Leo and Ivy, who are both 5 today, and to Ada, who is 3 today!"
+}
