@@ -30,11 +30,13 @@ table Calendar | first_day: Str {
 
 type Permission = yes | no | withdrawn
 type Message = blank | plain | with_surname(Child)
+type Town = blank | short | long | postcode | own_surname | siblings_surname
 type Seconds = Int where 0 <= it <= 20
 type BreaksAhead = Int where 1 <= it <= 7  // There are two breaks a day.
 
 type Step =
-  | send(Child, is_repeat: Bool, Permission, Message)
+  | send(Child, is_repeat: Bool, Permission, Message, Town)
+  | change_town(Child, Town)
   | set_break(BreaksAhead, Seconds)
   | next_break(Announcer)
   | next_day(Announcer)
@@ -55,6 +57,7 @@ type Channel {
   last_break: Int = 0,  // Breaks count from the morning of the calendar's first day, each year.
   permitted: Set<(Occasion, Bool)> = Set(),
   withdrawn: Set<Occasion> = Set(),
+  last_lines: Map<Child, Text> = Map(),  // These stop short of the town.
   lengths: Map<Int, Int> = Map(),
   issue_until: Int = Int.max_value(),
   issued: Set<Int> = Set(),
@@ -119,7 +122,10 @@ fn Channel.unplaced(self) -> List<Child> {
 
 fn Channel.take_step(edit self, step: Step) {
   match step {
-    :send(child, is_repeat, permission, message) => @send(child, is_repeat, permission, message)
+    :send(child, is_repeat, permission, message, town) => {
+      @send(child, is_repeat, permission, message, town)
+    }
+    :change_town(child, town) => @change_town(child, town)
     :set_break(ahead, seconds) => {
       @lengths[@last_break + ahead] = seconds
       text = "break,seconds\n{@start_of(@last_break + ahead)},{seconds}"
@@ -175,10 +181,13 @@ fn Channel.check_drafts(self, before: Desk) {
       == issues_all.schedule.slot_of(birthday)?.start
   }
 
-  again = @planned_from(@desk)
+  @check_nobody_is_cut(@desk, @planned_from(@desk))
+}
+
+fn Channel.check_nobody_is_cut(self, before: Desk, after: Desk) {
   for number in @issued {
-    greeted = children_on(script.page(again, @start_of(number)))
-    expect children_on(script.page(@desk, @start_of(number))).all(child => greeted.has(child))
+    greeted = children_on(script.page(after, @start_of(number)))
+    expect children_on(script.page(before, @start_of(number))).all(child => greeted.has(child))
   }
 }
 
@@ -192,6 +201,7 @@ fn Channel.send(
   is_repeat: Bool,
   permission: Permission,
   message: Message,
+  town: Town,
 ) {
   number = 100 * @year + 2 * Int(child) + if is_repeat { 1 } else { 0 }
   words = match message {
@@ -200,16 +210,42 @@ fn Channel.send(
     :with_surname(named) => "from the {named.surname.lower_ascii()} family"
   }
 
-  text = """
-    card,first_name,surname,born,family,permission,message
-    {number},{child.first_name},{child.surname},{@born(child.day)},{child.family},{permission.name},{words}
-    """
-  _ = card_file.take_in(edit @desk.inbox, text, @now().date)
+  details = "{child.first_name},{child.surname},{@born(child.day)},{child.family}"
+  @last_lines[child] = "{number},{details},{permission.name},{words}"
+  @send_last_line(child, town)
   match permission {
     :yes => _ = @permitted.add(((child, @year), is_repeat))
     :no => _ = @permitted.swap_remove(((child, @year), is_repeat))
     :withdrawn => _ = @withdrawn.add((child, @year))
   }
+}
+
+fn Channel.send_last_line(edit self, child: Child, town: Town) {
+  text = """
+    card,first_name,surname,born,family,permission,message,town
+    {@last_lines[child]},{town_of(child, town)}
+    """
+  _ = card_file.take_in(edit @desk.inbox, text, @now().date)
+}
+
+fn town_of(child: Child, town: Town) -> Text {
+  match town {
+    :blank => ""
+    :short => "York"
+    :long => "Ashby de la Zouch"
+    :postcode => "LS1 4AP"
+    :own_surname => "Port {child.surname}"
+    :siblings_surname => {
+      sibling = Child.all.first_where(other => other != child and other.family == child.family)
+      if child.family != "" and sibling is some(other) { "Port {other.surname}" } else { "" }
+    }
+  }
+}
+
+fn Channel.change_town(edit self, child: Child, town: Town) {
+  before = @desk
+  @send_last_line(child, town)
+  @check_nobody_is_cut(before, @planned_from(@desk))
 }
 
 // Moves on to the next break, and reads its page if it has one.
@@ -314,7 +350,7 @@ fn Channel.play_year(edit self, year: Int, steps: [Step]) {
   @printings.clear()
 
   // A busy start lets even a few steps meet a full script.
-  for child in Child.all { @send(child, false, :yes, :blank) }
+  for child in Child.all { @send(child, false, :yes, :blank, :blank) }
   if @has_drafts { @take_step(:issue_until(1)) }
   for ahead in [1, 2, 3, 4] {
     @take_step(:set_break(ahead, if ahead == 3 { 6 } else { 12 }))
