@@ -7,12 +7,13 @@ awk 'function name(n,  text) {
   return text
 }
 BEGIN {
-  print "card,first_name,surname,born,family,permission,message"
+  print "card,first_name,surname,born,family,permission,message,town"
+  split("York,Stoke-on-Trent,,LS1 4AP,Port Zimmer-Yilmaz", towns, ",")
   for (card = 1; card <= 100000; card++) {
     child = card % 90000 + 1
-    printf "%d,%s,%s,2022-03-%02d,F%d,%s,%s\n", card, name(child), child % 4 ? "Zimmer" : "Yilmaz",
-      child % 28 + 1, child / 2, child % 10 ? "yes" : "no",
-      child % 3 ? "Lots of love from Mum and Dad" : "from the zimmers"
+    printf "%d,%s,%s,2022-03-%02d,F%d,%s,%s,%s\n", card, name(child),
+      child % 4 ? "Zimmer" : "Yilmaz", child % 28 + 1, child / 2, child % 10 ? "yes" : "no",
+      child % 3 ? "Lots of love from Mum and Dad" : "from the zimmers", towns[int(child / 7) % 5 + 1]
   }
 }' > cards.csv
 
@@ -32,6 +33,7 @@ code=0
 test "$code" = 1
 test "$(grep -c 'may be for the same child' first.out)" = 80972
 test "$(ls desk/scripts | wc -l)" = 91
+grep -q 'from York, who' desk/scripts/*
 
 # On the 8th, only the first greeting of each break airs. The next breaks are added afterward.
 echo break,aired > aired.csv
@@ -51,7 +53,7 @@ test "$(grep 'was dropped' second.out | grep -vc 'Now: scripted')" = 0
 cat heard desk/scripts/* | tr '\n' ' ' | sed 's/For Q[a-z]*//g' | grep -o 'Q[a-z]*' > greeted
 test "$(wc -l < greeted)" -gt 1000
 test -z "$(sort greeted | uniq -d)"
-test -z "$(grep -il -e zimmer -e yilmaz ./*.out desk/desk.json desk/scripts/*)"
+test -z "$(grep -il -e zimmer -e yilmaz -e ls1 ./*.out desk/desk.json desk/scripts/*)"
 
 # Another desk only issues the 8th at first, and then the 9th. The 8th's breaks are never logged.
 "$PROGRAM" init drafts
