@@ -114,14 +114,16 @@ pub fn Form.to_card(self, number: Int, today: Date) -> Card {
   }
 }
 
-// The card has the form's first name, and its message or none. Each has passed the screen for this
-// surname, and a message is only withheld if it didn't.
+// The card has the form's first name, its town or none, and its message or none. Each has passed
+// the screen for this surname, and a town or a message is only withheld if it didn't.
 spec fn Form.is_screened_as(self, card: Card) -> Bool {
   card.first_name == names.tidy(@first_name)
     and card.is_checked == @is_checked
     and not names.includes_surname(card.first_name, @surname, @is_checked)
     and card.is_message_withheld == @has_risky_message()
     and card.message == if card.is_message_withheld { "" } else { names.tidy(@message) }
+    and card.is_town_withheld == @has_unusable_town()
+    and card.town == if card.is_town_withheld { "" } else { @given_town() else "" }
 }
 
 fn Form.has_risky_message(self) -> Bool {
@@ -164,9 +166,19 @@ pub fn Card.without_message(self) -> Card {
 
 pub fn Card.without_town(self) -> Card { Card { ..self, town: "", is_town_withheld: true } }
 
+// Whether this is that card, perhaps without its town or its message.
+pub spec fn Card.is_version_of(self, whole: Card) -> Bool {
+  self == whole
+    or self == whole.without_message()
+    or self == whole.without_town()
+    or self == whole.without_town().without_message()
+}
+
 // Whether a part of the surname is in what the announcer would read from this card.
 pub spec fn Card.reveals(self, surname: Str) -> Bool {
-  names.is_named_in(@first_name, surname, @is_checked) or names.mentions(@message, surname)
+  names.is_named_in(@first_name, surname, @is_checked)
+    or (not @town.is_empty() and names.is_named_in(@town, surname, @is_checked))
+    or names.mentions(@message, surname)
 }
 
 // Whether the message has too few digits for a phone number.

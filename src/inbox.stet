@@ -116,11 +116,9 @@ pub fn Inbox.has_filed(self, birthday: Birthday?) -> Bool {
   birthday is some(known) and @permitted.get(known) is some(filed) and not filed.is_empty()
 }
 
-// Whether the card is allowed, or would be with the message that was taken off it.
+// Whether the card is allowed, or would be with the town or message that was taken off it.
 pub spec fn Inbox.allows_version_of(self, card: Card) -> Bool {
-  any whole: Card {
-    @allows(whole) and (card == whole or card == whole.without_message())
-  }
+  any whole: Card { @allows(whole) and card.is_version_of(whole) }
 }
 
 pub spec fn Inbox.hides_family_surnames(self) -> Bool {
@@ -229,9 +227,8 @@ pub fn Inbox.screen(edit self) -> List<Card> {
     if @allows(card) { (old self).allows_version_of(card) }
   } by {
     if (old self).permitted.get(card.birthday) is some(before) {
-      prove any whole in before { card == whole or card == whole.without_message() }
-      if before.first_where(whole => card == whole or card == whole.without_message())
-          is some(was) {
+      prove any whole in before { card.is_version_of(whole) }
+      if before.first_where(whole => card.is_version_of(whole)) is some(was) {
         prove (old self).allows(was)
       }
     }

@@ -43,9 +43,7 @@ pub fn Surnames.clears(self, card: Card) -> Bool {
 
 // Returns as much of the card as may be read.
 pub fn Surnames.readable(self, card: Card) -> Card? {
-  claim if result is some(kept) {
-    @clears(kept) and (kept == card or kept == card.without_message())
-  }
+  claim if result is some(kept) { @clears(kept) and kept.is_version_of(card) }
 
   if @is_in_first_name(card) { return none }
   rest = if @is_in_town(card) { card.without_town() } else { card }
