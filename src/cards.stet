@@ -114,6 +114,13 @@ pub fn Form.to_card(self, number: Int, today: Date) -> Card {
   }
 }
 
+pub proof fn no_town_gets_a_card_refused(form: Form, town: Text, number: Int, today: Date) {
+  claim if form.to_card(number, today) returns card {
+    Form { ..form, town }.to_card(number, today) returns other
+      and other.without_town() == card.without_town()
+  }
+}
+
 // The card has the form's first name, its town or none, and its message or none. Each has passed
 // the screen for this surname, and a town or a message is only withheld if it didn't.
 spec fn Form.is_screened_as(self, card: Card) -> Bool {

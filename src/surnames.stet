@@ -45,6 +45,9 @@ pub fn Surnames.clears(self, card: Card) -> Bool {
 pub fn Surnames.readable(self, card: Card) -> Card? {
   claim if result is some(kept) { @clears(kept) and kept.is_version_of(card) }
 
+  // No town or message costs a child their card.
+  claim (result is none) == @is_in_first_name(card.without_town().without_message())
+
   if @is_in_first_name(card) { return none }
   rest = if @is_in_town(card) { card.without_town() } else { card }
   if @is_in_message(card) { rest.without_message() } else { rest }

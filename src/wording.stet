@@ -23,6 +23,13 @@ pub fn greeting(siblings: [Card], day: Date, has_messages: Bool) -> Text {
   if has_messages { opening + messages(siblings) } else { opening }
 }
 
+// A script chooses its greetings by these words, so a town can't be what cuts one.
+pub proof fn towns_go_with_messages(siblings: [Card], day: Date) {
+  require not siblings.is_empty()
+  tested claim greeting(siblings, day, has_messages: false)
+    == greeting(siblings.map(card => card.without_town()), day, has_messages: false)
+}
+
 // Returns the town as the first child's card spells it, or a blank unless they all have it.
 fn shared_town(siblings: [Card]) -> Str {
   town = siblings[0].town
