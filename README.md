@@ -60,13 +60,25 @@ They're UTF-8 CSV with a header row. Other columns are ignored.
 | | `first_name`, `surname`, `born` | The child, with a date of birth such as 2022-01-07. |
 | | `permission` | `yes` if a parent's permission is recorded. `no` or a blank stops this card, and `withdrawn` stops every card for this birthday, for good. Anything else stops this card, and has to be typed in again. |
 | | `family` (optional) | A reference that just these siblings share. Case and punctuation are ignored. Siblings' cards are screened for each other's surnames. |
+| | `town` (optional) | Where the child lives, which is read after their name. See Towns, below. |
 | | `message` (optional) | What to read after the greeting. It's left out if it may reveal a surname or a phone number. |
 | | `other_names` (optional) | First names or other capitalized words that the message may use. |
-| | `checked` (optional) | `yes` if a person has read this line and found no surname in its first name or message. A correction has to say so again. |
+| | `checked` (optional) | `yes` if a person has read this line and found no surname in its first name, town or message. A correction has to say so again. |
 | `--breaks` | `break` | When it starts, such as 2027-01-07 08:25. |
 | | `seconds` | Its length. List it again to change that, or with 0 to cancel it. |
 | `--aired` | `break` | A break that has started. |
 | | `aired` | The numbers of the greetings that were read, such as `1 2`, or `none`. |
+
+## Towns
+    Happy birthday to Mia from York, who is 5 today!
+    Happy birthday to Leo and Ivy from Stoke-on-Trent, who are both 5 today!
+
+- Like a first name, a town may have letters, spaces, hyphens, periods and apostrophes. A blank, or a word that means no family, such as N/A, is no town.
+- If a town can't be used, such as `LS1 4AP` or `Leeds, Yorkshire`, the child is greeted without it. The run says so, without changing the exit code.
+- That includes a town with the child's or family's surname, which is looked for as in a first name. So Mia York is never "from York", and Mia Ford is only "from Oxford" on a checked line. Nothing else is looked for, so a street or a stranger's name in this column is read.
+- A joined greeting has a town only if all its children have the same one, ignoring case.
+- When time is short, a greeting's town and messages are left out together, before any child is.
+- Send a card again to add, change or remove its town. One that was filed before there were towns has none until then.
 
 ## What a run looks for
 - **A stopped card whose child has another in use.** The run names the other card, without changing the exit code. Send `withdrawn` under that card's number to stop every card for its birthday. It only knows the child by the card's number, so a `no` under a new number stops nothing, and Tom's card isn't named when Thomas's is stopped.
@@ -83,15 +95,17 @@ They're UTF-8 CSV with a header row. Other columns are ignored.
 - Each is worded from the cards of just the children that its number stands for in the log.
 - Each is read from usable cards, for birthdays within three days of the break.
 - They're in order of the priority that they were booked with.
-- A booked greeting that may still be read is only cut if it wouldn't fit beside the others, even with every message left out.
-- A booked greeting's messages are read unless they wouldn't fit beside the greetings before it and, without their messages, those after it.
+- A booked greeting that may still be read is only cut if it wouldn't fit beside the others, even with every town and message left out.
+- A booked greeting's town and messages are read unless together they wouldn't fit beside the greetings before it and, without their towns and messages, those after it.
 
 **Proved,** of the cards after any file has been taken in:
 - A card is usable only if its last line said `yes`, or it has no line in the file and was usable before. A withdrawal is never undone. A file with a mistake changes no card.
-- A usable card doesn't have the surname that it came with, or any that the desk has kept for its family, as a word of its first name or message. A surname of four letters or more isn't inside one of those words either, apart from a first name on a checked line, or one that only adds an A, such as Paula Paul. Each part of a double surname counts too, if a space or a hyphen parts them and it isn't a single letter.
+- A usable card doesn't have the surname that it came with, or any that the desk has kept for its family, as a word of its first name, town or message. A surname of four letters or more isn't inside one of those words either, apart from a first name or town on a checked line, or one that only adds an A, such as Paula Paul. Each part of a double surname counts too, if a space or a hyphen parts them and it isn't a single letter.
 - A card that the file adds or corrects has no more than four digits in its message, and only counts as checked if a line for it says so.
 - If a card's last line in the file isn't a `yes`, and another card for that birthday is still usable, there's a notice that names a usable card of that child.
 - If any usable card for a birthday has a family reference, the one that's read has one.
+
+**Proved,** of towns: a line that makes a valid card makes the same card with any town, apart from the town itself. A town never makes the screen for family surnames set a card aside.
 
 **Proved,** of issuing and drafts:
 - Planning issues just the breaks that are still to start, up to the desk's time if it has one. An issued break stays issued.
@@ -109,9 +123,9 @@ They're UTF-8 CSV with a header row. Other columns are ignored.
 - Naming the card that's still used when one is set aside or is for another year, and printing the notices with the right exit code.
 - The time estimate, the wording of a greeting, and a page's heading, timings, optional mark and line breaks.
 - That a good card is accepted and finds a place, that it's booked with its message when there's room, joining siblings, and giving first choice to children who missed out.
-- Remembering `--issue-until`, who gets a draft place, what's reported of drafts, and when early days are tried. So is that planning again leaves a child on the page, and not just held by its break.
+- Which towns can be used, their notices, and which one a joined greeting has. So is that a town is left out along with the messages, and therefore that adding one never takes a child out of a script., who gets a draft place, what's reported of drafts, and when early days are tried. So is that planning again leaves a child on the page, and not just held by its break.
 
-A generated test checks the first seven rules in NOTES.md over three years, with two breaks a day, late logs and an announcer with an old page. Another does the same with drafts, and checks that each child's place is the one that they'd get if that run issued every break. The tests also cover crashes, two runs at once, and 100,000 cards, which take two or three seconds a run.
+A generated test checks the first seven rules in NOTES.md, and rule 14, over three years, with two breaks a day, late logs and an announcer with an old page. Another does the same with drafts, and checks that each child's place is the one that they'd get if that run issued every break. The tests also cover crashes, two runs at once, and 100,000 cards, which take two or three seconds a run.
 
 **Checked at run time:** the planner only books a break that's issued and hasn't been logged. A saved desk is refused if its cards or places contradict each other.
 
