@@ -77,7 +77,7 @@ They're UTF-8 CSV with a header row. Other columns are ignored.
 - If a town can't be used, such as `LS1 4AP` or `Leeds, Yorkshire`, the child is greeted without it. The run says so, without changing the exit code.
 - That includes a town with the child's or family's surname, which is looked for as in a first name. So Mia York is never "from York", and Mia Ford is only "from Oxford" on a checked line. Nothing else is looked for, so a street or a stranger's name in this column is read.
 - A joined greeting has a town only if all its children have the same one, ignoring case.
-- When time is short, a greeting's town and messages are left out together, before any child is.
+- If a script no longer fits, towns and messages are left out before any child is. A greeting's town and messages go together. They aren't left out to make room for a child who's still waiting, so one child's town can cost another a place.
 - Send a card again to add, change or remove its town. One that was filed before there were towns has none until then.
 
 ## What a run looks for
@@ -95,17 +95,17 @@ They're UTF-8 CSV with a header row. Other columns are ignored.
 - Each is worded from the cards of just the children that its number stands for in the log.
 - Each is read from usable cards, for birthdays within three days of the break.
 - They're in order of the priority that they were booked with.
-- A booked greeting that may still be read is only cut if it wouldn't fit beside the others, even with every town and message left out.
-- A booked greeting's town and messages are read unless together they wouldn't fit beside the greetings before it and, without their towns and messages, those after it.
+- Once its cards have been found, a booked greeting is only cut if there's no room for it, even with every town and message left out.
+- A greeting that was booked with its town and messages only loses them if there's no room, even with those of the later greetings left out. One that was booked without them never gains them.
 
 **Proved,** of the cards after any file has been taken in:
 - A card is usable only if its last line said `yes`, or it has no line in the file and was usable before. A withdrawal is never undone. A file with a mistake changes no card.
 - A usable card doesn't have the surname that it came with, or any that the desk has kept for its family, as a word of its first name, town or message. A surname of four letters or more isn't inside one of those words either, apart from a first name or town on a checked line, or one that only adds an A, such as Paula Paul. Each part of a double surname counts too, if a space or a hyphen parts them and it isn't a single letter.
 - A card that the file adds or corrects has no more than four digits in its message, and only counts as checked if a line for it says so.
-- If a card's last line in the file isn't a `yes`, and another card for that birthday is still usable, there's a notice that names a usable card of that child.
+- If a filed card's last line in the file isn't a `yes`, and another card for that birthday is still usable, there's a notice that names a usable card of that child. A `no` under a new number gets no such notice.
 - If any usable card for a birthday has a family reference, the one that's read has one.
 
-**Proved,** of towns: a line that makes a valid card makes the same card with any town, apart from the town itself. A town never makes the screen for family surnames set a card aside.
+**Proved,** of towns: a line that makes a valid card still makes one whatever its town, and the rest of the card is the same.
 
 **Proved,** of issuing and drafts:
 - Planning issues just the breaks that are still to start, up to the desk's time if it has one. An issued break stays issued.
@@ -116,17 +116,20 @@ They're UTF-8 CSV with a header row. Other columns are ignored.
 **Proved,** of what the announcer gets: a page is a heading and then each chosen greeting, once, in order and under its own number. Only such a page is written, for an issued break and under its name, and only after the desk has been saved.
 
 **Only tested,** and so where those proofs stop:
-- Reading the files into lines, saving and loading the desk, removing pages that are out of date, and saying which to reprint.
+- Reading the files into lines, saving and loading the desk, giving every issued break its page, removing pages that are out of date, and saying which to reprint.
 - Splitting text into words, and ignoring case and accents. So is the rest of the surname screen: plurals of short surnames, surnames that are split up, EdLi, other families' surnames, the surname on a refused correction, and guessing at unknown ones.
-- Telling that two cards are for one child or one family, which birthday a withdrawal covers, warning that it matches no card, and working out a birthday's date.
+- Telling that two cards are for one child or one family, which birthday a card or a withdrawal covers, warning that a withdrawal matches no card, and working out a birthday's date. The proofs take cards with different names for different children.
 - Which words mean no family, asking about cards that look alike, and what a checked line lets through.
 - Naming the card that's still used when one is set aside or is for another year, and printing the notices with the right exit code.
 - The time estimate, the wording of a greeting, and a page's heading, timings, optional mark and line breaks.
 - That a good card is accepted and finds a place, that it's booked with its message when there's room, joining siblings, and giving first choice to children who missed out.
-- Which towns can be used, their notices, and which one a joined greeting has. So is that a town is left out along with the messages, and therefore that adding one never takes a child out of a script., who gets a draft place, what's reported of drafts, and when early days are tried. So is that planning again leaves a child on the page, and not just held by its break.
+- Finding a booked greeting's cards, and keeping a child on the page when a run plans again or a sibling's card is stopped.
+- Which towns can be used, their notices, which one a joined greeting has, and leaving it out along with the messages.
+- That adding a town never takes a child out of a script, and that a town with a family surname only costs the town, and not the card.
+- Remembering `--issue-until`, who gets a draft place, what's reported of drafts, and when early days are tried.
 
 A generated test checks the first seven rules in NOTES.md, and rule 14, over three years, with two breaks a day, late logs and an announcer with an old page. Another does the same with drafts, and checks that each child's place is the one that they'd get if that run issued every break. The tests also cover crashes, two runs at once, and 100,000 cards, which take two or three seconds a run.
 
 **Checked at run time:** the planner only books a break that's issued and hasn't been logged. A saved desk is refused if its cards or places contradict each other.
 
-NOTES.md has any open questions and the smaller rules, including what the surname check can't catch.
+NOTES.md has any open questions and the smaller rules, including what the surname check can't catch. REVIEWS.md lists the bugs that a review has found.
