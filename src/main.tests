@@ -715,3 +715,24 @@ test "an older desk's card has no town until it's sent again" with scenarios {
     expect greetings_at("08_0800") == ["Happy birthday to Mia from York, who is 5 today!"]
   })
 }
+
+test "a command that gives an option twice is refused, and changes nothing" with scenarios {
+  with_desk(() => {
+    _ = run_command(first_run)
+    write_file("withdrawals.csv", "card,first_name,surname,born,permission\n1,,,,withdrawn")
+    before = (read_file("desk/desk.json"), read_file(thursday))
+    (command, option) = each(
+      ("run desk --cards withdrawals.csv --cards cards.csv --now 2027-01-07T06:00", "--cards"),
+      ("{first_run} --cards=withdrawals.csv", "--cards"),
+      ("{first_run} --breaks breaks.csv", "--breaks"),
+      ("{log_run} --aired aired.csv", "--aired"),
+      ("{log_run} --now 2027-01-07T10:00", "--now"),
+      ("{log_run} --issue-until 2027-01-08T00:00 --issue-until 2027-01-09T00:00", "--issue-until"),
+      ("{status} --now 2027-01-07T10:00", "--now"),
+    )
+    refused = run_command(command)
+    expect refused.exit_code == 2 and refused.stdout == ""
+    expect refused.stderr.contains("{option} was given twice")
+    expect (read_file("desk/desk.json"), read_file(thursday)) == before
+  })
+}
