@@ -30,7 +30,7 @@ The log says that only #1 aired, so Ada moves to the next day:
 
 Without `--now`, it goes by the machine's local time. Each file is optional, and may repeat earlier lines. But a repeated line counts afresh, so don't send an old `yes` without the `no` that followed it, or last year's `withdrawn` lines. Reprint any script that a run calls "Revised".
 
-The exit code is 0 for success, 1 if the run finished but some lines have to be checked or typed in again, and 2 if it failed. A mistake in a file changes nothing, and a run that was cut short can be run again.
+The exit code is 0 for success, 1 if the run finished but some lines have to be checked or typed in again, and 2 if it failed. A mistake in a file changes nothing, and nor does a command that gives an option twice, which is refused. A run that was cut short can be run again.
 
 ## A daily routine with drafts
 A place is final once its break is *issued*, which gives it a script. A desk issues every break as soon as it's listed, until it's given `--issue-until`. From then on, breaks after that time are *drafts*. They have no script, and each run plans them afresh, so there's still room for a dropped card, a child who missed out or a late sibling.

@@ -46,7 +46,7 @@ claim never uses io.save except [folder.write_desk, folder.write_page]
 claim never uses folder.write_page except [folder.save]
 
 fn main() -> u8 {
-  command = cli.read<Command>("greetings") catch e { return cli.report(e) }
+  command = cli.read<Command>("greetings", reject_repeats: true) catch e { return cli.report(e) }
   execute(command) catch e {
     io.report(run_failed, "greetings: {system.unquoted_line("{e}")}")
   }
