@@ -38,3 +38,86 @@ test "a withdrawal under another surname stops the family's card, and counts as 
     expect inbox.usable_card(1) is none
   }
 }
+
+table Child | first_name: Str | born: Str {
+  mia       | "Mia"           | "2022-01-07"
+  twin      | "Leo"           | "2022-01-07"
+  cousin    | "Mia"           | "2022-01-08"
+}
+
+type Surname = jones | smith | chen
+type Family = none_given | f1 | f2
+
+// A card always has the same details, and a number of its own.
+data Sample { child: Child, surname: Surname, family: Family }
+
+fn Sample.number(self) -> Int { 9 * Int(@child) + 3 * Int(@surname) + Int(@family) }
+
+fn Sample.line(self, permission: Str) -> Text {
+  family = if @family == :none_given { "" } else { @family.name }
+  "{@number()},{@child.first_name},{@surname.name},{@child.born},{permission},{family}"
+}
+
+type Said = yes | no | withdrawn | no_by_number | withdrawn_by_number
+
+// What the ticket says, with no thought for the order in which things came.
+type Model { sent: Set<Sample> = Set(), withdrawn: Set<Sample> = Set(), known: Set<Sample> = Set() }
+
+fn Model.stopped(self) -> Set<Sample> {
+  var found = @withdrawn
+  for _ in @sent {
+    for card in @sent {
+      if found.any(other => are_one_child(card, other)) { _ = found.add(card) }
+    }
+  }
+
+  found
+}
+
+fn are_one_child(one: Sample, other: Sample) -> Bool {
+  one.child == other.child
+    and (one.surname == other.surname or (one.family == other.family and one.family != :none_given))
+}
+
+// Returns the line to send. A number alone is only enough once the desk has kept it.
+fn Model.take_in(edit self, card: Sample, said: Said) -> Text {
+  _ = @sent.add(card)
+  is_withdrawal = said is :withdrawn | :withdrawn_by_number
+  is_by_number = said is :no_by_number | :withdrawn_by_number and @known.has(card)
+  if is_withdrawal { _ = @withdrawn.add(card) }
+  if is_withdrawal or said == :yes { _ = @known.add(card) }
+  permission = if is_withdrawal { "withdrawn" } else if said == :yes { "yes" } else { "no" }
+  if is_by_number { "{card.number()},,,,{permission}," } else { card.line(permission) }
+}
+
+type Run = List<(Sample, Said)> where it.size <= 5
+
+fn check_against_model(runs: [Run]) {
+  var inbox = Inbox.new(), model = Model {}
+  for run in runs {
+    var lines = List<Text>()
+    for (card, said) in run { lines.push(model.take_in(card, said)) }
+    _ = send(edit inbox, lines.map(line => line[..]))
+
+    // No card of a withdrawn child is in use or can be put back, and nobody else is withdrawn.
+    ruled_out = model.stopped()
+    for card in model.sent {
+      expect inbox.usable_card(card.number()) is none or not ruled_out.has(card)
+      var trial = copy inbox
+      notices = card_file.take_in(edit trial, header + card.line("yes"), today())
+      expect (notices.map(notice => notice.text) == [stopped]) == ruled_out.has(card)
+    }
+  }
+}
+
+test "a withdrawal stops just its child's cards, whatever is sent and in whatever order" (
+  runs: [Run; 3],
+) {
+  check_against_model(runs)
+}
+
+test "that holds when every card is for one child" (runs: [Run; 3]) {
+  check_against_model(runs[..].map(run => {
+    run.map(((card, said)) => (Sample { ..card, child: :mia }, said))
+  }))
+}
