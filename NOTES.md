@@ -19,6 +19,7 @@
 13. Planning again never takes a child out of an issued script. Only a change to its length, its children's cards or a log can.
 14. Adding a town to a card never takes a child out of an issued script.
 15. A desk with no towns gives the same scripts and reports as it did before there were towns.
+16. A withdrawal stops the child under any surname that comes with their family reference.
 
 ## Other rules
 ### Cards
@@ -26,15 +27,17 @@
 - Two cards are for the same child when the first name, the surname and the day and month of birth agree, whoever sent them. So two children who share all of those get one greeting. Tom and Thomas are taken for two children, and each is greeted unless a person stops one. So are Mia Jones and Mia Smith-Jones, or Müller and Mueller, unless they have the same family reference.
 - Family references are the same if they have the same letters and digits, so 1-23 and 12-3 are joined as siblings.
 - Of several cards for one birthday, the lowest number with permission is read. One with a family reference comes before any without.
-- A card is set aside if its family already has one with permission for the same first name and birthday, under another surname. Its number is then taken for that child's, so it can be sent again with that surname, or withdrawn.
+- A card is set aside if its family already has one with permission for the same first name and birthday, under another surname. Its number is then taken for that child's, so it can be sent again with that surname, or withdrawn. If that child has been withdrawn, the card gets the withdrawal's notice instead.
 - A card's number stays with its child. To mend a name or a birthday, stop that card with `no` and use a new number. The desk takes that for another child, so check first that the old card hasn't aired.
 - A correction that's set aside leaves the earlier version in use, unless that one's first name includes the line's surname. Its message or town is left out if that does. The earlier version keeps its own check, but its first name and town are only judged as checked if the correction is checked too.
 - Only `withdrawn` stops the child's other cards. A `no` doesn't, and nor does a word such as "revoked".
 - A stopped card is reported with the child's card for the same birthday, or else for one that can still be greeted. That goes for a filed card that's set aside too.
 - A card is reported as stopped whenever a line without a `yes` has its number and the child has a card in use, even if it was reported before.
-- A `withdrawn` line covers the birthday filed under its number, and the nearest birthday of the child that it names. If neither has a card with permission, the run says so, and exits with 1 the first time.
+- A `withdrawn` line covers the birthday filed under its number, and the nearest birthday of the child that it names. If neither has a card with permission, under any surname that it reaches, the run says so, and exits with 1 the first time.
+- A withdrawal also stops every card with the same family reference, first name and birthday, whichever came first. Each card that it stops passes it on in the same way, to its own repeats and its own reference. A line with a reference needs no surname for this.
+- That reference may be on the withdrawal's line, or on any line for a child and birthday that it stops, even one that said `no` or was set aside. A filed card's reference stops counting if it's corrected to another, but not if a correction leaves it blank.
 - A withdrawal only lasts into the next year if its line is sent again once the next birthday is the nearest. It then stops that year's cards too, for good.
-- A card that has never had permission isn't kept, so `status` doesn't list it. A hash of its surname is, and is only used to keep that surname off the air.
+- A card that has never had permission isn't kept, so `status` doesn't list it. A hash of its surname is, to keep that surname off the air. If it has a family reference, so are hashes of that and of the child, for a withdrawal to follow.
 - Emoji are removed from messages.
 - The desk keeps first names, dates of birth, towns and messages, and never forgets them. Surnames and family references are kept only as hashes, which someone with the file could guess.
 

@@ -58,7 +58,7 @@ They're UTF-8 CSV with a header row. Other columns are ignored.
 |-|-|-|
 | `--cards` | `card` | A number that's never reused. Send it again to correct the card. |
 | | `first_name`, `surname`, `born` | The child, with a date of birth such as 2022-01-07. |
-| | `permission` | `yes` if a parent's permission is recorded. `no` or a blank stops this card, and `withdrawn` stops every card for this birthday, for good. Anything else stops this card, and has to be typed in again. |
+| | `permission` | `yes` if a parent's permission is recorded. `no` or a blank stops this card, and `withdrawn` stops every card for this birthday, for good, under any surname that comes with the family's reference. Anything else stops this card, and has to be typed in again. |
 | | `family` (optional) | A reference that just these siblings share. Case and punctuation are ignored. Siblings' cards are screened for each other's surnames. |
 | | `town` (optional) | Where the child lives, which is read after their name. See Towns, below. |
 | | `message` (optional) | What to read after the greeting. It's left out if it may reveal a surname or a phone number. |
@@ -82,6 +82,7 @@ They're UTF-8 CSV with a header row. Other columns are ignored.
 
 ## What a run looks for
 - **A stopped card whose child has another in use.** The run names the other card, without changing the exit code. Send `withdrawn` under that card's number to stop every card for its birthday. It only knows the child by the card's number, so a `no` under a new number stops nothing, and Tom's card isn't named when Thomas's is stopped.
+- **A withdrawn child under another surname.** Once Mia Jones of F1 is withdrawn, so is any Mia of F1 with that birthday, whichever came first. The reference may be on the withdrawal's line, or on a card that it stops. A withdrawal that was sent before this rule may have to be sent again, with the child's name, date of birth and reference.
 - **No family.** N/A, none, nil, no, unknown and 0 count as blank, whatever their case and punctuation. Any other word, such as "tbc" or "not known", makes siblings of all who share it. Cards that were filed under N/A before this rule have to be sent again, and one that was set aside as its family's second card needs a new number. A greeting that's already joined stays joined.
 - **Two cards that may be for one child.** A new card that isn't a repeat is compared with those that have permission for the same year's birthday, aired or not. If one outside its family has the same date of birth, and the same first name or surname, the run names the lowest such number and exits with 1. Both stay in use, so if they're one child, stop one that hasn't aired with `no`. It asks only once, even if that run's report is lost, and never about a correction. It misses a card whose date of birth differs, or whose names both do, and Tom and Thomas with one family reference are taken for twins. A card that was filed before this rule is only matched by its surname once it's sent again, and two such cards are never compared.
 - **Surnames on a checked line.** The first name may have the child's or family's surname inside it, so Edward Ward is greeted, but not as a word or from a capital, as in "Ed Ward" and "EdWard". The message may have capitalized words and strangers' surnames, in later runs too. It's still left out for a title, a handle, or the child's or family's surname, even inside a word, so Edward Ward's can't say "Edward". The desk takes the checker's word for the rest: a Jones typed as "Edjones" and another family's "Granny Patel" are read.
@@ -118,7 +119,7 @@ They're UTF-8 CSV with a header row. Other columns are ignored.
 **Only tested,** and so where those proofs stop:
 - Reading the files into lines, saving and loading the desk, giving every issued break its page, removing pages that are out of date, and saying which to reprint.
 - Splitting text into words, and ignoring case and accents. So is the rest of the surname screen: plurals of short surnames, surnames that are split up, EdLi, other families' surnames, the surname on a refused correction, and guessing at unknown ones.
-- Telling that two cards are for one child or one family, which birthday a card or a withdrawal covers, warning that a withdrawal matches no card, and working out a birthday's date. The proofs take cards with different names for different children.
+- Telling that two cards are for one child or one family, which birthday a card or a withdrawal covers, following a withdrawal to a child's other surnames, warning that a withdrawal matches no card, and working out a birthday's date. The proofs take cards with different names for different children.
 - Which words mean no family, asking about cards that look alike, and what a checked line lets through.
 - Naming the card that's still used when one is set aside or is for another year, and printing the notices with the right exit code.
 - The time estimate, the wording of a greeting, and a page's heading, timings, optional mark and line breaks.

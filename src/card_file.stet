@@ -1,10 +1,10 @@
 // Takes a file of cards into the inbox.
 import time { Date }
-import ./cards { Card, Form }
+import ./cards { Alias, Card, Form }
 import ./inbox { Inbox }
 import ./lookalikes { Lookalikes }
 import ./names
-import ./namesakes { Namesakes }
+import ./namesakes { Namesakes, Obstacle }
 import ./sheet
 import ./surnames { Surnames }
 
@@ -167,7 +167,8 @@ fn take_cards(edit inbox: Inbox, entries: [Entry], today: Date) -> List<Notice> 
   claim identical(inbox.surnames, (old inbox).surnames)
   claim notes_stops(entries, result)
 
-  var notices = List<Notice>(), namesakes = Namesakes.of(inbox), lookalikes = Lookalikes.of(inbox)
+  var namesakes = Namesakes.of(edit inbox)
+  var notices = List<Notice>(), lookalikes = Lookalikes.of(inbox)
   for at, entry in entries {
     invariant comes_from(old inbox, entries[..at], inbox)
     invariant honors_withdrawals(old inbox, entries[..at], today, inbox)
@@ -225,17 +226,23 @@ fn take_card(
   claim notes_stops([entry], result)
 
   Entry { number, permission, form } = entry
-  if permission == "withdrawn" { return [stop(withdraw(edit inbox, number, form, today))] }
+  if permission == "withdrawn" {
+    return [stop(withdraw(edit inbox, edit namesakes, number, form, today))]
+  }
+
   if permission != "yes" {
     inbox.remove(number)
+    if form.alias(today) is some(alias) { namesakes.keep(edit inbox, alias) }
     return [stop(not_permitted(number, permission))]
   }
 
-  card = form.to_card(number, today) catch flaw { return refuse(edit inbox, entry, flaw.message) }
-  if namesakes.find(inbox, card) is some(other) {
-    inbox.hold_number(number, other.birthday)
-    reason = "its family's card {other.number} has the same first name and birthday"
-    return refuse(edit inbox, entry, reason)
+  card = form.to_card(number, today) catch flaw {
+    if form.alias(today) is some(alias) { namesakes.keep(edit inbox, alias) }
+    return refuse(edit inbox, entry, flaw.message)
+  }
+
+  if namesakes.obstacle(inbox, card) is some(obstacle) {
+    return turn_away(edit inbox, edit namesakes, entry, card, obstacle)
   }
 
   is_new = inbox.is_new(number)
@@ -250,8 +257,43 @@ fn take_card(
     :added | :corrected => remarks(card, today)
     :repeats(other) => [repeat(number, other)] + remarks(card, today)
     :unchanged => []
-    :withdrawn => [withdrawal(number)]
-    :number_taken => refuse(edit inbox, entry, "its number belongs to another child's card")
+    :withdrawn | :number_taken => panic("the card has no obstacle")
+  }
+}
+
+// Answers a yes whose card can't be filed.
+fn turn_away(
+  edit inbox: Inbox,
+  edit namesakes: Namesakes,
+  entry: Entry,
+  card: Card,
+  obstacle: Obstacle,
+) -> List<Notice> {
+  claim every other: Card {
+    if inbox.allows(other) {
+      (old inbox).allows(other)
+        or (other.number == entry.number and (old inbox).allows_version_of(other))
+    }
+  }
+
+  match obstacle {
+    :withdrawn(alias) => {
+      _ = inbox.withdraw(card.number, alias.birthday)
+      namesakes.keep(edit inbox, alias)
+      [withdrawal(card.number)]
+    }
+    :namesake(other) => {
+      // The number goes with the other card's birthday, even if that card is given a new family.
+      inbox.hold_number(card.number, other.birthday)
+      namesakes.keep(edit inbox, other.alias())
+      namesakes.keep(edit inbox, card.alias())
+      reason = "its family's card {other.number} has the same first name and birthday"
+      refuse(edit inbox, entry, reason)
+    }
+    :number_taken => {
+      namesakes.keep(edit inbox, card.alias())
+      refuse(edit inbox, entry, "its number belongs to another child's card")
+    }
   }
 }
 
@@ -303,26 +345,56 @@ fn refuse(edit inbox: Inbox, entry: Entry, reason: Str) -> List<Notice> {
   [refusal] + left_out(entry.number, loses_message, loses_town)
 }
 
-fn withdraw(edit inbox: Inbox, number: Int, form: Form, today: Date) -> Notice {
+fn withdraw(
+  edit inbox: Inbox,
+  edit namesakes: Namesakes,
+  number: Int,
+  form: Form,
+  today: Date,
+) -> Notice {
+  claim inbox.only_adds_withdrawals(old inbox)
+  claim if form.birthday(today) returns named { inbox.withdrawn.has(named) }
+
   // The number is enough if the card is known, so the rest of the line may be blank.
-  named = some(form.birthday(today)) catch _ { none }
+  named = form.alias(today)
   known = inbox.birthdays.get(number)
   earlier_withdrawals = inbox.withdrawn.size
-  if not inbox.withdraw(number, named) {
+  if not inbox.withdraw(number, named?.birthday) {
     return set_aside(
       number,
       "the withdrawal needs a known card number, or first_name, surname and born",
     )
   }
 
-  if inbox.has_filed(known) or inbox.has_filed(named) { return withdrawal(number) }
+  is_first_time = inbox.withdrawn.size > earlier_withdrawals
+  on_card = if known is some(birthday) { inbox.aliases_of(birthday).keys() } else { [] }
+  for alias in withdrawn_aliases(named, on_card, form.family_code()) {
+    namesakes.keep(edit inbox, alias)
+  }
+
+  if [known, named?.birthday].any(
+    each => each is some(birthday) and namesakes.has_filed(inbox, birthday)
+  ) {
+    return withdrawal(number)
+  }
 
   // The card may be still to come, so this is only counted as a flaw the first time that it's sent.
   Notice {
     card: number,
     text: "is withdrawn, but matches no card on file: check the name and date, or use its number",
-    needs_fixing: inbox.withdrawn.size > earlier_withdrawals,
+    needs_fixing: is_first_time,
   }
+}
+
+// A withdrawal's line and the card that has its number can each supply the other's reference.
+fn withdrawn_aliases(named: Alias?, on_card: [Alias], on_line: Text?) -> List<Alias> {
+  var aliases = on_card.map(alias => Alias { ..alias, family: on_line else alias.family })
+  if named is some(child) {
+    aliases.append(aliases.map(alias => Alias { ..child, family: alias.family }))
+    aliases.push(child)
+  }
+
+  aliases
 }
 
 // Says what the screen did to a card, which is given as it was before.

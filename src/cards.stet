@@ -39,7 +39,12 @@ pub data Card {
   is_checked: Bool = false,
 }
 
+// A birthday under one surname. Two aliases with the same family, first name and date are for one
+// child. Both texts are fingerprints.
+pub data Alias { birthday: Birthday, name_and_date: Text, family: Text? }
+
 pub Birthday is Json
+pub Alias is Json
 pub Card is Json
 
 pub table Flaw          | message: Str {
@@ -52,13 +57,33 @@ pub table Flaw          | message: Str {
 // Returns the birthday that the form is for, which is the child's nearest.
 pub fn Form.birthday(self, today: Date) -> Birthday {
   if not names.is_name(names.tidy(@first_name)) { fail Flaw.bad_first_name }
-  if names.key(@surname).is_empty() { fail Flaw.no_surname }
+  if not @has_surname() { fail Flaw.no_surname }
   born = @birth_date(today)
 
   // The year of birth is left out, since relatives often get it wrong.
   child = names.fingerprint([@first_name, @surname, "{born.month}", "{born.day}"])
   Birthday { child, year: nearest_birthday_year(born, today) else fail Flaw.bad_born }
 }
+
+// Returns the child that the form names. Without a surname, the family's code stands in for one.
+pub fn Form.alias(self, today: Date) -> Alias? {
+  claim if @birthday(today) returns named { result?.birthday == named }
+
+  family = @family_code()
+  surname = if @has_surname() { @surname } else { try family }
+  birthday = Form { ..self, surname }.birthday(today) catch _ { return none }
+  born = @birth_date(today) catch _ { return none }
+  alias_of(birthday, names.tidy(@first_name), born, family)
+}
+
+pub fn Card.alias(self) -> Alias { alias_of(@birthday, @first_name, @born, @family) }
+
+fn alias_of(birthday: Birthday, first_name: Str, born: Date, family: Text?) -> Alias {
+  name_and_date = names.fingerprint([first_name, "{birthday_in(born, birthday.year)}"])
+  Alias { birthday, name_and_date, family }
+}
+
+fn Form.has_surname(self) -> Bool { not names.key(@surname).is_empty() }
 
 pub fn Form.family_code(self) -> Text? {
   if no_answer.has(names.key(@family)) { none } else { names.fingerprint([@family]) }

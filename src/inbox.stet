@@ -1,7 +1,7 @@
 // Holds the cards that have a parent's permission, and chooses one for each birthday.
 import json { Json }
 import time { Date }
-import ./cards { Birthday, Card, are_for_distinct_birthdays }
+import ./cards { Alias, Birthday, Card, are_for_distinct_birthdays }
 import ./surnames { Surnames }
 
 pub type Inbox {
@@ -18,6 +18,9 @@ pub type Inbox {
 
   // Those of these numbers that `hold_number` took, and whose card has still never been filed.
   held: Set<Int> = Set(),
+
+  // The aliases of cards that are no longer filed or never were, for a withdrawal to follow.
+  pub readonly unfiled: Map<Birthday, Set<Alias>> = Map(),
 }
   claim every birthday, filed in @permitted {
     every card in filed {
@@ -112,13 +115,38 @@ pub fn Inbox.used_instead_of(self, number: Int, today: Date) -> Card? {
 }
 
 // Returns true if a card with permission is filed for this birthday, even if it's been withdrawn.
-pub fn Inbox.has_filed(self, birthday: Birthday?) -> Bool {
-  birthday is some(known) and @permitted.get(known) is some(filed) and not filed.is_empty()
+pub fn Inbox.has_filed(self, birthday: Birthday) -> Bool {
+  @permitted.get(birthday) is some(filed) and not filed.is_empty()
+}
+
+// Returns the aliases that this birthday's cards have, whether they're filed or not.
+pub fn Inbox.aliases_of(self, birthday: Birthday) -> Set<Alias> {
+  var aliases = Set<Alias>()
+  if @permitted.get(birthday) is some(filed) { aliases.extend(filed.map(card => card.alias())) }
+  if @unfiled.get(birthday) is some(kept) { aliases.add_all(kept) }
+  aliases
+}
+
+pub fn Inbox.keep_alias(edit self, alias: Alias) {
+  _ = @unfiled.get_or_insert(alias.birthday, Set()).add(alias)
+}
+
+// Returns true if the card's number belongs to another child's card.
+pub fn Inbox.is_taken(self, card: Card) -> Bool {
+  @birthdays.get(card.number) is some(known)
+    and (known.child != card.birthday.child or known.year <= card.born.year)
 }
 
 // Whether the card is allowed, or would be with the town or message that was taken off it.
 pub spec fn Inbox.allows_version_of(self, card: Card) -> Bool {
   any whole: Card { @allows(whole) and card.is_version_of(whole) }
+}
+
+// Whether this has the cards and surnames of `before`, and all of its withdrawals.
+pub spec fn Inbox.only_adds_withdrawals(self, before: Inbox) -> Bool {
+  identical(@permitted, before.permitted)
+    and identical(@surnames, before.surnames)
+    and every birthday in before.withdrawn { @withdrawn.has(birthday) }
 }
 
 pub spec fn Inbox.hides_family_surnames(self) -> Bool {
@@ -136,12 +164,10 @@ pub fn Inbox.add(edit self, take card: Card) -> Receipt {
     }
   }
 
-  if @birthdays.get(card.number) is some(known) {
-    if known.child != card.birthday.child or known.year <= card.born.year { return :number_taken }
+  if @is_taken(card) { return :number_taken }
 
-    // An old file may be read again when the next birthday has become the nearest.
-    card.birthday = known
-  }
+  // An old file may be read again when the next birthday has become the nearest.
+  if @birthdays.get(card.number) is some(known) { card.birthday = known }
 
   @birthdays[card.number] = card.birthday
   _ = @set_aside.swap_remove(card.number)
@@ -152,6 +178,9 @@ pub fn Inbox.add(edit self, take card: Card) -> Receipt {
   if filed.find_where(other => other.number == card.number) is some(at) {
     // An older desk's card isn't corrected just because it gains a surname's code.
     earlier = Card { ..replace(edit filed[at], card), surname_code: card.surname_code }
+
+    // A correction that just leaves out the reference mustn't hide the child from a withdrawal.
+    if card.family is none and earlier.family is not none { @keep_alias(earlier.alias()) }
     return if earlier == card { :unchanged } else { :corrected }
   }
 
@@ -165,6 +194,7 @@ pub fn Inbox.remove(edit self, number: Int) {
     @allows(card) == ((old self).allows(card) and card.number != number)
   }
 
+  if @card_numbered(number) is some(card) { @keep_alias(card.alias()) }
   _ = @set_aside.swap_remove(number)
   birthday = @birthdays.get(number) else return
   edit filed = @permitted.get(birthday) else return
@@ -219,7 +249,9 @@ pub fn Inbox.screen(edit self) -> List<Card> {
   }
 
   for card in caught {
-    if @surnames.is_in_first_name(card) { _ = @set_aside.add(card.number) }
+    if not @surnames.is_in_first_name(card) { continue }
+    _ = @set_aside.add(card.number)
+    @keep_alias(card.alias())
   }
 
   // The proof needs a long search without this step, which names the card that each one was.
@@ -249,3 +281,6 @@ pub fn Inbox.withdraw(edit self, number: Int, named: Birthday?) -> Bool {
   if named is some(birthday) { _ = @withdrawn.add(birthday) }
   true
 }
+
+// Rules out these birthdays too, since they're a withdrawn child's under other surnames.
+pub fn Inbox.withdraw_all(edit self, birthdays: Set<Birthday>) { @withdrawn.add_all(birthdays) }

@@ -1,3 +1,4 @@
+import time { Date }
 import ./card_file
 import ./samples { date, today }
 
@@ -24,8 +25,9 @@ test "another first name, birthday or family is another child, and the same surn
 
 test "a surname can be mended by stopping the first card, but a withdrawal still holds" {
   var inbox = Inbox.new()
-  (said, refused) = each(("no", 0), ("withdrawn", 1))
-  expect to_check(edit inbox, "{mia}1,,,,,{said}\n2,Mia,Smith,2022-01-07,F1,yes").size == refused
+  said = each("no", "withdrawn")
+  expect to_check(edit inbox, "{mia}1,,,,,{said}\n2,Mia,Smith,2022-01-07,F1,yes") == []
+  expect (inbox.usable_card(2) is none) == (said == "withdrawn")
 }
 
 test "a card can be sent again with the right surname" {

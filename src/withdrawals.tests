@@ -3,7 +3,7 @@ import json
 import time { Date }
 import ./card_file
 import ./inbox { Inbox }
-import ./samples { today }
+import ./samples { date, today }
 
 const header = "card,first_name,surname,born,permission,family\n"
 const stopped = "isn't used: permission for this birthday was withdrawn"
@@ -37,6 +37,59 @@ test "a withdrawal under another surname stops the family's card, and counts as 
     expect send(edit inbox, ["2,Mia,Smith-Jones,2022-01-07,withdrawn,F1"]) == ["2 {stopped}"]
     expect inbox.usable_card(1) is none
   }
+}
+
+test "the reference may be on the line or the card, whatever else either leaves out" {
+  var inbox = Inbox.new()
+  earlier: List<Str> = each(
+    ["1,Mia,Jones,2022-01-07,yes,", "1,,,,withdrawn,F1"],
+    ["1,Mia,Jones,2022-01-07,yes,", "1,,,,no,", "1,,,,withdrawn,F1"],
+    ["1,Mia,Jones,2022-01-07,withdrawn,", "1,,,,withdrawn,F1"],
+    ["1,Mai,Jones,2022-01-07,yes,F1", "1,Mia,Jones,2022-01-07,withdrawn,"],
+    ["1,MÍA,,2021-01-07,withdrawn,f-1"],
+    [jones, "1,Mia,Jones,2022-01-07,yes,", "1,,,,withdrawn,"],
+    ["1,Mia,Jones,2022-01-07,yes,F1", "3,Leo,Mia,,no,F1", "1,,,,withdrawn,"],
+  )
+  for line in earlier { _ = send(edit inbox, [line]) }
+  expect send(edit inbox, [smith_jones]) == ["2 {stopped}"]
+}
+
+test "a withdrawn child's other surname isn't set aside, unless its number is another child's" {
+  var inbox = Inbox.new()
+  _ = send(edit inbox, [jones, smith_jones, "3,Ada,Okafor,2023-01-07,yes,", "1,,,,withdrawn,"])
+  expect send(
+    edit inbox,
+    [1, 2, 3].map(number => "{number},Mia,Lee,2022-01-07,yes,F1").map(line => line[..]),
+  ) == ["1 {stopped}", "2 {stopped}", "3 was set aside: its number belongs to another child's card"]
+  expect inbox.usable_card(3) is not none
+}
+
+test "a card is stopped even if the correction that gave its reference was set aside" {
+  var inbox = Inbox.new()
+  _ = send(edit inbox, [jones, "2,Mia,Smith-Jones,2022-01-07,yes,", smith_jones])
+  _ = send(edit inbox, ["{each(1, 2)},,,,withdrawn,"])
+  expect inbox.usable_card(1) is none and inbox.usable_card(2) is none
+}
+
+test "a reference that was corrected to another doesn't stop a stranger" {
+  var inbox = Inbox.new()
+  _ = send(edit inbox, [jones, "1,Mia,Jones,2022-01-07,yes,F2", smith_jones, "1,,,,withdrawn,"])
+  expect inbox.usable_card(2) is not none
+}
+
+test "a withdrawal doesn't stop the next birthday, even if the old cards are sent again" {
+  var inbox = Inbox.new()
+  _ = send(edit inbox, [jones, "1,,,,withdrawn,", smith_jones])
+  next_year = [jones, smith_jones, "3,Mia,Smith-Jones,2022-01-07,yes,F1"]
+  expect send(edit inbox, next_year, date("2028-01-01")) == ["1 {stopped}", "2 {stopped}"]
+  expect inbox.usable_card(3) is not none
+}
+
+test "a withdrawal that stops no filed card still asks to be checked" {
+  var inbox = Inbox.new()
+  lines = "1,Mia,Jones,2022-01-07,withdrawn,F1\n2,Mia,Smith,2022-01-07,withdrawn,F1"
+  expect card_file.take_in(edit inbox, header + lines, today()).map(notice => notice.needs_fixing)
+    == [true, true]
 }
 
 table Child | first_name: Str | born: Str {
