@@ -736,3 +736,23 @@ test "a command that gives an option twice is refused, and changes nothing" with
     expect (read_file("desk/desk.json"), read_file(thursday)) == before
   })
 }
+
+test "a no under another child's number is pointed out, as is the card still used" with scenarios {
+  with_desk(() => {
+    _ = run_command(first_run)
+    write_file("cards.csv", "card,first_name,surname,born,permission\n3,Mia,Jones,2022-01-07,no")
+    expect run_command(first_run) == CommandResult {
+      exit_code: 1,
+      stdout: """
+        Card 3 isn't used: no permission is recorded.
+        Card 3 has to be checked: its number belongs to another child's card.
+        Card 3 has a line without permission, but card 1 is still used for the child that it names.
+        Revised scripts/2027-01-07_0800.txt
+        0 cards are waiting for a place.
+
+        """,
+    }
+
+    expect greetings_at("07_0800") == ["Happy birthday to Mia and Leo, who are both 5 today!"]
+  })
+}
