@@ -43,6 +43,17 @@ pub fn take_in(edit inbox: Inbox, text: Str, today: Date) -> List<Notice> {
     }
   }
 
+  // Nor does it leave the child that it names in use without saying so, whatever its number.
+  claim if succeeds and read_entries(text) returns entries {
+    every entry in entries {
+      if entry.permission != "yes"
+          and entry.form.birthday(today) returns named
+          and inbox.card_for(named) is some(other) {
+        result.has(still_named(entry.number, other)) or result.has(still_used(entry.number, other))
+      }
+    }
+  }
+
   entries = read_entries(text)
   notices = take_cards(edit inbox, entries, today)
   learn_surnames(edit inbox, entries)
@@ -410,6 +421,11 @@ fn stop(notice: Notice) -> Notice { Notice { ..notice, stops_card: true } }
 
 fn still_used(number: Int, other: Card) -> Notice {
   Notice { card: number, text: "is stopped, but card {other.number} is still used for this child" }
+}
+
+fn still_named(number: Int, other: Card) -> Notice {
+  outcome = "card {other.number} is still used for the child that it names"
+  Notice { card: number, text: "has a line without permission, but {outcome}" }
 }
 
 fn not_permitted(number: Int, permission: Str) -> Notice {

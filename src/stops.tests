@@ -1,0 +1,82 @@
+// These tests send lines without a yes under any number, and look at what the run says of them.
+import ./card_file { Notice }
+import ./inbox { Inbox }
+import ./samples { today }
+
+const header = "card,first_name,surname,born,family,permission\n"
+const wrong_number = "its number belongs to another child's card"
+
+// The first two are one child, since they share a reference.
+table Named   | cells: Str                    | first_name: Str {
+  mia         | "Mia,Jones,2022-01-07,F1"     | "Mia"
+  mia_renamed | "Mia,Smith,2022-01-07,F1"     | "Mia"
+  ada         | "Ada,Okafor,2023-01-07,"      | "Ada"
+  flawed      | "Kit Marsh,Marsh,2019-01-07," | "Kit Marsh"
+  nobody      | ",,,"                         | ""
+}
+
+type Permission = yes | no | revoked | withdrawn
+type Number = Int where 1 <= it <= 3
+
+data Line { number: Number, named: Named, permission: Permission }
+
+type File = List<Line> where it.size <= 5
+
+fn send(edit inbox: Inbox, lines: [Line]) -> List<Notice> {
+  rows = lines.map(line => "{line.number},{line.named.cells},{line.permission.name}\n")
+  card_file.take_in(edit inbox, header + rows.join(""), today())
+}
+
+fn busy_inbox() -> Inbox {
+  var inbox = Inbox.new()
+  _ = send(edit inbox, [
+    Line { number: 1, named: :mia, permission: :yes },
+    Line { number: 2, named: :ada, permission: :yes },
+  ])
+  inbox
+}
+
+test "a file ends by naming each card in use whose child has a line without a yes" (
+  files: [File; 3],
+) {
+  var inbox = busy_inbox()
+  for lines in files {
+    notices = send(edit inbox, lines)
+    var expected = List<Notice>()
+    for line in lines.filter(line => line.permission != :yes) {
+      used = [1, 2, 3].first_where(number => {
+        inbox.usable_card(number) is some(card) and card.first_name == line.named.first_name
+      }) else continue
+
+      told = "is stopped, but card {used} is still used for this child"
+      if notices.has(Notice { card: line.number, text: told }) { continue }
+      expected.push_unique(Notice {
+        card: line.number,
+        text: "has a line without permission, but card {used} is still used for the child that it names",
+      })
+    }
+
+    expect notices.last_items(expected.size) == expected
+    expect notices.count(notice => notice.text.starts_with("has a line")) == expected.size
+  }
+}
+
+test "a line without a yes has to be checked just if its number would get a yes refused" (
+  lines: List<Line>,
+) {
+  var inbox = busy_inbox()
+  for line in lines {
+    var trial = copy inbox
+    with_yes = send(edit trial, [Line { ..line, permission: :yes }])
+    is_refused = with_yes.first()?.text == "was set aside: {wrong_number}"
+    notices = send(edit inbox, [line])
+    query = Notice {
+      card: line.number,
+      text: "has to be checked: {wrong_number}",
+      needs_fixing: true,
+    }
+
+    expect notices.find(query)
+      == if is_refused and line.permission != :yes { some(1) } else { none }
+  }
+}
