@@ -20,6 +20,7 @@
 14. Adding a town to a card never takes a child out of an issued script.
 15. A desk with no towns gives the same scripts and reports as it did before there were towns.
 16. A withdrawal stops the child under any surname that comes with their family reference.
+17. A line without permission never leaves the child that it names in use without saying so.
 
 ## Other rules
 ### Cards
@@ -33,6 +34,8 @@
 - Only `withdrawn` stops the child's other cards. A `no` doesn't, and nor does a word such as "revoked".
 - A stopped card is reported with the child's card for the same birthday, or else for one that can still be greeted. That goes for a filed card that's set aside too.
 - A card is reported as stopped whenever a line without a `yes` has its number and the child has a card in use, even if it was reported before.
+- A line without a `yes` has to be checked just when a `yes` on it would be set aside for its number. So it isn't if a `yes` would be set aside for a flaw, or as its family's second card.
+- A line names a child by first name, date of birth, and surname or family reference. So a `no` that mends a surname is reported, once the same family's new card is in use. A card that has aired, or came too late, still counts as in use.
 - A `withdrawn` line covers the birthday filed under its number, and the nearest birthday of the child that it names. If neither has a card with permission, under any surname that it reaches, the run says so, and exits with 1 the first time.
 - A withdrawal also stops every card with the same family reference, first name and birthday, whichever came first. Each card that it stops passes it on in the same way, to its own repeats and its own reference. A line with a reference needs no surname for this.
 - That reference may be on the withdrawal's line, or on any line for a child and birthday that it stops, even one that said `no` or was set aside. A filed card's reference stops counting if it's corrected to another, but not if a correction leaves it blank.

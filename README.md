@@ -81,7 +81,8 @@ They're UTF-8 CSV with a header row. Other columns are ignored.
 - Send a card again to add, change or remove its town. One that was filed before there were towns has none until then.
 
 ## What a run looks for
-- **A stopped card whose child has another in use.** The run names the other card, without changing the exit code. Send `withdrawn` under that card's number to stop every card for its birthday. It only knows the child by the card's number, so a `no` under a new number stops nothing, and Tom's card isn't named when Thomas's is stopped.
+- **A stopped card whose child has another in use.** The run names the other card, without changing the exit code. Send `withdrawn` under that card's number to stop every card for its birthday. Tom's card isn't named when Thomas's is stopped.
+- **A line without a `yes` under the wrong number.** A `no` stops the card with that number and no other, so under a new number it stops nothing. If the number belongs to another child's card, the run says that the line has to be checked, and exits with 1. And whatever the number, if the child that the line names still has a card in use once the whole file is in, the run names that card, without changing the exit code.
 - **A withdrawn child under another surname.** Once Mia Jones of F1 is withdrawn, so is any Mia of F1 with that birthday, whichever came first. The reference may be on the withdrawal's line, or on a card that it stops. A withdrawal that was sent before this rule may have to be sent again, with the child's name, date of birth and reference.
 - **No family.** N/A, none, nil, no, unknown and 0 count as blank, whatever their case and punctuation. Any other word, such as "tbc" or "not known", makes siblings of all who share it. Cards that were filed under N/A before this rule have to be sent again, and one that was set aside as its family's second card needs a new number. A greeting that's already joined stays joined.
 - **Two cards that may be for one child.** A new card that isn't a repeat is compared with those that have permission for the same year's birthday, aired or not. If one outside its family has the same date of birth, and the same first name or surname, the run names the lowest such number and exits with 1. Both stay in use, so if they're one child, stop one that hasn't aired with `no`. It asks only once, even if that run's report is lost, and never about a correction. It misses a card whose date of birth differs, or whose names both do, and Tom and Thomas with one family reference are taken for twins. A card that was filed before this rule is only matched by its surname once it's sent again, and two such cards are never compared.
@@ -103,7 +104,8 @@ They're UTF-8 CSV with a header row. Other columns are ignored.
 - A card is usable only if its last line said `yes`, or it has no line in the file and was usable before. A withdrawal is never undone. A file with a mistake changes no card.
 - A usable card doesn't have the surname that it came with, or any that the desk has kept for its family, as a word of its first name, town or message. A surname of four letters or more isn't inside one of those words either, apart from a first name or town on a checked line, or one that only adds an A, such as Paula Paul. Each part of a double surname counts too, if a space or a hyphen parts them and it isn't a single letter.
 - A card that the file adds or corrects has no more than four digits in its message, and only counts as checked if a line for it says so.
-- If a filed card's last line in the file isn't a `yes`, and another card for that birthday is still usable, there's a notice that names a usable card of that child. A `no` under a new number gets no such notice.
+- If a filed card's last line in the file isn't a `yes`, and another card for that birthday is still usable, there's a notice that names a usable card of that child.
+- If a line isn't a `yes`, and a card is still usable for the first name, surname and nearest birthday that it gives, there's a notice with the line's number and that of the card that's read.
 - If any usable card for a birthday has a family reference, the one that's read has one.
 
 **Proved,** of towns: a line that makes a valid card still makes one whatever its town, and the rest of the card is the same.
@@ -121,7 +123,7 @@ They're UTF-8 CSV with a header row. Other columns are ignored.
 - Splitting text into words, and ignoring case and accents. So is the rest of the surname screen: plurals of short surnames, surnames that are split up, EdLi, other families' surnames, the surname on a refused correction, and guessing at unknown ones.
 - Telling that two cards are for one child or one family, which birthday a card or a withdrawal covers, following a withdrawal to a child's other surnames, warning that a withdrawal matches no card, and working out a birthday's date. The proofs take cards with different names for different children.
 - Which words mean no family, asking about cards that look alike, and what a checked line lets through.
-- Naming the card that's still used when one is set aside or is for another year, and printing the notices with the right exit code.
+- Naming the card that's still used when one is set aside, is for another year or has another surname, pointing out a number that belongs to another child, and printing the notices with the right exit code.
 - The time estimate, the wording of a greeting, and a page's heading, timings, optional mark and line breaks.
 - That a good card is accepted and finds a place, that it's booked with its message when there's room, joining siblings, and giving first choice to children who missed out.
 - Finding a booked greeting's cards, and keeping a child on the page when a run plans again or a sibling's card is stopped.

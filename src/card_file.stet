@@ -19,6 +19,7 @@ pub data Notice {
 data Entry { number: Int, permission: Text, form: Form }
 
 const message_left_out = "has a message that may reveal a surname, so the message is left out"
+const number_taken = "its number belongs to another child's card"
 const town_left_out = "has a town that can't be used, so the town is left out"
 
 pub fn take_in(edit inbox: Inbox, text: Str, today: Date) -> List<Notice> {
@@ -55,7 +56,7 @@ pub fn take_in(edit inbox: Inbox, text: Str, today: Date) -> List<Notice> {
   }
 
   entries = read_entries(text)
-  notices = take_cards(edit inbox, entries, today)
+  (notices, namesakes) = take_cards(edit inbox, entries, today)
   learn_surnames(edit inbox, entries)
 
   // This comes last and covers every card, since siblings' cards can come in any order.
@@ -63,8 +64,9 @@ pub fn take_in(edit inbox: Inbox, text: Str, today: Date) -> List<Notice> {
   stopped = notices.filter(notice => notice.stops_card).map(notice => notice.card)
   screenings =
     caught.filter(card => not card.is_too_late(today)).flat_map(card => screened(inbox, card))
-  towns_after_messages(notices + screenings)
-    + children_still_used(inbox, stopped + caught.map(card => card.number), today)
+  by_number = children_still_used(inbox, stopped + caught.map(card => card.number), today)
+  by_name = children_still_named(inbox, namesakes, entries, Set.of(by_number), today)
+  towns_after_messages(notices + screenings) + by_number + by_name
 }
 
 // A card's town is reported after its message, even if that's only caught later in the run.
@@ -93,6 +95,44 @@ fn children_still_used(inbox: Inbox, numbers: [Int], today: Date) -> List<Notice
   }
 
   Set.of(numbers).filter_map(number => still_used(number, try inbox.used_instead_of(number, today)))
+}
+
+// Returns a notice for each line without a yes whose child has a card in use, unless that has been
+// `told` already.
+fn children_still_named(
+  inbox: Inbox,
+  namesakes: Namesakes,
+  entries: [Entry],
+  told: Set<Notice>,
+  today: Date,
+) -> List<Notice> {
+  claim every entry in entries {
+    if entry.permission != "yes"
+        and entry.form.birthday(today) returns named
+        and inbox.card_for(named) is some(other) {
+      result.has(still_named(entry.number, other)) or told.has(still_used(entry.number, other))
+    }
+  }
+
+  var notices = Set<Notice>()
+  for at, entry in entries {
+    invariant every done in entries[..at] {
+      if done.permission != "yes"
+          and done.form.birthday(today) returns named
+          and inbox.card_for(named) is some(other) {
+        notices.has(still_named(done.number, other)) or told.has(still_used(done.number, other))
+      }
+    }
+
+    if entry.permission == "yes" { continue }
+    alias = entry.form.alias(today) else continue
+    other = namesakes.card_in_use(inbox, alias) else continue
+    if not told.has(still_used(entry.number, other)) {
+      _ = notices.add(still_named(entry.number, other))
+    }
+  }
+
+  notices.keys()
 }
 
 // A card is usable only if its last line says yes, or if it has no line and was usable before.
@@ -172,11 +212,11 @@ fn learn_surnames(edit inbox: Inbox, entries: [Entry]) {
   }
 }
 
-fn take_cards(edit inbox: Inbox, entries: [Entry], today: Date) -> List<Notice> {
+fn take_cards(edit inbox: Inbox, entries: [Entry], today: Date) -> (List<Notice>, Namesakes) {
   claim comes_from(old inbox, entries, inbox)
   claim honors_withdrawals(old inbox, entries, today, inbox)
   claim identical(inbox.surnames, (old inbox).surnames)
-  claim notes_stops(entries, result)
+  claim notes_stops(entries, result.0)
 
   var namesakes = Namesakes.of(edit inbox)
   var notices = List<Notice>(), lookalikes = Lookalikes.of(inbox)
@@ -188,7 +228,7 @@ fn take_cards(edit inbox: Inbox, entries: [Entry], today: Date) -> List<Notice> 
     notices.append(take_card(edit inbox, edit namesakes, edit lookalikes, entry, today))
   }
 
-  notices
+  (notices, namesakes)
 }
 
 spec fn notes_stops(entries: [Entry], notices: [Notice]) -> Bool {
@@ -237,14 +277,15 @@ fn take_card(
   claim notes_stops([entry], result)
 
   Entry { number, permission, form } = entry
-  if permission == "withdrawn" {
-    return [stop(withdraw(edit inbox, edit namesakes, number, form, today))]
-  }
-
   if permission != "yes" {
+    doubts = number_query(inbox, namesakes, entry, today)
+    if permission == "withdrawn" {
+      return [stop(withdraw(edit inbox, edit namesakes, number, form, today))] + doubts
+    }
+
     inbox.remove(number)
     if form.alias(today) is some(alias) { namesakes.keep(edit inbox, alias) }
-    return [stop(not_permitted(number, permission))]
+    return [stop(not_permitted(number, permission))] + doubts
   }
 
   card = form.to_card(number, today) catch flaw {
@@ -270,6 +311,13 @@ fn take_card(
     :unchanged => []
     :withdrawn | :number_taken => panic("the card has no obstacle")
   }
+}
+
+// Asks about a line without a yes, if a yes on it would be refused for its number.
+fn number_query(inbox: Inbox, namesakes: Namesakes, entry: Entry, today: Date) -> List<Notice> {
+  card = entry.form.to_card(entry.number, today) catch _ { return [] }
+  if namesakes.obstacle(inbox, card) is not some(:number_taken) { return [] }
+  [Notice { card: entry.number, text: "has to be checked: {number_taken}", needs_fixing: true }]
 }
 
 // Answers a yes whose card can't be filed.
@@ -303,7 +351,7 @@ fn turn_away(
     }
     :number_taken => {
       namesakes.keep(edit inbox, card.alias())
-      refuse(edit inbox, entry, "its number belongs to another child's card")
+      refuse(edit inbox, entry, number_taken)
     }
   }
 }

@@ -81,7 +81,11 @@ test "however a withdrawal is typed, it stops the child or asks to be checked" {
   line = "{number},{first_name},{surname},{born},withdrawn,"
   notices = take_in(edit inbox, header + mia + line, today())
   is_stopped = inbox.card_for(card(1, "Mia").birthday) is none
-  expect is_stopped != notices.any(notice => notice.needs_fixing)
+  is_a_card = first_name is "Mia" | "MÍA" | "Amelia" and surname != "" and born != "7/1/22"
+  is_mias = first_name != "Amelia" and surname == "Jones" and born is "2022-01-07" | "2021-01-07"
+  has_wrong_number = number == 1 and is_a_card and not is_mias
+  expect is_stopped or number != 1
+  expect notices.any(notice => notice.needs_fixing) == (has_wrong_number or not is_stopped)
 }
 
 test "a withdrawal that comes before its card still stops it, and is only a flaw once" {
@@ -126,7 +130,7 @@ fn is_usable(inbox: Inbox, number: Int) -> Bool {
   inbox.card_numbered(number) is some(filed) and not inbox.withdrawn.has(filed.birthday)
 }
 
-test "however a card is stopped, the run ends by naming the child's card that's still used" (
+test "however a card is stopped, the run goes on to name the child's card that's still used" (
   files: [MiasLines; 3],
 ) {
   var inbox = Inbox.new()
@@ -134,7 +138,11 @@ test "however a card is stopped, the run ends by naming the child's card that's 
   _ = send(edit inbox, [(1, :with_family), (2, :plain)])
   for sent in files {
     usable_before = [0, 1, 2, 3].filter(number => is_usable(inbox, number))
-    notices = send(edit inbox, sent)
+    reported = send(edit inbox, sent)
+
+    // Only the notices about the child that a line names come later.
+    notices =
+      reported[..reported.size - reported.count(notice => notice.text.starts_with("has a line"))]
     told = notices.last_items(notices.count(notice => notice.text.starts_with("is stopped")))
     used = inbox.card_for(card(1, "Mia").birthday) else {
       expect told.is_empty()
@@ -153,7 +161,7 @@ test "however a card is stopped, the run ends by naming the child's card that's 
   }
 }
 
-test "a card that's still used is named each time a line says no, unless that line has no card" {
+test "a card that's still used is named each time a line says no, even if that line has no card" {
   var inbox = Inbox.new()
   _ = send(edit inbox, [(1, :plain), (2, :plain)])
   for _ in 0..2 {
@@ -161,6 +169,7 @@ test "a card that's still used is named each time a line says no, unless that li
       "2 isn't used: no permission is recorded",
       "3 isn't used: no permission is recorded",
       "2 is stopped, but card 1 is still used for this child",
+      "3 has a line without permission, but card 1 is still used for the child that it names",
     ]
   }
 }

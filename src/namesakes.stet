@@ -101,7 +101,7 @@ pub fn Namesakes.obstacle(self, inbox: Inbox, card: Card) -> Obstacle? {
   numbered = inbox.birthdays.get(card.number) else card.birthday
   alias = Card { ..card, birthday: Birthday { ..card.birthday, year: numbered.year } }.alias()
   if not @is_withdrawn(inbox, alias) {
-    if @find(inbox, card, alias) is some(other) { return :namesake(other) }
+    if @find(inbox, alias, apart_from: card.number) is some(other) { return :namesake(other) }
     return if inbox.is_taken(card) { :number_taken } else { none }
   }
 
@@ -117,12 +117,19 @@ fn Namesakes.is_withdrawn(self, inbox: Inbox, alias: Alias) -> Bool {
     or (describe(alias) is some(described) and @withdrawn.has(described))
 }
 
+// Returns the card that's read for this child, under this surname or else their family's other.
+pub fn Namesakes.card_in_use(self, inbox: Inbox, alias: Alias) -> Card? {
+  claim if inbox.card_for(alias.birthday) is some(card) { result == card }
+
+  inbox.card_for(alias.birthday) else inbox.card_for((try @find(inbox, alias)).birthday)
+}
+
 // Returns a filed card that seems to be for this child, but is taken for another.
-fn Namesakes.find(self, inbox: Inbox, card: Card, alias: Alias) -> Card? {
+fn Namesakes.find(self, inbox: Inbox, alias: Alias, apart_from: Int? = none) -> Card? {
   for number in try @numbers.get(try describe(alias)) {
     other = inbox.card_numbered(number) else continue
-    if number == card.number or other.family != card.family { continue }
-    if other.birthday.child != card.birthday.child { return other }
+    if apart_from == number or other.family != alias.family { continue }
+    if other.birthday.child != alias.birthday.child { return other }
   }
 
   none
