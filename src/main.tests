@@ -756,3 +756,23 @@ test "a no under another child's number is pointed out, as is the card still use
     expect greetings_at("07_0800") == ["Happy birthday to Mia and Leo, who are both 5 today!"]
   })
 }
+
+test "a script stays as it aired until its log, so a sibling isn't greeted again" with scenarios {
+  with_desk(() => {
+    _ = run_command(first_run)
+    as_aired = read_file(thursday)
+    write_file("cards.csv", "card,first_name,surname,born,permission\n2,,,,withdrawn")
+    expect run_command("run desk --cards cards.csv --now 2027-01-07T08:00") == CommandResult {
+      stdout: """
+        Card 2 isn't used: permission for this birthday was withdrawn.
+        The break at 2027-01-07 08:00 needs its log.
+        0 cards are waiting for a place.
+
+        """,
+    }
+
+    expect read_file(thursday) == as_aired
+    _ = run_command(log_run)
+    expect read_file(thursday) is none and read_file(friday)?.contains("Mia") == false
+  })
+}
