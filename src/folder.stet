@@ -39,6 +39,17 @@ pub fn save(folder: Path, desk: Desk, now: Start) -> List<Written> {
   // What's written is an issued break's page, as the saved desk has it, under that break's name.
   claim before write_page(_, name, text) { is_page(desk, name, text) }
 
+  // Once a break has started, its page is only written if it's missing, and only removed after its
+  // log has been saved.
+  claim before write_page(_, name, _) {
+    is_still_to_start(desk, name, now) or (last io.list_names returned listed and not listed.has(name))
+  }
+
+  claim before remove_page(_, name) {
+    is_still_to_start(desk, name, now)
+      or (is_logged(desk, name) and write_desk(folder, desk) returned _)
+  }
+
   // If the last run never gave its report, any page may differ from the one that was printed.
   was_cut_short = io.exists("{folder}/unreported")
   _ = io.open_to_write("{folder}/unreported")
@@ -59,7 +70,7 @@ pub fn save(folder: Path, desk: Desk, now: Start) -> List<Written> {
     if existing.has(name) {
       is_current = page is some(text) and io.read("{folder}/scripts/{name}") == text.bytes
       if is_current and not was_cut_short { continue }
-      io.remove("{folder}/scripts/{name}")
+      remove_page(folder, name)
     }
 
     if page is some(text) {
@@ -83,6 +94,14 @@ spec fn is_page(desk: Desk, name: Str, text: Str) -> Bool {
   }
 }
 
+spec fn is_still_to_start(desk: Desk, name: Str, now: Start) -> Bool {
+  any start, _ in desk.schedule.breaks { name == page_name(start) and start > now }
+}
+
+spec fn is_logged(desk: Desk, name: Str) -> Bool {
+  any start, booked in desk.schedule.breaks { name == page_name(start) and booked.is_logged }
+}
+
 // A draft has no page. One stays until its break is logged, since the log goes by its numbers.
 fn needs_page(booked: Break, start: Start, now: Start) -> Bool {
   booked.needs_log() or (booked.is_issued() and start > now and not booked.is_logged)
@@ -93,3 +112,5 @@ fn page_name(start: Start) -> Text { "{start.date}_{start.clock_text().replace("
 fn write_desk(folder: Path, desk: Desk) { io.save("{folder}/desk.json", json.encode(desk)) }
 
 fn write_page(folder: Path, name: Str, text: Str) { io.save("{folder}/scripts/{name}", text) }
+
+fn remove_page(folder: Path, name: Str) { io.remove("{folder}/scripts/{name}") }

@@ -44,6 +44,8 @@ claim never uses Inbox.add except [card_file.take_in]
 claim never uses Schedule.record_log except [playout.take_log]
 claim never uses io.save except [folder.write_desk, folder.write_page]
 claim never uses folder.write_page except [folder.save]
+claim never uses io.remove except [folder.remove_page, folder.mark_reported]
+claim never uses folder.remove_page except [folder.save]
 
 fn main() -> u8 {
   command = cli.read<Command>("greetings", reject_repeats: true) catch e { return cli.report(e) }

@@ -1,6 +1,7 @@
 // These tests run the real main on a simulated machine.
 import server/scenarios {
-  CommandResult, check_all_or_nothing, check_concurrent, read_file, run_command, write_file,
+  CommandResult, check_all_or_nothing, check_concurrent, read_file, remove_file, run_command,
+  write_file,
 }
 
 const cards = """
@@ -774,5 +775,53 @@ test "a script stays as it aired until its log, so a sibling isn't greeted again
     expect read_file(thursday) == as_aired
     _ = run_command(log_run)
     expect read_file(thursday) is none and read_file(friday)?.contains("Mia") == false
+  })
+}
+
+test "whatever follows a break's start, only its log touches its script" with scenarios {
+  with_desk(() => {
+    _ = send_cards(cards, "2027-01-07 08:00,15\n2027-01-07 08:30,0")
+    empty_page = "desk/scripts/2027-01-07_0830.txt"
+    before = (read_file(thursday), read_file(empty_page))
+    expect before.0 is not none and before.1 is not none
+    (line, length) = each(
+      ("", 15),
+      ("", 5),
+      ("3,,,,,no,", 15),
+      ("3,Ada,Okafor,2022-01-07,,yes,Love from Mum", 15),
+      ("5,Tom,Mia,2020-06-01,F1,no,", 15),
+    )
+    if each(false, true) { write_file("desk/unreported", "") }
+    write_file("cards.csv", "{cards}\n{line}")
+    write_file("breaks.csv", "break,seconds\n2027-01-07 08:00,{length}\n2027-01-07 08:30,{length}")
+    later = run_command("run desk --cards cards.csv --breaks breaks.csv --now 2027-01-07T08:30")
+    expect later.exit_code != 2 and not later.stdout.contains("scripts/")
+    expect (read_file(thursday), read_file(empty_page)) == before
+
+    write_file("aired.csv", "break,aired\n2027-01-07 08:00,1\n2027-01-07 08:30,none")
+    _ = run_command(log_run)
+    expect read_file(thursday) is none and read_file(empty_page) is none
+  })
+}
+
+test "a started break's missing script is written, and never as a revision" with scenarios {
+  with_desk(() => {
+    _ = run_command(first_run)
+    as_aired = read_file(thursday)
+    remove_file(thursday)
+    if each(false, true) { write_file("desk/unreported", "") }
+    expect run_command("run desk --now 2027-01-07T09:00").stdout
+      .starts_with("Wrote scripts/2027-01-07_0800.txt\n")
+    expect read_file(thursday) == as_aired
+  })
+}
+
+test "wherever a run is cut short, a script is kept until its log is saved" with scenarios {
+  set_time_limit(120s)
+  with_desk(() => {
+    _ = run_command(first_run)
+    as_aired = read_file(thursday)
+    simulate(() => { _ = run_command(log_run) })
+    expect read_file(thursday) == as_aired or run_command(status).stdout.contains("aired at")
   })
 }
