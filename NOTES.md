@@ -21,6 +21,7 @@
 15. A desk with no towns gives the same scripts and reports as it did before there were towns.
 16. A withdrawal stops the child under any surname that comes with their family reference.
 17. A line without permission never leaves the child that it names in use without saying so.
+18. A script never changes once its break has started.
 
 ## Other rules
 ### Cards
@@ -98,5 +99,6 @@
 - A greeting whose permission comes back returns to its script, even if that cuts one that took its time meanwhile. A corrected age can also make a greeting longer, and so cut another.
 - If a joined greeting loses a child, the others stay in that script under a new number.
 - A later log line can add to what aired, which takes those children out of other scripts. Nothing can take back what aired.
-- A script's file is removed once its break is logged.
-- After a run that was cut short, or whose output was lost, the next calls every script "Revised".
+- A script's file is removed once its break is logged. That goes for one with no greetings too, though no run asks for its log, so it stays until it's logged as `none` or deleted by hand.
+- A started break's script that's missing is written from the cards as they now stand, if the break needs its log. So it may lack a greeting that aired.
+- After a run that was cut short, or whose output was lost, the next calls every script "Revised" whose break is still to start.

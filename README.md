@@ -28,7 +28,7 @@ The log says that only #1 aired, so Ada moves to the next day:
     tmp/main run tmp/desk --aired example/aired.csv --now "2027-01-07 09:00"
     tmp/main status tmp/desk --now "2027-01-07 09:00"
 
-Without `--now`, it goes by the machine's local time. Each file is optional, and may repeat earlier lines. But a repeated line counts afresh, so don't send an old `yes` without the `no` that followed it, or last year's `withdrawn` lines. Reprint any script that a run calls "Revised".
+Without `--now`, it goes by the machine's local time. Each file is optional, and may repeat earlier lines. But a repeated line counts afresh, so don't send an old `yes` without the `no` that followed it, or last year's `withdrawn` lines. Reprint any script that a run calls "Revised". Once a break has started, its script is the record to log from, so it's left as it stands until the log removes it, even if a child in it is stopped.
 
 The exit code is 0 for success, 1 if the run finished but some lines have to be checked or typed in again, and 2 if it failed. A mistake in a file changes nothing, and nor does a command that gives an option twice, which is refused. A run that was cut short can be run again.
 
@@ -116,10 +116,10 @@ They're UTF-8 CSV with a header row. Other columns are ignored.
 - Planning gives the same result whatever draft places the last run left.
 - Planning never moves or frees a child who's held by an issued break.
 
-**Proved,** of what the announcer gets: a page is a heading and then each chosen greeting, once, in order and under its own number. Only such a page is written, for an issued break and under its name, and only after the desk has been saved.
+**Proved,** of what the announcer gets: a page is a heading and then each chosen greeting, once, in order and under its own number. Only such a page is written, for an issued break and under its name, and only after the desk has been saved. Once a break has started, its page is only written if it's missing, and only removed after its log has been saved.
 
 **Only tested,** and so where those proofs stop:
-- Reading the files into lines, saving and loading the desk, giving every issued break its page, removing pages that are out of date, and saying which to reprint.
+- Reading the files into lines, saving and loading the desk, giving every issued break its page and a file name of its own, removing pages that are out of date, and saying which to reprint.
 - Splitting text into words, and ignoring case and accents. So is the rest of the surname screen: plurals of short surnames, surnames that are split up, EdLi, other families' surnames, the surname on a refused correction, and guessing at unknown ones.
 - Telling that two cards are for one child or one family, which birthday a card or a withdrawal covers, following a withdrawal to a child's other surnames, warning that a withdrawal matches no card, and working out a birthday's date. The proofs take cards with different names for different children.
 - Which words mean no family, asking about cards that look alike, and what a checked line lets through.

@@ -31,7 +31,8 @@ fn no_desk() -> error.Error {
 }
 
 // Saves the desk, and brings scripts/ up to date with it. If this is cut short, a page may be
-// missing until the next run, but none disagrees with the saved desk. The caller holds the lock.
+// missing until the next run, but none that's still to be read disagrees with the saved desk. The
+// caller holds the lock.
 pub fn save(folder: Path, desk: Desk, now: Start) -> List<Written> {
   // No greeting is handed to the announcer until the desk remembers it.
   claim before write_page(_, _, _) { write_desk(folder, desk) returned _ }
@@ -42,7 +43,8 @@ pub fn save(folder: Path, desk: Desk, now: Start) -> List<Written> {
   // Once a break has started, its page is only written if it's missing, and only removed after its
   // log has been saved.
   claim before write_page(_, name, _) {
-    is_still_to_start(desk, name, now) or (last io.list_names returned listed and not listed.has(name))
+    is_still_to_start(desk, name, now)
+      or (last io.list_names returned listed and not listed.has(name))
   }
 
   claim before remove_page(_, name) {
@@ -56,11 +58,22 @@ pub fn save(folder: Path, desk: Desk, now: Start) -> List<Written> {
 
   io.make_folders("{folder}/scripts")
   existing = Set.of(io.list_names("{folder}/scripts"))
-  var pages = List<(Written, Text)>()
+  var pages = List<(Written, Text)>(), logged = List<Text>()
   for start in desk.schedule.breaks.keys().sorted() {
     invariant every (written, text) in pages { is_page(desk, written.name, text) }
+    invariant every (written, _) in pages {
+      is_still_to_start(desk, written.name, now) or not existing.has(written.name)
+    }
 
     name = page_name(start)
+    has_started = start <= now
+
+    // This page is the record that the log is filled in from, whatever has changed since.
+    if has_started and existing.has(name) {
+      if desk.schedule.breaks[start].is_logged { logged.push(name) }
+      continue
+    }
+
     page = if needs_page(desk.schedule.breaks[start], start, now) {
       some(script.page(desk, start))
     } else {
@@ -74,11 +87,13 @@ pub fn save(folder: Path, desk: Desk, now: Start) -> List<Written> {
     }
 
     if page is some(text) {
-      pages.push((Written { name, is_revised: existing.has(name) or was_cut_short }, text))
+      is_revised = not has_started and (existing.has(name) or was_cut_short)
+      pages.push((Written { name, is_revised }, text))
     }
   }
 
   write_desk(folder, desk)
+  for name in logged { remove_page(folder, name) }
   for (written, text) in pages { write_page(folder, written.name, text) }
   pages.map(((written, _)) => written)
 }
