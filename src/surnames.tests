@@ -270,3 +270,26 @@ test "an older desk's phone number is left out when its card is sent again" {
   again = "4,Tom,Baker,2020-01-07,,yes,ring 07700 900123,"
   expect after_runs([again], unmended_desk).spoken.ends_with("to Tom, who is 7 today!")
 }
+
+const no_surname = "1 was set aside: surname is missing, and is needed to spot repeats"
+
+test "a card whose surname is a placeholder is set aside" {
+  outcome = after_runs(["1,Kit Marsh,{each("N/A", "none", "Unknown", "TBC")},2019-01-07,,yes,,"])
+  expect outcome.notices == [no_surname] and outcome.spoken == ""
+}
+
+test "a surname that only looks like a placeholder is a name" {
+  surname = each("Na", "NA", "N.A.", "No", "Nil", "Noné", "Nones", "Kim/Na")
+  outcome = after_runs(["1,Jin,{surname},2022-01-07,,yes,,"])
+  expect outcome.notices == [] and outcome.spoken == "Happy birthday to Jin, who is 5 today!"
+}
+
+// This has card 1 for Kit Marsh with the surname N/A. Sam Kelly's card 2 says "love from the
+// kellies", and Uma Müller's card 3 says "love from the muellers".
+const desk_with_surnames_read: Str = embed "golden/desk_with_surnames_read.json"
+
+test "an older desk's card with a placeholder is set aside when it's sent again" {
+  expect after_runs([""], desk_with_surnames_read).spoken.contains("Kit Marsh")
+  outcome = after_runs(["1,Kit Marsh,N/A,2019-01-07,,yes,,"], desk_with_surnames_read)
+  expect outcome.notices == [no_surname] and not outcome.spoken.contains("Kit")
+}
