@@ -222,17 +222,22 @@ fn strangers(family: Str) -> Outcome {
   ])
 }
 
+fn as_typed(word: Str, before: Mark, keystrokes: [Keystroke]) -> Text {
+  var typed = copy before.text
+  for at, letter in word.bytes {
+    (is_capital, after) = keystrokes[at]
+    typed.add("{Char(if is_capital { letter.upper_ascii() } else { letter })}{after.text}")
+  }
+
+  typed
+}
+
 test "however no family is written, the desk ends up as if it were blank" (
   said: NoFamily,
   before: Mark,
   keystrokes: [Keystroke; 7],
 ) {
-  var typed = copy before.text
-  for at, letter in said.word.bytes {
-    (is_capital, after) = keystrokes[at]
-    typed.add("{Char(if is_capital { letter.upper_ascii() } else { letter })}{after.text}")
-  }
-
+  typed = as_typed(said.word, before, keystrokes)
   expect json.encode(strangers(typed).desk) == json.encode(strangers("").desk)
 }
 
@@ -276,6 +281,40 @@ const no_surname = "1 was set aside: surname is missing, and is needed to spot r
 test "a card whose surname is a placeholder is set aside" {
   outcome = after_runs(["1,Kit Marsh,{each("N/A", "none", "Unknown", "TBC")},2019-01-07,,yes,,"])
   expect outcome.notices == [no_surname] and outcome.spoken == ""
+}
+
+table NoSurname   | word: Str {
+  not_applicable  | "n/a"
+  nothing         | "none"
+  unknown         | "unknown"
+  to_be_confirmed | "tbc"
+}
+
+// Sends a line with this surname for a new child or a filed one. The other cards have the words
+// that a placeholder could be mistaken for.
+fn with_surname(surname: Str, number: Number, child: Str, said: Permission) -> Outcome {
+  after_runs([
+    """
+      1,Mia,Jones,2022-01-07,F1,yes,second to none,
+      2,Na,Kim,2021-01-07,F1,yes,off into the unknown,
+      3,Ada,Okafor,2020-01-07,,yes,party tbc,
+      """,
+    "{number},{child.replace("?", surname)},{said.name},,",
+  ])
+}
+
+test "however no surname is written, any line does what it would with a blank" (
+  placeholder: NoSurname,
+  before: Mark,
+  keystrokes: [Keystroke; 7],
+  number: Number,
+  said: Permission,
+) {
+  child = each("Mia,?,2022-01-07,F1", "Ada,?,2020-01-07,", "Kit Marsh,?,2019-01-07,F1")
+  outcome = with_surname(as_typed(placeholder.word, before, keystrokes), number, child, said)
+  with_blank = with_surname("", number, child, said)
+  expect outcome.notices == with_blank.notices
+  expect json.encode(outcome.desk) == json.encode(with_blank.desk)
 }
 
 test "a surname that only looks like a placeholder is a name" {
