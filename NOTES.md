@@ -46,6 +46,8 @@
 - The desk keeps first names, dates of birth, towns and messages, and never forgets them. Surnames and family references are kept only as hashes, which someone with the file could guess.
 
 ### Surnames
+- A surname of N/A, none, unknown or tbc is a blank on any line, whatever its case and punctuation, so long as N/A has its slash. Na, N.A., No, Nil and Noné are names.
+- A card that an older desk filed under such a word is set aside when it's sent again with that word. So is a card for the surname Na that's corrected to N/A, since the desk keeps those two alike.
 - A card whose first name includes the surname is set aside, even if that's the child's real name. A surname of up to three letters, or any on a checked line, has to be a word of its own or start at a capital, as in EdLi, so Olivia Li is greeted. So is Paula Paul, whose name only adds an A.
 - A card is screened for every surname that any line has given with its family reference, as it is for the child's own. That applies to cards that are already filed or scripted too. To greet a child whose first name is a sibling's surname, or after a first name was typed as a surname, send the card with a new family reference.
 - A surname that was only given on an earlier line for the child counts as a stranger's, so a town or a checked message may have it. That happens if the card is sent again after a refused correction, or has no family reference while a stopped repeat had one.

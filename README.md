@@ -84,6 +84,7 @@ They're UTF-8 CSV with a header row. Other columns are ignored.
 - **A stopped card whose child has another in use.** The run names the other card, without changing the exit code. Send `withdrawn` under that card's number to stop every card for its birthday. Tom's card isn't named when Thomas's is stopped.
 - **A line without a `yes` under the wrong number.** A `no` stops the card with that number and no other, so under a new number it stops nothing. If the number belongs to another child's card, the run says that the line has to be checked, and exits with 1. And whatever the number, if the child that the line names still has a card in use once the whole file is in, the run names that card, without changing the exit code.
 - **A withdrawn child under another surname.** Once Mia Jones of F1 is withdrawn, so is any Mia of F1 with that birthday, whichever came first. The reference may be on the withdrawal's line, or on a card that it stops. A withdrawal that was sent before this rule may have to be sent again, with the child's name, date of birth and reference.
+- **No surname.** N/A (with its slash), none, unknown and tbc count as a missing surname, in any case, so a `yes` with one is set aside. Na is a name. A card that was filed under one of them before this rule is still read, so send it again, and then give the child's real surname under a new number.
 - **No family.** N/A, none, nil, no, unknown and 0 count as blank, whatever their case and punctuation. Any other word, such as "tbc" or "not known", makes siblings of all who share it. Cards that were filed under N/A before this rule have to be sent again, and one that was set aside as its family's second card needs a new number. A greeting that's already joined stays joined.
 - **Two cards that may be for one child.** A new card that isn't a repeat is compared with those that have permission for the same year's birthday, aired or not. If one outside its family has the same date of birth, and the same first name or surname, the run names the lowest such number and exits with 1. Both stay in use, so if they're one child, stop one that hasn't aired with `no`. It asks only once, even if that run's report is lost, and never about a correction. It misses a card whose date of birth differs, or whose names both do, and Tom and Thomas with one family reference are taken for twins. A card that was filed before this rule is only matched by its surname once it's sent again, and two such cards are never compared.
 - **Surnames on a checked line.** The first name may have the child's or family's surname inside it, so Edward Ward is greeted, but not as a word or from a capital, as in "Ed Ward" and "EdWard". The message may have capitalized words and strangers' surnames, in later runs too. It's still left out for a title, a handle, or the child's or family's surname, even inside a word, so Edward Ward's can't say "Edward". The desk takes the checker's word for the rest: a Jones typed as "Edjones" and another family's "Granny Patel" are read.
@@ -122,7 +123,7 @@ They're UTF-8 CSV with a header row. Other columns are ignored.
 - Reading the files into lines, saving and loading the desk, giving every issued break its page and a file name of its own, removing pages that are out of date, and saying which to reprint.
 - Splitting text into words, and ignoring case and accents. So is the rest of the surname screen: plurals of short surnames, surnames that are split up, EdLi, other families' surnames, the surname on a refused correction, and guessing at unknown ones.
 - Telling that two cards are for one child or one family, which birthday a card or a withdrawal covers, following a withdrawal to a child's other surnames, warning that a withdrawal matches no card, and working out a birthday's date. The proofs take cards with different names for different children.
-- Which words mean no family, asking about cards that look alike, and what a checked line lets through.
+- Which words mean no surname or no family, asking about cards that look alike, and what a checked line lets through.
 - Naming the card that's still used when one is set aside, is for another year or has another surname, pointing out a number that belongs to another child, and printing the notices with the right exit code.
 - The time estimate, the wording of a greeting, and a page's heading, timings, optional mark and line breaks.
 - That a good card is accepted and finds a place, that it's booked with its message when there's room, joining siblings, and giving first choice to children who missed out.

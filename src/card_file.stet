@@ -180,7 +180,8 @@ spec fn learns_surnames(before: Surnames, entries: [Entry], after: Surnames) -> 
     if before.knows(surname, family) { after.knows(surname, family) }
   })
     and every entry in entries {
-      entry.form.family_code() is none or after.knows(entry.form.surname, entry.form.family_code())
+      entry.form.family_code() is none
+        or after.knows(entry.form.given_surname(), entry.form.family_code())
     }
 }
 
@@ -208,7 +209,7 @@ fn learn_surnames(edit inbox: Inbox, entries: [Entry]) {
   claim identical(inbox.withdrawn, (old inbox).withdrawn)
 
   for entry in entries {
-    inbox.learn_surname(entry.form.surname, entry.form.family_code())
+    inbox.learn_surname(entry.form.given_surname(), entry.form.family_code())
   }
 }
 
@@ -375,7 +376,8 @@ fn left_out(number: Int, loses_message: Bool, loses_town: Bool) -> List<Notice> 
   notices
 }
 
-// The card's earlier version stays in use, as far as it doesn't have this line's surname.
+// The card's earlier version stays in use, as far as it doesn't have this line's surname. One that
+// was filed under a placeholder doesn't, since it was never screened for a real one.
 fn refuse(edit inbox: Inbox, entry: Entry, reason: Str) -> List<Notice> {
   claim every card: Card {
     if inbox.allows(card) {
@@ -389,13 +391,15 @@ fn refuse(edit inbox: Inbox, entry: Entry, reason: Str) -> List<Notice> {
 
   // A correction has to be checked again, and its check doesn't cover what was sent before.
   is_checked = entry.form.is_checked and earlier.is_checked
-  if names.includes_surname(earlier.first_name, entry.form.surname, is_checked) {
+  surname = entry.form.given_surname()
+  if entry.form.has_placeholder_of(earlier)
+      or names.includes_surname(earlier.first_name, surname, is_checked) {
     inbox.put_aside(entry.number)
     return [stop(refusal)]
   }
 
-  loses_message = names.has_surname(earlier.message, entry.form.surname)
-  loses_town = names.includes_surname(earlier.town, entry.form.surname, is_checked)
+  loses_message = names.has_surname(earlier.message, surname)
+  loses_town = names.includes_surname(earlier.town, surname, is_checked)
   if loses_message or loses_town {
     rest = if loses_town { earlier.without_town() } else { earlier }
     _ = inbox.add(if loses_message { rest.without_message() } else { rest })

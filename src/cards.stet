@@ -60,9 +60,13 @@ pub fn Form.birthday(self, today: Date) -> Birthday {
   if not @has_surname() { fail Flaw.no_surname }
   born = @birth_date(today)
 
-  // The year of birth is left out, since relatives often get it wrong.
-  child = names.fingerprint([@first_name, @surname, "{born.month}", "{born.day}"])
+  child = child_code(@first_name, @surname, born)
   Birthday { child, year: nearest_birthday_year(born, today) else fail Flaw.bad_born }
+}
+
+// The year of birth is left out, since relatives often get it wrong.
+fn child_code(first_name: Str, surname: Str, born: Date) -> Text {
+  names.fingerprint([first_name, surname, "{born.month}", "{born.day}"])
 }
 
 // Returns the child that the form names. Without a surname, the family's code stands in for one.
@@ -83,7 +87,25 @@ fn alias_of(birthday: Birthday, first_name: Str, born: Date, family: Text?) -> A
   Alias { birthday, name_and_date, family }
 }
 
-fn Form.has_surname(self) -> Bool { not names.key(@surname).is_empty() }
+// Na and Noné are names, though they have the keys of N/A and none.
+fn Form.has_surname(self) -> Bool {
+  match names.key(@surname) {
+    "" => false
+    "na" => not names.tidy(@surname).contains("/")
+    "none" | "unknown" | "tbc" => not names.tidy(@surname).is_ascii()
+    _ => true
+  }
+}
+
+// Returns the surname, or a blank for a placeholder such as N/A.
+pub fn Form.given_surname(self) -> Str {
+  if @has_surname() { @surname } else { "" }
+}
+
+// Returns true if this form has a placeholder, and an older desk took it for the card's surname.
+pub fn Form.has_placeholder_of(self, card: Card) -> Bool {
+  not @has_surname() and card.birthday.child == child_code(card.first_name, @surname, card.born)
+}
 
 pub fn Form.family_code(self) -> Text? {
   if no_answer.has(names.key(@family)) { none } else { names.fingerprint([@family]) }
