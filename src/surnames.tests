@@ -332,3 +332,20 @@ test "an older desk's card with a placeholder is set aside when it's sent again"
   outcome = after_runs(["1,Kit Marsh,N/A,2019-01-07,,yes,,"], desk_with_surnames_read)
   expect outcome.notices == [no_surname] and not outcome.spoken.contains("Kit")
 }
+
+test "the child's surname is left out of a message that spells it another way" {
+  (surname, word) = each(("Kelly", "the kellies"), ("Müller", "the muellers"), ("Fox", "foxfamily"))
+  outcome = after_runs(["1,Mia,{surname},2022-01-07,,yes,love from {word},"])
+  expect outcome.spoken == "Happy birthday to Mia, who is 5 today!"
+  expect outcome.notices == [left_out]
+}
+
+test "an older desk's respelled surnames are left out when their cards are sent again" {
+  again = """
+    2,Sam,Kelly,2020-01-07,,yes,love from the kellies,
+    3,Uma,Müller,2021-01-07,,yes,love from the muellers,
+    """
+  expect after_runs([""], desk_with_surnames_read).spoken.count("love from") == 2
+  spoken = after_runs([again], desk_with_surnames_read).spoken
+  expect spoken.contains("Sam") and spoken.contains("Uma") and not spoken.contains("love from")
+}
