@@ -51,9 +51,9 @@
 - A card whose first name includes the surname is set aside, even if that's the child's real name. A surname of up to three letters, or any on a checked line, has to be a word of its own or start at a capital, as in EdLi, so Olivia Li is greeted. So is Paula Paul, whose name only adds an A.
 - A card is screened for every surname that any line has given with its family reference, as it is for the child's own. That applies to cards that are already filed or scripted too. To greet a child whose first name is a sibling's surname, or after a first name was typed as a surname, send the card with a new family reference.
 - A surname that was only given on an earlier line for the child counts as a stranger's, so a town or a checked message may have it. That happens if the card is sent again after a refused correction, or has no family reference while a stopped repeat had one.
-- In a message, the child's and family's surnames are found in any case, as plurals, split up, or inside another word if they have more than three letters. Any other that the desk has been told is found as a whole word or a plural, so one viewer called Star costs every unchecked card "our little star".
+- In a message, the child's and family's surnames are found in any case, as plurals, split up, or inside another word if they have more than three letters. That goes for each part with a final y as ies, or with all of its ä, ö and ü as ae, oe and ue. Even a short one is found where it's run into a following "family", as in "thefoxfamily". Any other surname that the desk has been told is only found as a whole word or with s or es, so one viewer called Star costs every unchecked card "our little star".
 - Other surnames can only be guessed, so a message isn't read if it has a title such as Mrs, an address or handle, or a capitalized word that's neither a listed first name nor an everyday word. A word in a script without capitals counts as capitalized. On a checked line, such words are all let through.
-- A message that passes the screen is read without waiting for a person to pass it. So a surname from outside the family gets through if it's an everyday word such as Love, if it was typed in as a first name, or if it's in lower case and is unknown, split up or inside another word, as in "love from granny patel". So does the child's own, if it has up to three letters and is run into a word without a capital. A street in lower case is read too.
+- A message that passes the screen is read without waiting for a person to pass it. So a surname from outside the family gets through if it's an everyday word such as Love, if it was typed in as a first name, or if it's in lower case and is unknown, split up or inside another word, as in "love from granny patel". So does the child's own, if it has up to three letters and is run into a word without a capital, other than a following "family". A street in lower case is read too.
 - To use a word that's a stranger's surname, mark the line as checked, or give the word a capital and list it in `other_names`.
 - A desk that was saved before surnames were kept only learns them as its cards are sent again.
 - A greeting's own words aren't screened, so a child whose surname is Friday may hear "on Friday".

@@ -88,6 +88,7 @@ They're UTF-8 CSV with a header row. Other columns are ignored.
 - **No family.** N/A, none, nil, no, unknown and 0 count as blank, whatever their case and punctuation. Any other word, such as "tbc" or "not known", makes siblings of all who share it. Cards that were filed under N/A before this rule have to be sent again, and one that was set aside as its family's second card needs a new number. A greeting that's already joined stays joined.
 - **Two cards that may be for one child.** A new card that isn't a repeat is compared with those that have permission for the same year's birthday, aired or not. If one outside its family has the same date of birth, and the same first name or surname, the run names the lowest such number and exits with 1. Both stay in use, so if they're one child, stop one that hasn't aired with `no`. It asks only once, even if that run's report is lost, and never about a correction. It misses a card whose date of birth differs, or whose names both do, and Tom and Thomas with one family reference are taken for twins. A card that was filed before this rule is only matched by its surname once it's sent again, and two such cards are never compared.
 - **Surnames on a checked line.** The first name may have the child's or family's surname inside it, so Edward Ward is greeted, but not as a word or from a capital, as in "Ed Ward" and "EdWard". The message may have capitalized words and strangers' surnames, in later runs too. It's still left out for a title, a handle, or the child's or family's surname, even inside a word, so Edward Ward's can't say "Edward". The desk takes the checker's word for the rest: a Jones typed as "Edjones" and another family's "Granny Patel" are read.
+- **A surname that's spelled another way.** In a message, checked or not, the child's and family's surnames are also looked for with a final y as ies, with ä, ö and ü as ae, oe and ue, and run into a following "family". So "the kellies", "the muellers" and "foxfamily" are left out for Kelly, Müller and Fox. Other spellings get through, such as "kowalska" for Kowalski or "müller" for Mueller, and so do these ones in a first name or a town. A card that was filed before this rule may have to be sent again.
 - **Phone numbers.** A message with more than four digits in all is left out, checked or not, with the same notice as for a surname. So "5 today, 7.1" is read, but "5 today, 7.1.27" isn't. A date with slashes never is, since it looks like an address. A number that's spelled in words gets through, and each sibling's message is counted apart. A card that was filed before this rule keeps its digits until it's sent again.
 
 ## How sure it is
@@ -121,7 +122,7 @@ They're UTF-8 CSV with a header row. Other columns are ignored.
 
 **Only tested,** and so where those proofs stop:
 - Reading the files into lines, saving and loading the desk, giving every issued break its page and a file name of its own, removing pages that are out of date, and saying which to reprint.
-- Splitting text into words, and ignoring case and accents. So is the rest of the surname screen: plurals of short surnames, surnames that are split up, EdLi, other families' surnames, the surname on a refused correction, and guessing at unknown ones.
+- Splitting text into words, and ignoring case and accents. So is the rest of the surname screen: plurals of short surnames, surnames that are split up or spelled another way, EdLi, other families' surnames, the surname on a refused correction, and guessing at unknown ones.
 - Telling that two cards are for one child or one family, which birthday a card or a withdrawal covers, following a withdrawal to a child's other surnames, warning that a withdrawal matches no card, and working out a birthday's date. The proofs take cards with different names for different children.
 - Which words mean no surname or no family, asking about cards that look alike, and what a checked line lets through.
 - Naming the card that's still used when one is set aside, is for another year or has another surname, pointing out a number that belongs to another child, and printing the notices with the right exit code.

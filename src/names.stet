@@ -72,7 +72,8 @@ pub fn has_surname(message: Str, surname: Str) -> Bool {
   claim if mentions(message, surname) { result }
 
   spoken = word_keys(message)
-  surname_parts(surname).any(part => spellings_in_message(spoken, part.size).has(part))
+  parts = surname_parts(surname) + respelled_parts(surname)
+  parts.any(part => spellings_in_message(spoken, part.size).has(part))
 }
 
 // Returns true if the message has this surname, or a word that could be someone else's. A
@@ -132,6 +133,15 @@ pub fn surname_parts(surname: Str) -> List<Text> {
   parts
 }
 
+// Returns the further parts that a surname has once its umlauts are spelled out, as in mueller.
+pub fn respelled_parts(surname: Str) -> List<Text> {
+  if surname.is_ascii() { return [] }
+  var respelled = unicode.nfkd(surname).lower_ascii()
+  for vowel in ["a", "o", "u"] { respelled = respelled.replace("{vowel}\u{308}", "{vowel}e") }
+  usual = surname_parts(surname)
+  surname_parts(respelled).filter(part => not usual.has(part))
+}
+
 // Returns the key of every surname of this many bytes that a first name could be giving away. A
 // short surname isn't looked for inside a name, or Olivia Li couldn't be greeted. Nor is one that
 // the name only adds an A to, for the sake of Paula Paul, or any if a person has checked the name.
@@ -160,6 +170,37 @@ pub fn spellings_in_message(spoken: [Text], size: Int) -> List<Text> {
     + spoken
       .filter(word => word.size >= size and (size > 3 or is_caseless(word)))
       .flat_map(word => pieces(word, size))
+    + before_endings(spoken, size)
+}
+
+// What a message may have in place of a surname's last letter, or after it.
+table Ending | typed: Str  | stands_for: Str {
+  ies        | "ies"       | "y"
+  family     | "family"    | ""
+  s_family   | "sfamily"   | ""
+  es_family  | "esfamily"  | ""
+  ies_family | "iesfamily" | "y"
+}
+
+// Returns the names of this size that come with one of those endings, as in "kellies" and
+// "thefoxfamily". A short one isn't found inside a word by its ies alone, so Ly isn't in "flies".
+fn before_endings(spoken: [Text], size: Int) -> List<Text> {
+  run = spoken.join("")
+  var found = List<Text>()
+  for ending in Ending.all {
+    if not run.contains(ending.typed) { continue }
+    length = size - ending.stands_for.size + ending.typed.size
+    var stretches = spelled_out(spoken, length)
+    if size > 3 or ending != :ies {
+      stretches.append(spoken.flat_map(word => pieces(word, length)))
+    }
+
+    for stretch in stretches {
+      if stretch.strip_suffix(ending.typed) is some(stem) { found.push(stem + ending.stands_for) }
+    }
+  }
+
+  found
 }
 
 // Returns the keys that could be a stranger's surname in a message that has passed the screen. Its

@@ -4,7 +4,12 @@ import json { Json }
 import ./cards { Card }
 import ./names
 
-pub type Surnames { everyone: Hashed = Hashed {}, by_family: Map<Text, Hashed> = Map() }
+pub type Surnames {
+  everyone: Hashed = Hashed {},
+  by_family: Map<Text, Hashed> = Map(),
+  // A family's other spellings, which only count in a message.
+  respelled: Map<Text, Hashed> = Map(),
+}
 
 // The parts of some surnames. Their sizes say which stretches of a text are worth hashing.
 type Hashed { sizes: List<Int> = [], codes: Set<Text> = Set() }
@@ -30,7 +35,11 @@ pub fn Surnames.add(edit self, surname: Str, family: Text?) {
 
   parts = names.surname_parts(surname)
   @everyone.add(parts)
-  if family is some(code) { @by_family.get_or_insert(code, Hashed {}).add(parts) }
+  code = family else return
+  @by_family.get_or_insert(code, Hashed {}).add(parts)
+
+  respelled = names.respelled_parts(surname)
+  if not respelled.is_empty() { @respelled.get_or_insert(code, Hashed {}).add(respelled) }
 }
 
 pub fn Surnames.clears(self, card: Card) -> Bool {
@@ -86,8 +95,10 @@ fn Surnames.is_in_message(self, card: Card) -> Bool {
     return true
   }
 
-  known = @of_family(card.family) else return false
-  known.is_in_message(names.word_keys(card.message))
+  family = card.family else return false
+  spoken = names.word_keys(card.message)
+  (@by_family.get(family) is some(known) and known.is_in_message(spoken))
+    or (@respelled.get(family) is some(others) and others.is_in_message(spoken))
 }
 
 fn Surnames.of_family(self, family: Text?) -> read Hashed? { @by_family.get(try family) }
