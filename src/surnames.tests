@@ -190,13 +190,14 @@ test "strangers whose family is N/A are greeted apart" {
   expect outcome.notices == [] and outcome.spoken.count("Happy birthday") == 3
 }
 
-table NoFamily   | word: Str {
-  not_applicable | "na"
-  nothing        | "none"
-  nil            | "nil"
-  no             | "no"
-  unknown        | "unknown"
-  zero           | "0"
+table NoFamily    | word: Str {
+  not_applicable  | "na"
+  nothing         | "none"
+  nil             | "nil"
+  no              | "no"
+  unknown         | "unknown"
+  zero            | "0"
+  to_be_confirmed | "tbc"
 }
 
 table Mark | text: Str {

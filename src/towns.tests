@@ -38,7 +38,8 @@ test "any other town is left out" {
 }
 
 test "what means no family means no town" {
-  town = each("", " ", "N/A", "n.a.", "None", "NIL", "no", "Unknown", "0", "-", "?")
+  town =
+    each("", " ", "N/A", "n.a.", "None", "NIL", "no", "Unknown", "0", "tbc", "T.B.C.", "-", "?")
   expect after_runs([mia(town)]) == Outcome {}
 }
 
