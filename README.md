@@ -73,19 +73,19 @@ They're UTF-8 CSV with a header row. Other columns are ignored.
     Happy birthday to Mia from York, who is 5 today!
     Happy birthday to Leo and Ivy from Stoke-on-Trent, who are both 5 today!
 
-- Like a first name, a town may have letters, spaces, hyphens, periods and apostrophes. A blank, or a word that means no family, such as N/A, is no town.
+- Like a first name, a town may have letters, spaces, hyphens, periods and apostrophes. A blank, or a word that means no family, such as N/A or tbc, is no town.
 - If a town can't be used, such as `LS1 4AP` or `Leeds, Yorkshire`, the child is greeted without it. The run says so, without changing the exit code.
 - That includes a town with the child's or family's surname, which is looked for as in a first name. So Mia York is never "from York", and Mia Ford is only "from Oxford" on a checked line. Nothing else is looked for, so a street or a stranger's name in this column is read.
 - A joined greeting has a town only if all its children have the same one, ignoring case.
 - If a script no longer fits, towns and messages are left out before any child is. A greeting's town and messages go together. They aren't left out to make room for a child who's still waiting, so one child's town can cost another a place.
-- Send a card again to add, change or remove its town. One that was filed before there were towns has none until then.
+- Send a card again to add, change or remove its town. One that was filed before there were towns has none until then, and one that was filed as "from tbc" keeps that.
 
 ## What a run looks for
 - **A stopped card whose child has another in use.** The run names the other card, without changing the exit code. Send `withdrawn` under that card's number to stop every card for its birthday. Tom's card isn't named when Thomas's is stopped.
 - **A line without a `yes` under the wrong number.** A `no` stops the card with that number and no other, so under a new number it stops nothing. If the number belongs to another child's card, the run says that the line has to be checked, and exits with 1. And whatever the number, if the child that the line names still has a card in use once the whole file is in, the run names that card, without changing the exit code.
 - **A withdrawn child under another surname.** Once Mia Jones of F1 is withdrawn, so is any Mia of F1 with that birthday, whichever came first. The reference may be on the withdrawal's line, or on a card that it stops. A withdrawal that was sent before this rule may have to be sent again, with the child's name, date of birth and reference.
 - **No surname.** N/A (with its slash), none, unknown and tbc count as a missing surname, in any case, so a `yes` with one is set aside. Na is a name. A card that was filed under one of them before this rule is still read, so send it again, and then give the child's real surname under a new number.
-- **No family.** N/A, none, nil, no, unknown and 0 count as blank, whatever their case and punctuation. Any other word, such as "tbc" or "not known", makes siblings of all who share it. Cards that were filed under N/A before this rule have to be sent again, and one that was set aside as its family's second card needs a new number. A greeting that's already joined stays joined.
+- **No family.** N/A, none, nil, no, unknown, tbc and 0 count as blank, whatever their case and punctuation. Any other word, such as "not known", makes siblings of all who share it. Cards that were filed under such a word before it counted as blank have to be sent again, and one that was set aside as its family's second card needs a new number. A greeting that's already joined stays joined.
 - **Two cards that may be for one child.** A new card that isn't a repeat is compared with those that have permission for the same year's birthday, aired or not. If one outside its family has the same date of birth, and the same first name or surname, the run names the lowest such number and exits with 1. Both stay in use, so if they're one child, stop one that hasn't aired with `no`. It asks only once, even if that run's report is lost, and never about a correction. It misses a card whose date of birth differs, or whose names both do, and Tom and Thomas with one family reference are taken for twins. A card that was filed before this rule is only matched by its surname once it's sent again, and two such cards are never compared.
 - **Surnames on a checked line.** The first name may have the child's or family's surname inside it, so Edward Ward is greeted, but not as a word or from a capital, as in "Ed Ward" and "EdWard". The message may have capitalized words and strangers' surnames, in later runs too. It's still left out for a title, a handle, or the child's or family's surname, even inside a word, so Edward Ward's can't say "Edward". The desk takes the checker's word for the rest: a Jones typed as "Edjones" and another family's "Granny Patel" are read.
 - **A surname that's spelled another way.** In a message, checked or not, the child's and family's surnames are also looked for with a final y as ies, with ä, ö and ü as ae, oe and ue, and run into a following "family". So "the kellies", "the muellers" and "foxfamily" are left out for Kelly, Müller and Fox. Other spellings get through, such as "kowalska" for Kowalski or "müller" for Mueller, and so do these ones in a first name or a town. A card that was filed before this rule may have to be sent again.

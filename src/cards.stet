@@ -8,7 +8,7 @@ pub const near_days = 3
 const max_message_digits = 4
 
 // The keys of what people write when there's no family reference, or no town.
-const no_answer: List<Text> = ["", "na", "none", "nil", "no", "unknown", "0"]
+const no_answer: List<Text> = ["", "na", "none", "nil", "no", "unknown", "0", "tbc"]
 
 // A card as it was typed in. `other_names` has first names that the message may use.
 pub data Form {
