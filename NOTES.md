@@ -1,7 +1,7 @@
 # Notes
 
 ## Open questions
-- **Is a town read if it has the child's or the family's surname, as for Mia York from York?** No. The ticket makes no exception, but surnames never appear, so it's a town that can't be used. It's screened as a first name is, so Mia Ford is only "from Oxford" on a checked line. A stranger's surname doesn't count, or one viewer called York would cost a whole city its name.
+None.
 
 ## Rules that must always hold
 1. No child is greeted twice for one birthday.
@@ -60,6 +60,7 @@
 
 ### Towns
 - A town may have the characters that a first name may, and likewise loses its emoji and extra spaces. Any other can't be used and isn't kept, and the child is greeted without it.
+- A town that has the child's or the family's surname can't be used, so Mia York is never "from York". It's screened as a first name is, so Mia Ford is only "from Oxford" on a checked line. A stranger's surname doesn't count, or one viewer called York would cost a whole city its name.
 - Whatever would mean no family, including punctuation alone, is no town and gets no notice.
 - A town that can't be used is reported when a left-out message would be: as its card is filed or changed, or a later line gives the surname that's in it. That comes after the notice for the card's message, and doesn't affect the exit code.
 - A joined greeting has a town only if every child's card has the same one. Only case is ignored, so Stoke on Trent isn't Stoke-on-Trent. It's said once, before the first ", who", as the first child's card spells it.
