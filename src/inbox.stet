@@ -127,6 +127,12 @@ pub fn Inbox.aliases_of(self, birthday: Birthday) -> Set<Alias> {
   aliases
 }
 
+pub fn Inbox.has_alias(self, alias: Alias) -> Bool {
+  (@unfiled.get(alias.birthday) is some(kept) and kept.has(alias))
+    or (@permitted.get(alias.birthday) is some(filed)
+      and filed.any(card => card.family == alias.family and card.alias() == alias))
+}
+
 pub fn Inbox.keep_alias(edit self, alias: Alias) {
   _ = @unfiled.get_or_insert(alias.birthday, Set()).add(alias)
 }

@@ -88,7 +88,7 @@ fn reach(
       described = describe(alias) else continue
       if not followed.add(described) { continue }
       for other in birthdays[described] {
-        if inbox.aliases_of(other).has(Alias { ..alias, birthday: other }) { pending.push(other) }
+        if inbox.has_alias(Alias { ..alias, birthday: other }) { pending.push(other) }
       }
     }
   }
@@ -107,8 +107,7 @@ pub fn Namesakes.obstacle(self, inbox: Inbox, card: Card) -> Obstacle? {
 
   // The number may be this child's under another surname.
   is_own_number = not inbox.is_taken(card)
-    or (card.family is not none
-      and inbox.aliases_of(numbered).has(Alias { ..alias, birthday: numbered }))
+    or (card.family is not none and inbox.has_alias(Alias { ..alias, birthday: numbered }))
   if is_own_number { :withdrawn(alias) } else { :number_taken }
 }
 

@@ -73,3 +73,15 @@ planned=$(grep -c 'planned for' status.out)
 test "$planned" -gt 1000
 test "$(tail -2 status.out | head -1 | tr -d ,)" \
   = "$planned cards are planned but not issued from 2027-03-10 06:00."
+
+# Every child is withdrawn under a new number and another surname, and one more under 2,000 family
+# references. Only the scripts whose breaks have started keep their greetings.
+awk -F, -v OFS=, 'NR > 1 { $1 += 100000; $3 = "Other"; $6 = "withdrawn" } 1' cards.csv > gone.csv
+seq 200001 202000 | sed 's/.*/&,Mia,Jones,2022-03-09,G&,withdrawn,,/' >> gone.csv
+cat drafts/scripts/2027-03-08_* > as_aired
+code=0
+"$PROGRAM" run drafts --cards gone.csv --now '2027-03-09 06:00' > fifth.out || code=$?
+test "$code" = 1
+cat drafts/scripts/2027-03-08_* | cmp - as_aired
+test -z "$(grep -l 'Happy birthday' drafts/scripts/2027-03-09_*)"
+test "$(tail -1 fifth.out)" = '0 cards are waiting for a place.'
