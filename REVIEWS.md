@@ -1,4 +1,5 @@
 # Reviews
+These are as they were written. Since then, the first review's bug 1 and the second's bugs 1 to 4 have been fixed. So have four of the gaps: a `no` under a new number now names the card that's still used, a surname of N/A or "unknown" is missing, "mueller" is left out for Müller, and "tbc" is no family or town.
 
 ## 7 January 2027, at 2746683
 I read the code and tried the built program: corrections, withdrawals and siblings in different orders, odd towns and surnames, extreme dates and lengths, files that were cut short, links and pipes, eight runs at once, killed runs, and 100,000 cards (3.5 s). In 250 random seasons (5,500 runs, half with drafts), no script overran, no child was greeted twice or without permission, and adding a town never cut a child.
