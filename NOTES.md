@@ -8,20 +8,15 @@ None.
 2. A greeting counts only once the log says that it aired.
 3. A script fits its break in whole estimated seconds, with its optional last greeting.
 4. A card without recorded parental permission is never used.
-5. Surnames never appear.
+5. Surnames never appear. Even on a checked line, no surname given for the child or their family is read as a word of a first name, town or message. That's the surname on the card's own line, any given with its own family reference, and that of a refused correction as it comes in.
 6. A dropped card goes back in the queue, and is only ever read while the birthday is near.
 7. Among waiting children, those who missed out last year get first choice of places, on the days that are tried for them.
-8. A line that stops a filed card never leaves that child in use without saying so.
-9. Checked or not, no surname given for the child or their family is read as a word of a first name, town or message. That's the surname on the card's own line, any given with its own family reference, and that of a refused correction as it comes in.
-10. A greeting's booked town and messages are left out for time only if they wouldn't fit together.
-11. What a run issues never depends on what earlier runs drafted.
-12. A draft never reaches the announcer, and never holds a child.
-13. Planning again never takes a child out of an issued script. Only a change to its length, its children's cards or a log can.
-14. Adding a town to a card never takes a child out of an issued script.
-15. A desk with no towns gives the same scripts and reports as it did before there were towns.
-16. A withdrawal stops the child under any surname that comes with their family reference.
-17. A line without permission never leaves the child that it names in use without saying so.
-18. A script never changes once its break has started.
+8. No line leaves a child in use without saying so, if it stops that child's filed card or names that child without permission.
+9. A greeting's booked town and messages are left out for time only if they wouldn't fit together.
+10. A draft never reaches the announcer and never holds a child, and what a run issues never depends on what earlier runs drafted.
+11. Planning again never takes a child out of an issued script, and nor does adding a town to a card. Only a change to its length, another change to its children's cards, or a log can.
+12. A withdrawal stops the child under any surname that comes with their family reference.
+13. A script never changes once its break has started.
 
 ## Other rules
 ### Cards

@@ -133,7 +133,7 @@ They're UTF-8 CSV with a header row. Other columns are ignored.
 - That adding a town never takes a child out of a script, and that a town with a family surname only costs the town, and not the card.
 - Remembering `--issue-until`, who gets a draft place, what's reported of drafts, and when early days are tried.
 
-A generated test checks the first seven rules in NOTES.md, and rule 14, over three years, with two breaks a day, late logs and an announcer with an old page. Another does the same with drafts, and checks that each child's place is the one that they'd get if that run issued every break. The tests also cover crashes, two runs at once, and 100,000 cards, which take two or three seconds a run.
+A generated test checks the first seven rules in NOTES.md, and rule 11's part on towns, over three years, with two breaks a day, late logs and an announcer with an old page. Another does the same with drafts, and checks that each child's place is the one that they'd get if that run issued every break. The tests also cover crashes, two runs at once, and 100,000 cards, which take two or three seconds a run.
 
 **Checked at run time:** the planner only books a break that's issued and hasn't been logged. A saved desk is refused if its cards or places contradict each other.
 
