@@ -15,10 +15,10 @@ const cards = """
 const breaks = "break,seconds\n2027-01-07 08:00,15\n2027-01-08 08:00,15\n"
 const first_run = "run desk --cards cards.csv --breaks breaks.csv --now 2027-01-07T06:00"
 const log_run = "run desk --aired aired.csv --now 2027-01-07T09:00"
-const thursday = "desk/scripts/2027-01-07_0800.txt"
+pub const thursday = "desk/scripts/2027-01-07_0800.txt"
 const friday = "desk/scripts/2027-01-08_0800.txt"
 
-fn with_desk(scene: fn()) {
+pub fn with_desk(scene: fn()) {
   scenarios.run(main, autostart: false, () => {
     write_file("cards.csv", cards)
     write_file("breaks.csv", breaks)
@@ -28,7 +28,7 @@ fn with_desk(scene: fn()) {
   })
 }
 
-fn failure(message: Str) -> CommandResult {
+pub fn failure(message: Str) -> CommandResult {
   CommandResult { exit_code: 2, stderr: "greetings: {message}\n" }
 }
 
@@ -197,149 +197,10 @@ test "wherever a run is cut short, it or the next calls for the reprint" with sc
   })
 }
 
-fn send_cards(text: Str, breaks_listed: Str = "") -> CommandResult {
+pub fn send_cards(text: Str, breaks_listed: Str = "") -> CommandResult {
   write_file("cards.csv", text)
   write_file("breaks.csv", "break,seconds\n{breaks_listed}")
   run_command(first_run)
-}
-
-test "a day of shortened breaks, odd permissions, checked lines and look-alikes" with scenarios {
-  with_desk(() => {
-    ada_and_sam = """
-      card,first_name,surname,born,permission,family,message
-      1,Ada,Okafor,2023-01-07,yes,,"Have a roaring day, our little dinosaur. Lots of love from Mum and Dad. We love you."
-      2,Sam,Patel,2021-01-07,yes,,Love from Mum
-      """
-    expect send_cards(ada_and_sam, "2027-01-07 08:00,30") == CommandResult {
-      stdout: """
-        Wrote scripts/2027-01-07_0800.txt
-        0 cards are waiting for a place.
-
-        """,
-    }
-
-    kit = """
-      card,first_name,surname,born,permission,family,message
-      3,Kit,Novak,2020-01-07,yes,,
-      """
-    expect send_cards(kit, "2027-01-07 08:00,15") == CommandResult {
-      stdout: """
-        Revised scripts/2027-01-07_0800.txt
-        1 card is waiting for a place.
-
-        """,
-    }
-
-    expect read_file(thursday) == """
-      BIRTHDAY GREETINGS
-      Thursday 7 January 2027, 08:00
-      Break 0:15, script 0:11
-
-      #1  0:00-0:05
-      Happy birthday to Ada, who is 4 today!
-
-      #2  0:05-0:11  OPTIONAL: leave out if time is short
-      Happy birthday to Sam, who is 6 today! Love from Mum.
-
-      """
-
-    no_families = """
-      card,first_name,surname,born,permission,family,message
-      4,Mia,Jones,2022-01-07,yes,N/A,
-      5,Mia,Chen,2019-01-07,yes,n/a,
-      6,Taylor,Singh,2018-01-07,yes,none,
-      7,Leo,Taylor,2020-01-07,yes,None,
-      8,Mia,Jones,2022-01-07,yes,N/A,
-      """
-    expect send_cards(no_families, "2027-01-07 16:00,120") == CommandResult {
-      stdout: """
-        Card 8 repeats card 4, so only one of them is read.
-        Wrote scripts/2027-01-07_1600.txt
-        0 cards are waiting for a place.
-
-        """,
-    }
-
-    revoked = """
-      card,first_name,surname,born,permission,family,message
-      4,Mia,Jones,2022-01-07,revoked,N/A,
-      """
-    expect send_cards(revoked) == CommandResult {
-      exit_code: 1,
-      stdout: """
-        Card 4 isn't used: permission has to be yes, no, withdrawn or blank.
-        Card 4 is stopped, but card 8 is still used for this child.
-        0 cards are waiting for a place.
-
-        """,
-    }
-
-    checked = """
-      card,first_name,surname,born,permission,family,message,checked
-      9,Edward,Ward,2022-01-07,yes,,"Love from Mummy, Daddy and Oscar",Yes
-      10,Isabella,Bell,2022-01-07,yes,,,
-      11,JoHall,Hall,2022-01-07,yes,,,yes
-      12,Ivy,Star,2022-01-07,yes,,Love from Granny Star,yes
-      13,Noor,Aziz,2022-01-07,yes,,"Have a lovely day, our little star",yes
-      14,Uma,Reyes,2022-01-07,yes,,Love from Nanny on 07700 900123,yes
-      """
-    expect send_cards(checked) == CommandResult {
-      exit_code: 1,
-      stdout: """
-        Card 10 was set aside: first_name includes the surname.
-        Card 11 was set aside: first_name includes the surname.
-        Card 12 has a message that may reveal a surname, so the message is left out.
-        Card 14 has a message that may reveal a surname, so the message is left out.
-        Revised scripts/2027-01-07_1600.txt
-        0 cards are waiting for a place.
-
-        """,
-    }
-
-    lookalikes = """
-      card,first_name,surname,born,permission,family,message
-      15,Tom,Baker,2021-01-07,yes,,
-      16,Thomas,Baker,2021-01-07,yes,,
-      17,Ada,Okafor-Lee,2023-01-07,yes,,
-      18,Max,Lund,2021-01-07,yes,F1,
-      19,Zoe,Lund,2021-01-07,yes,F1,
-      """
-    expect send_cards(lookalikes) == CommandResult {
-      exit_code: 1,
-      stdout: """
-        Card 16 may be for the same child as card 15.
-        Card 17 may be for the same child as card 1.
-        Revised scripts/2027-01-07_1600.txt
-        0 cards are waiting for a place.
-
-        """,
-    }
-
-    expect run_command("status desk --now 2027-01-07T06:00") == CommandResult {
-      stdout: """
-        Card  Child   Birthday    Status
-           1  Ada     2027-01-07  scripted as #1 at 2027-01-07 08:00
-           2  Sam     2027-01-07  scripted as #2 at 2027-01-07 08:00
-           3  Kit     2027-01-07  scripted as #1 at 2027-01-07 16:00
-           4                      no permission
-           5  Mia     2027-01-07  scripted as #3 at 2027-01-07 16:00
-           6  Taylor  2027-01-07  scripted as #4 at 2027-01-07 16:00
-           7  Leo     2027-01-07  scripted as #5 at 2027-01-07 16:00
-           8  Mia     2027-01-07  scripted as #2 at 2027-01-07 16:00
-           9  Edward  2027-01-07  scripted as #6 at 2027-01-07 16:00
-          12  Ivy     2027-01-07  scripted as #7 at 2027-01-07 16:00
-          13  Noor    2027-01-07  scripted as #8 at 2027-01-07 16:00
-          14  Uma     2027-01-07  scripted as #9 at 2027-01-07 16:00
-          15  Tom     2027-01-07  scripted as #10 at 2027-01-07 16:00
-          16  Thomas  2027-01-07  scripted as #11 at 2027-01-07 16:00
-          17  Ada     2027-01-07  scripted as #12 at 2027-01-07 16:00
-          18  Max     2027-01-07  scripted as #13 at 2027-01-07 16:00
-          19  Zoe     2027-01-07  scripted as #13 at 2027-01-07 16:00
-        0 cards are waiting for a place.
-
-        """,
-    }
-  })
 }
 
 test "a draft has no script until it's issued" with scenarios {
@@ -440,271 +301,10 @@ test "status shows a draft place until the draft starts" with scenarios {
   })
 }
 
-test "two days of drafts, with a dropped card, a late twin and a draft that starts" with scenarios {
-  with_desk(() => {
-    write_file(
-      "cards.csv",
-      """
-        card,first_name,surname,born,permission,family
-        1,Ada,Okafor,2023-01-07,yes,
-        2,Sam,Patel,2021-01-07,yes,
-        3,Kit,Novak,2020-01-08,yes,
-        4,Ivy,Chen,2020-01-08,yes,
-        5,Mia,Jones,2022-01-09,yes,F1
-        6,Noor,Aziz,2022-01-11,yes,
-        """,
-    )
-    write_file(
-      "breaks.csv",
-      """
-        break,seconds
-        2027-01-07 08:00,10
-        2027-01-08 08:00,10
-        2027-01-09 08:00,12
-        """,
-    )
-    expect run_command(
-      "run desk --cards cards.csv --breaks breaks.csv --issue-until 2027-01-07T08:00 --now 2027-01-07T06:00"
-    )
-      == CommandResult {
-        stdout: """
-          Wrote scripts/2027-01-07_0800.txt
-          3 cards are planned but not issued, from 2027-01-08 08:00.
-          1 card is waiting for a place.
-
-          """,
-      }
-
-    write_file(
-      "cards.csv",
-      """
-        card,first_name,surname,born,permission,family
-        7,Leo,Jones,2022-01-09,yes,F1
-        """,
-    )
-    write_file("aired.csv", "break,aired\n2027-01-07 08:00,1")
-    expect run_command("run desk --cards cards.csv --aired aired.csv --now 2027-01-07T09:00")
-      == CommandResult {
-        stdout: """
-          Card 2 was dropped. Now: planned for 2027-01-08 08:00.
-          5 cards are planned but not issued, from 2027-01-08 08:00.
-          1 card is waiting for a place.
-
-          """,
-      }
-
-    expect run_command("status desk --now 2027-01-07T09:00") == CommandResult {
-      stdout: """
-        Card  Child  Birthday    Status
-           1  Ada    2027-01-07  aired at 2027-01-07 08:00
-           2  Sam    2027-01-07  planned for 2027-01-08 08:00
-           3  Kit    2027-01-08  planned for 2027-01-08 08:00
-           4  Ivy    2027-01-08  planned for 2027-01-09 08:00
-           5  Mia    2027-01-09  planned for 2027-01-09 08:00
-           6  Noor   2027-01-11  waiting
-           7  Leo    2027-01-09  planned for 2027-01-09 08:00
-        5 cards are planned but not issued, from 2027-01-08 08:00.
-        1 card is waiting for a place.
-
-        """,
-    }
-
-    write_file("aired.csv", "break,aired\n2027-01-08 08:00,1")
-    expect run_command(
-      "run desk --aired aired.csv --issue-until 2027-01-31T00:00 --now 2027-01-08T09:00"
-    ) == failure("\"aired.csv\", line 2: the break at 2027-01-08 08:00 has no greeting #1")
-
-    write_file(
-      "breaks.csv",
-      """
-        break,seconds
-        2027-01-08 16:00,10
-        2027-01-09 08:00,0
-        2027-01-10 08:00,10
-        2027-01-11 08:00,10
-        """,
-    )
-    expect run_command(
-      "run desk --breaks breaks.csv --issue-until 2027-01-08T23:59 --now 2027-01-08T09:00"
-    )
-      == CommandResult {
-        stdout: """
-          The break at 2027-01-08 08:00 started before it was issued.
-          Wrote scripts/2027-01-08_1600.txt
-          4 cards are planned but not issued, from 2027-01-10 08:00.
-          0 cards are waiting for a place.
-
-          """,
-      }
-
-    write_file(
-      "cards.csv",
-      """
-        card,first_name,surname,born,permission,family
-        8,Uma,Reyes,2021-01-08,yes,
-        """,
-    )
-    write_file(
-      "breaks.csv",
-      """
-        break,seconds
-        2027-01-08 16:00,15
-        2027-01-08 18:00,10
-        """,
-    )
-    expect run_command(
-      "run desk --cards cards.csv --breaks breaks.csv --issue-until 2027-01-08T12:00 --now 2027-01-08T10:00"
-    )
-      == CommandResult {
-        stdout: """
-          Revised scripts/2027-01-08_1600.txt
-          4 cards are planned but not issued, from 2027-01-08 18:00.
-          0 cards are waiting for a place.
-
-          """,
-      }
-
-    expect run_command("status desk --now 2027-01-08T18:00") == CommandResult {
-      stdout: """
-        Card  Child  Birthday    Status
-           1  Ada    2027-01-07  aired at 2027-01-07 08:00
-           2  Sam    2027-01-07  awaiting the log for #1 at 2027-01-08 16:00
-           3  Kit    2027-01-08  awaiting the log for #2 at 2027-01-08 16:00
-           4  Ivy    2027-01-08  awaiting the log for #3 at 2027-01-08 16:00
-           5  Mia    2027-01-09  planned for 2027-01-10 08:00
-           6  Noor   2027-01-11  planned for 2027-01-11 08:00
-           7  Leo    2027-01-09  planned for 2027-01-10 08:00
-           8  Uma    2027-01-08  waiting
-        The break at 2027-01-08 16:00 needs its log.
-        3 cards are planned but not issued, from 2027-01-10 08:00.
-        1 card is waiting for a place.
-
-        """,
-    }
-  })
-}
-
 // Returns the greetings on a January page, if each takes one row.
-fn greetings_at(day_and_time: Str) -> List<Text> {
+pub fn greetings_at(day_and_time: Str) -> List<Text> {
   page = read_file("desk/scripts/2027-01-{day_and_time}.txt") else panic("the break has a page")
   page.lines().filter(row => row.starts_with("Happy")).map(row => copy row)
-}
-
-test "towns are read, corrected, and left out for time or once they differ" with scenarios {
-  with_desk(() => {
-    with_towns = """
-      card,first_name,surname,born,permission,family,town
-      1,Mia,Jones,2022-01-07,yes,,Newcastle upon Tyne
-      2,Ada,Okafor,2023-01-07,yes,,N/A
-      3,Sam,Patel,2021-01-07,yes,,Milton Keynes
-      4,Zoe,Novak,2019-01-08,yes,,LS1 4AP
-      5,Leo,Chen,2022-01-08,yes,F1,Stoke-on-Trent
-      6,Ivy,Chen,2022-01-08,yes,F1,stoke-on-trent
-      7,Kit,Nowicki,2020-01-08,yes,,York
-      """
-    write_file("cards.csv", with_towns)
-    write_file(
-      "breaks.csv",
-      """
-        break,seconds
-        2027-01-07 08:00,10
-        2027-01-07 16:00,10
-        2027-01-08 08:00,16
-        2027-01-08 16:00,10
-        """,
-    )
-    expect run_command("run desk --cards cards.csv --breaks breaks.csv --now 2027-01-07T06:00")
-      == CommandResult {
-        stdout: """
-          Card 4 has a town that can't be used, so the town is left out.
-          Wrote scripts/2027-01-07_0800.txt
-          Wrote scripts/2027-01-07_1600.txt
-          Wrote scripts/2027-01-08_0800.txt
-          Wrote scripts/2027-01-08_1600.txt
-          0 cards are waiting for a place.
-
-          """,
-      }
-
-    adas_page: List<Text> = [
-      "Happy birthday to Ada, who is 4 today!",
-      "Happy birthday to Sam, who is 6 today!",
-    ]
-    zoe = "Happy birthday to Zoe, who is 8 today!"
-    expect greetings_at("07_0800")
-      == ["Happy birthday to Mia from Newcastle upon Tyne, who is 5 today!"]
-    expect greetings_at("07_1600") == adas_page
-    expect greetings_at("08_0800")
-      == [zoe, "Happy birthday to Leo and Ivy from Stoke-on-Trent, who are both 5 today!"]
-    expect greetings_at("08_1600") == ["Happy birthday to Kit from York, who is 7 today!"]
-
-    standings = """
-      Card  Child  Birthday    Status
-         1  Mia    2027-01-07  scripted as #1 at 2027-01-07 08:00
-         2  Ada    2027-01-07  scripted as #1 at 2027-01-07 16:00
-         3  Sam    2027-01-07  scripted as #2 at 2027-01-07 16:00
-         4  Zoe    2027-01-08  scripted as #1 at 2027-01-08 08:00
-         5  Leo    2027-01-08  scripted as #2 at 2027-01-08 08:00
-         6  Ivy    2027-01-08  scripted as #2 at 2027-01-08 08:00
-         7  Kit    2027-01-08  scripted as #1 at 2027-01-08 16:00
-      0 cards are waiting for a place.
-
-      """
-    expect run_command("status desk --now 2027-01-07T06:05") == CommandResult { stdout: standings }
-
-    correction_and_repeat = """
-      card,first_name,surname,born,permission,family,town
-      7,Kit,Nowicki,2020-01-08,yes,,Leeds
-      8,Mia,Jones,2022-01-07,yes,,Gateshead
-      """
-    write_file("cards.csv", correction_and_repeat)
-    expect run_command("run desk --cards cards.csv --now 2027-01-07T06:10") == CommandResult {
-      stdout: """
-        Card 8 repeats card 1, so only one of them is read.
-        Revised scripts/2027-01-08_1600.txt
-        0 cards are waiting for a place.
-
-        """,
-    }
-
-    expect greetings_at("08_1600") == ["Happy birthday to Kit from Leeds, who is 7 today!"]
-
-    late_town = """
-      card,first_name,surname,born,permission,family,town
-      2,Ada,Okafor,2023-01-07,yes,,Bishop's Stortford
-      """
-    write_file("cards.csv", late_town)
-    write_file("breaks.csv", "break,seconds\n2027-01-07 08:00,5")
-    expect run_command("run desk --cards cards.csv --breaks breaks.csv --now 2027-01-07T06:20")
-      == CommandResult {
-        stdout: """
-          Revised scripts/2027-01-07_0800.txt
-          0 cards are waiting for a place.
-
-          """,
-      }
-
-    expect greetings_at("07_0800") == ["Happy birthday to Mia, who is 5 today!"]
-    expect greetings_at("07_1600") == adas_page
-
-    other_town = """
-      card,first_name,surname,born,permission,family,town
-      6,Ivy,Chen,2022-01-08,yes,F1,Crewe
-      """
-    write_file("cards.csv", other_town)
-    expect run_command("run desk --cards cards.csv --now 2027-01-07T06:30") == CommandResult {
-      stdout: """
-        Revised scripts/2027-01-08_0800.txt
-        0 cards are waiting for a place.
-
-        """,
-    }
-
-    expect greetings_at("08_0800") == [zoe, "Happy birthday to Leo and Ivy, who are both 5 today!"]
-    expect run_command("status desk --now 2027-01-07T06:35") == CommandResult {
-      stdout: standings.replace("0 cards", "   8  Mia    2027-01-07  repeats card 1\n0 cards"),
-    }
-  })
 }
 
 test "an older desk's card has no town until it's sent again" with scenarios {
@@ -823,118 +423,5 @@ test "wherever a run is cut short, a script is kept until its log is saved" with
     as_aired = read_file(thursday)
     simulate(() => { _ = run_command(log_run) })
     expect read_file(thursday) == as_aired or run_command(status).stdout.contains("aired at")
-  })
-}
-
-// Sends these lines as the day's cards, at this time on Thursday.
-fn send_at(clock: Str, lines: Str) -> CommandResult {
-  write_file("cards.csv", "card,first_name,surname,born,permission,family,town,message\n{lines}")
-  run_command("run desk --cards cards.csv --breaks breaks.csv --now 2027-01-07T{clock}")
-}
-
-test "a morning of placeholders, spellings, withdrawals and wrong numbers" with scenarios {
-  with_desk(() => {
-    write_file("breaks.csv", "break,seconds\n2027-01-07 08:25,90\n2027-01-08 08:25,30")
-    first_cards = """
-      1,Mia,Jones,2022-01-07,yes,tbc,tbc,
-      2,Ada,Okafor,2023-01-07,yes,TBC,,
-      3,Leo,Chen,2020-01-07,yes,F1,,
-      4,Ivy,Chen,2018-01-07,yes,F1,,
-      5,Zoe,Novak,2021-01-07,withdrawn,F2,,
-      6,Kit Marsh,N/A,2019-01-07,yes,,,
-      7,Sam,Kelly,2019-01-07,yes,,,love from the kellies
-      8,Uma,Müller,2020-01-07,yes,,,love from the muellers
-      9,Tom,Fox,2021-01-07,yes,,,love from foxfamily
-      10,Jin,Na,2022-01-07,yes,,,
-      11,Noor,Aziz-Khan,2023-01-07,yes,F3,,
-      """
-    expect send_at("06:00", first_cards) == CommandResult {
-      exit_code: 1,
-      stdout: """
-        Card 5 is withdrawn, but matches no card on file: check the name and date, or use its number.
-        Card 6 was set aside: surname is missing, and is needed to spot repeats.
-        Card 7 has a message that may reveal a surname, so the message is left out.
-        Card 8 has a message that may reveal a surname, so the message is left out.
-        Card 9 has a message that may reveal a surname, so the message is left out.
-        Wrote scripts/2027-01-07_0825.txt
-        Wrote scripts/2027-01-08_0825.txt
-        0 cards are waiting for a place.
-
-        """,
-    }
-
-    write_file("withdrawals.csv", "card,first_name,surname,born,permission\n1,,,,withdrawn")
-    write_file("new.csv", "card,first_name,surname,born,permission\n20,Max,Lund,2021-01-07,yes")
-    twice = run_command("run desk --cards withdrawals.csv --cards new.csv --now 2027-01-07T06:10")
-    expect twice.exit_code == 2 and twice.stdout == "" and twice.stderr.contains("--cards")
-
-    withdrawals = """
-      12,Zoe,Novak-Hill,2021-01-07,yes,F2,,
-      13,Noor,Aziz,2023-01-07,withdrawn,F3,,
-      """
-    expect send_at("06:20", withdrawals) == CommandResult {
-      stdout: """
-        Card 12 isn't used: permission for this birthday was withdrawn.
-        Card 13 isn't used: permission for this birthday was withdrawn.
-        Revised scripts/2027-01-07_0825.txt
-        0 cards are waiting for a place.
-
-        """,
-    }
-
-    refusals = """
-      2,Mia,Jones,2022-01-07,no,,,
-      14,Sam,Kelly,2019-01-07,no,,,
-      """
-    expect send_at("06:30", refusals) == CommandResult {
-      exit_code: 1,
-      stdout: """
-        Card 2 isn't used: no permission is recorded.
-        Card 2 has to be checked: its number belongs to another child's card.
-        Card 14 isn't used: no permission is recorded.
-        Card 2 has a line without permission, but card 1 is still used for the child that it names.
-        Card 14 has a line without permission, but card 7 is still used for the child that it names.
-        Revised scripts/2027-01-07_0825.txt
-        0 cards are waiting for a place.
-
-        """,
-    }
-
-    expect send_at("09:00", "3,,,,withdrawn,,,") == CommandResult {
-      stdout: """
-        Card 3 isn't used: permission for this birthday was withdrawn.
-        The break at 2027-01-07 08:25 needs its log.
-        0 cards are waiting for a place.
-
-        """,
-    }
-
-    write_file("aired.csv", "break,aired\n2027-01-07 08:25,1 3 4 5 6 7")
-    expect run_command("run desk --aired aired.csv --now 2027-01-07T09:10") == CommandResult {
-      stdout: """
-        0 cards are waiting for a place.
-
-        """,
-    }
-
-    expect run_command("status desk --now 2027-01-07T09:15") == CommandResult {
-      stdout: """
-        Card  Child  Birthday    Status
-           1  Mia    2027-01-07  aired at 2027-01-07 08:25
-           2                     no permission
-           3                     withdrawn
-           4  Ivy    2027-01-07  aired at 2027-01-07 08:25
-           5                     withdrawn
-           7  Sam    2027-01-07  aired at 2027-01-07 08:25
-           8  Uma    2027-01-07  aired at 2027-01-07 08:25
-           9  Tom    2027-01-07  aired at 2027-01-07 08:25
-          10  Jin    2027-01-07  aired at 2027-01-07 08:25
-          11                     withdrawn
-          12                     withdrawn
-          13                     withdrawn
-        0 cards are waiting for a place.
-
-        """,
-    }
   })
 }
