@@ -1,26 +1,10 @@
 // These tests send files with the `checked` column, and look at what would be read.
-import json
-import ./card_file
 import ./cards { Card }
-import ./inbox { Inbox }
-import ./samples { today }
-
-const header = "card,first_name,surname,born,family,permission,message,checked\n"
-
-// Each file is a run of its own, which starts from the saved inbox. Returns card 1.
-fn after_runs(files: [Text]) -> Card? {
-  var inbox = Inbox.new()
-  for lines in files {
-    _ = card_file.take_in(edit inbox, header + lines, today())
-    inbox = json.decode<Inbox>(json.encode(inbox))
-  }
-
-  inbox.usable_card(1)
-}
+import ./runs { after_runs }
 
 test "Edward Ward is greeted as our little star, once a person has checked his card" {
   edward = "1,Edward,Ward,2022-01-07,F1,yes,our little star,yes"
-  expect after_runs([edward, "2,Ivy,Star,2022-06-01,,yes,,"])?.message == "our little star"
+  expect after_runs([edward, "2,Ivy,Star,2022-06-01,,yes,,"]).card(1)?.message == "our little star"
 }
 
 table Surname  | text: Str {
@@ -43,7 +27,7 @@ fn given(surname: Str, source: Source, first_name: Str, message: Str, checked: S
     :sibling_before => [sibling, other]
     :sibling_after => [other, sibling]
     :refused_correction => [other, "1,Sam,{surname},2022-01-07,,yes,,{checked}"]
-  })
+  }).card(1)
 }
 
 // Returns the first names that can be made from a surname, and whether each plainly shows it.
@@ -86,21 +70,22 @@ test "only a yes on the latest line spares a message with a capital or a strange
   mia = "1,Mia,Jones,2022-01-07,{each("", "F1")},yes,{message},"
   ivy = "2,Ivy,Star,2022-06-01,F2,yes,,"
   files: List<Text> = each([ivy, mia + first, mia + latest], [mia + first, mia + latest, ivy, ""])
-  expect after_runs(files)?.message == if latest is "yes" | "Yes" { message } else { "" }
+  expect after_runs(files).card(1)?.message == if latest is "yes" | "Yes" { message } else { "" }
 }
 
 test "a checked message still loses a title, a handle, or a surname inside a word" {
   message = each("from Mrs Patel", "from @patel", "see mia_2022", "go miajones")
-  expect after_runs(["1,Mia,Jones,2022-01-07,,yes,{message},yes"])?.message == ""
+  expect after_runs(["1,Mia,Jones,2022-01-07,,yes,{message},yes"]).card(1)?.message == ""
 }
 
 test "a first name that needed its check is stopped by a correction without one" {
   edward = "1,Edward,Ward,2022-01-07,,yes,,"
-  expect after_runs([edward + "yes", edward]) is none
-  expect after_runs([edward + "yes", edward, edward + "yes"]) is not none
-  expect after_runs([edward + "yes", "1,Edward,Ward,soon,,yes,,yes"]) is not none
+  expect after_runs([edward + "yes", edward]).card(1) is none
+  expect after_runs([edward + "yes", edward, edward + "yes"]).card(1) is not none
+  expect after_runs([edward + "yes", "1,Edward,Ward,soon,,yes,,yes"]).card(1) is not none
 }
 
 test "a check on a refused line doesn't cover the card's earlier version" {
-  expect after_runs(["1,Edward,Lee,2022-01-07,,yes,,", "1,Ed,Ward,2022-01-07,,yes,,yes"]) is none
+  expect after_runs(["1,Edward,Lee,2022-01-07,,yes,,", "1,Ed,Ward,2022-01-07,,yes,,yes"]).card(1)
+    is none
 }

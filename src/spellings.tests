@@ -1,12 +1,7 @@
 // These tests look for other spellings of a surname in card 1's message, wherever it was given.
-import json
 import unicode
-import ./card_file
-import ./inbox { Inbox }
-import ./samples { today }
 import ./cards
-
-const header = "card,first_name,surname,born,family,permission,message,checked\n"
+import ./runs { after_runs }
 
 // Which line gives the surname, and when.
 type Source = own | sibling_before | sibling_after | refused_correction | stranger
@@ -23,13 +18,7 @@ fn filed(source: Source, surname: Str, message: Str, checked: Str) -> cards.Card
     :stranger => [sibling.replace("F1", "F2"), sent]
   }
 
-  var inbox = Inbox.new()
-  for line in lines {
-    _ = card_file.take_in(edit inbox, header + line, today())
-    inbox = json.decode<Inbox>(json.encode(inbox))
-  }
-
-  inbox.usable_card(1) else panic("a message never stops a card")
+  after_runs(lines).card(1) else panic("a message never stops a card")
 }
 
 table Letter | in_surname: Str | in_message: Str {

@@ -1,55 +1,30 @@
 // These tests send files of cards, and look at the page and the saved desk.
 import json
-import ./card_file
-import ./desk { Desk }
-import ./planner
 import ./report
-import ./samples { at, today }
+import ./runs { Outcome, after_runs, mia }
+import ./samples { at }
 import ./script
 
-const header = "card,first_name,surname,born,family,permission,message,other_names\n"
 const leo = "2,Leo,Patel,2022-01-07,F1,yes,,\n"
 const left_out = "1 has a message that may reveal a surname, so the message is left out"
 
-fn mia(message: Str, other_names: Str = "") -> Text {
-  "1,Mia,Jones,2022-01-07,F1,yes,{message},{other_names}\n"
-}
-
-data Outcome { notices: List<Text>, spoken: Text, desk: Desk }
-
-// Each file is a run of its own, which starts from the saved desk.
-fn after_runs(files: [Str], saved: Str = json.encode(Desk.new())) -> Outcome {
-  var desk = json.decode_saved<Desk>(saved), notices = List<card_file.Notice>()
-  desk.schedule.set_break(at(7), 60)
-  for lines in files {
-    notices.append(card_file.take_in(edit desk.inbox, header + lines, today()))
-    planner.fill_breaks(edit desk, at(1))
-    desk = json.decode_saved<Desk>(json.encode(desk))
-  }
-
-  Outcome {
-    notices: notices.map(notice => "{notice.card} {notice.text}"),
-    spoken: script.lines(desk, at(7)).map(line => line.text).join(" "),
-    desk,
-  }
-}
-
-fn Outcome.has_trace_of(self, surname: Str) -> Bool {
-  (script.page(@desk, at(7)) + json.encode(@desk)).lower_ascii().contains(surname)
+fn has_trace_of(outcome: Outcome, surname: Str) -> Bool {
+  (script.page(outcome.desk, at(7)) + json.encode(outcome.desk)).lower_ascii().contains(surname)
 }
 
 test "a sibling's surname is left out of a joined greeting" {
   outcome = after_runs([mia("love from all the patels") + leo])
-  expect outcome.spoken == "Happy birthday to Mia and Leo, who are both 5 today!"
+  expect outcome.spoken() == "Happy birthday to Mia and Leo, who are both 5 today!"
   expect outcome.notices == [left_out]
 }
 
 test "a sibling's surname is found in any form, whichever card comes first" {
-  sent = each(mia("go leopatel"), mia("the pa-tels"), mia("Love from Nan Patel", "Patel"))
+  sent =
+    each(mia("go leopatel"), mia("the pa-tels"), mia("Love from Nan Patel", other_names: "Patel"))
   files: List<Text> = each([sent + leo], [leo + sent], [sent, leo], [leo, sent], [sent, leo, sent])
-  outcome = after_runs(files.map(file => file[..]))
-  expect outcome.notices.has(left_out) and outcome.spoken.contains("Mia")
-  expect not outcome.has_trace_of("tel")
+  outcome = after_runs(files)
+  expect outcome.notices.has(left_out) and outcome.spoken().contains("Mia")
+  expect not has_trace_of(outcome, "tel")
 }
 
 test "a sibling's surname counts even if that card isn't used" {
@@ -60,35 +35,35 @@ test "a sibling's surname counts even if that card isn't used" {
     "2,Leo,Smith-Patel,2022-06-07,f1,yes,,",
   )
   outcome = after_runs([mia("go leopatel"), unused])
-  expect outcome.spoken == "Happy birthday to Mia, who is 5 today!"
-  expect not outcome.has_trace_of("patel")
+  expect outcome.spoken() == "Happy birthday to Mia, who is 5 today!"
+  expect not has_trace_of(outcome, "patel")
 }
 
 test "a message without the family's surnames is read" {
   outcome = after_runs([mia("it's Mia's day") + leo + "3,,,,F1,no,,"])
-  expect outcome.spoken.ends_with("For Mia: it's Mia's day.")
+  expect outcome.spoken().ends_with("For Mia: it's Mia's day.")
 }
 
 test "another family's surname is left out of a message" {
   sent = mia(each("love from ivy chen", "the chens say hi", "from the chén's"))
   ivy = "3,Ivy,Chen,2022-06-01,{each("", "F2")},{each("yes", "no")},,\n"
   files: List<Text> = each([sent + ivy], [sent, ivy], [ivy, sent])
-  outcome = after_runs(files.map(file => file[..]))
-  expect outcome.spoken == "Happy birthday to Mia, who is 5 today!"
+  outcome = after_runs(files)
+  expect outcome.spoken() == "Happy birthday to Mia, who is 5 today!"
   expect outcome.notices.has(left_out)
 }
 
 test "a stranger's surname doesn't rule out an everyday word, a first name or a longer word" {
   message = "mia loves our kitchen! Lots of love from James."
   stranger = "3,Ivy,{each("Love", "Mia", "James", "Chen")},2022-06-01,F2,yes,,"
-  expect after_runs([mia(message, "James") + stranger]).spoken.ends_with(message)
+  expect after_runs([mia(message, other_names: "James") + stranger]).spoken().ends_with(message)
 }
 
 test "a first name with a sibling's surname is set aside until it's mended" {
   sent = "1,{each("Mia Patel", "MiaPatel")},Jones,2022-01-07,F1,yes,,"
   outcome = after_runs([sent, leo])
-  expect outcome.spoken == "Happy birthday to Leo, who is 5 today!"
-  expect not outcome.has_trace_of("patel")
+  expect outcome.spoken() == "Happy birthday to Leo, who is 5 today!"
+  expect not has_trace_of(outcome, "patel")
   expect outcome.notices
     == ["1 was set aside: first_name includes a surname that was given for its family"]
   expect report.status(outcome.desk, at(1)).contains("set aside")
@@ -97,30 +72,30 @@ test "a first name with a sibling's surname is set aside until it's mended" {
 test "a child whose first name is a sibling's surname can be sent without the family" {
   outcome =
     after_runs([leo, "1,Patel,Jones,2022-01-07,F1,yes,,", "1,Patel,Jones,2022-01-07,,yes,,"])
-  expect outcome.spoken.ends_with("to Patel, who is 5 today!")
+  expect outcome.spoken().ends_with("to Patel, who is 5 today!")
   expect not report.status(outcome.desk, at(1)).contains("set aside")
 }
 
 test "a correction can show that a filed first name has the surname" {
   correction = "1,{each("Mia", "Mia Jones")},Jones,2022-01-07,,yes,,"
-  expect after_runs(["1,Mia Jones,Smith,2022-01-07,,yes,,", correction]).spoken == ""
+  expect after_runs(["1,Mia Jones,Smith,2022-01-07,,yes,,", correction]).spoken() == ""
 }
 
 // This was saved before the desk kept surnames.
 const old_desk: Str = embed "golden/old_desk.json"
 
 test "an older desk is screened when its cards are sent again" {
-  expect after_runs([""], old_desk).spoken.contains("EdJones")
+  expect after_runs([""], old_desk).spoken().contains("EdJones")
   again = mia("love from all the patels") + leo + "3,EdJones,Jones,2022-01-07,,yes,,"
-  expect after_runs([again], old_desk).spoken
+  expect after_runs([again], old_desk).spoken()
     == "Happy birthday to Mia and Leo, who are both 5 today!"
 }
 
 test "a child whose family gives two surnames is greeted once" {
   other = "3,Mia,Smith-Jones,2022-01-07,F1,yes,,\n"
-  files: List<Text> = each([mia("") + other], [mia(""), other])
-  outcome = after_runs(files.map(file => file[..]))
-  expect outcome.spoken == "Happy birthday to Mia, who is 5 today!"
+  files: List<Text> = each([mia() + other], [mia(), other])
+  outcome = after_runs(files)
+  expect outcome.spoken() == "Happy birthday to Mia, who is 5 today!"
   expect outcome.notices
     == ["3 was set aside: its family's card 1 has the same first name and birthday"]
 }
@@ -145,13 +120,13 @@ test "whatever a family sends for one child, the script has that child at most o
       .join("")
   })
 
-  expect after_runs(files.map(file => file[..])).spoken.lower_ascii().count("mia") <= 1
+  expect after_runs(files).spoken().lower_ascii().count("mia") <= 1
 }
 
 test "a correction can show that a filed message has the surname" {
   sent = "1,Mia,Lvoe,2022-01-07,,yes,From the Love family,"
   outcome = after_runs([sent, sent.replace("Lvoe", "Love")])
-  expect outcome.spoken == "Happy birthday to Mia, who is 5 today!"
+  expect outcome.spoken() == "Happy birthday to Mia, who is 5 today!"
   expect outcome.notices
     == ["1 was set aside: its number belongs to another child's card", left_out]
 }
@@ -168,14 +143,14 @@ test "a surname that's sent under a card's number is never read from it, even if
   again =
     "1,{each("Mia", "Mia Best", "")},Best,{each("2022-01-07", "soon")},{each(family, "F2")},yes,,\n"
   files: List<Text> = each([sent + again], [sent, again])
-  outcome = after_runs(files.map(file => file[..]))
-  expect not names.key(outcome.spoken).contains("best")
-  expect outcome.spoken.contains("Mia") == (first_name == "Mia")
+  outcome = after_runs(files)
+  expect not names.key(outcome.spoken()).contains("best")
+  expect outcome.spoken().contains("Mia") == (first_name == "Mia")
 }
 
 test "siblings are joined and screened even if only a repeat gives the family" {
   from_granny = "0,Mia,Jones,2022-01-07,,yes,go leopatel,\n"
-  expect after_runs([from_granny + mia("") + leo]).spoken
+  expect after_runs([from_granny + mia() + leo]).spoken()
     == "Happy birthday to Mia and Leo, who are both 5 today!"
 }
 
@@ -187,7 +162,7 @@ test "strangers whose family is N/A are greeted apart" {
       3,Mia,Chen,2019-01-07,N/A,yes,,
       """,
   ])
-  expect outcome.notices == [] and outcome.spoken.count("Happy birthday") == 3
+  expect outcome.notices == [] and outcome.spoken().count("Happy birthday") == 3
 }
 
 table NoFamily    | word: Str {
@@ -243,7 +218,7 @@ test "however no family is written, the desk ends up as if it were blank" (
 }
 
 test "any other reference makes a family" {
-  expect strangers(each("Nash", "No. 1", "00", "10", "N", "unknown 2")).spoken
+  expect strangers(each("Nash", "No. 1", "00", "10", "N", "unknown 2")).spoken()
     == "Happy birthday to Mia, who is 5 today, and to Leo, who is 6 today!"
 }
 
@@ -260,7 +235,7 @@ test "strangers filed under N/A are parted when sent again, but one set aside ne
     """
   outcome = after_runs([again], unmended_desk)
   expect outcome.notices == ["3 was set aside: its number belongs to another child's card"]
-  expect outcome.spoken.count("Happy birthday") == 4 and not outcome.spoken.contains("and to")
+  expect outcome.spoken().count("Happy birthday") == 4 and not outcome.spoken().contains("and to")
 }
 
 test "an older desk's card is only compared by its surname once it's sent again" {
@@ -274,14 +249,14 @@ test "an older desk's card is only compared by its surname once it's sent again"
 
 test "an older desk's phone number is left out when its card is sent again" {
   again = "4,Tom,Baker,2020-01-07,,yes,ring 07700 900123,"
-  expect after_runs([again], unmended_desk).spoken.ends_with("to Tom, who is 7 today!")
+  expect after_runs([again], unmended_desk).spoken().ends_with("to Tom, who is 7 today!")
 }
 
 const no_surname = "1 was set aside: surname is missing, and is needed to spot repeats"
 
 test "a card whose surname is a placeholder is set aside" {
   outcome = after_runs(["1,Kit Marsh,{each("N/A", "none", "Unknown", "TBC")},2019-01-07,,yes,,"])
-  expect outcome.notices == [no_surname] and outcome.spoken == ""
+  expect outcome.notices == [no_surname] and outcome.spoken() == ""
 }
 
 table NoSurname   | word: Str {
@@ -321,7 +296,7 @@ test "however no surname is written, any line does what it would with a blank" (
 test "a surname that only looks like a placeholder is a name" {
   surname = each("Na", "NA", "N.A.", "No", "Nil", "Noné", "Nones", "Kim/Na")
   outcome = after_runs(["1,Jin,{surname},2022-01-07,,yes,,"])
-  expect outcome.notices == [] and outcome.spoken == "Happy birthday to Jin, who is 5 today!"
+  expect outcome.notices == [] and outcome.spoken() == "Happy birthday to Jin, who is 5 today!"
 }
 
 // This has card 1 for Kit Marsh with the surname N/A. Sam Kelly's card 2 says "love from the
@@ -329,15 +304,15 @@ test "a surname that only looks like a placeholder is a name" {
 const desk_with_surnames_read: Str = embed "golden/desk_with_surnames_read.json"
 
 test "an older desk's card with a placeholder is set aside when it's sent again" {
-  expect after_runs([""], desk_with_surnames_read).spoken.contains("Kit Marsh")
+  expect after_runs([""], desk_with_surnames_read).spoken().contains("Kit Marsh")
   outcome = after_runs(["1,Kit Marsh,N/A,2019-01-07,,yes,,"], desk_with_surnames_read)
-  expect outcome.notices == [no_surname] and not outcome.spoken.contains("Kit")
+  expect outcome.notices == [no_surname] and not outcome.spoken().contains("Kit")
 }
 
 test "the child's surname is left out of a message that spells it another way" {
   (surname, word) = each(("Kelly", "the kellies"), ("Müller", "the muellers"), ("Fox", "foxfamily"))
   outcome = after_runs(["1,Mia,{surname},2022-01-07,,yes,love from {word},"])
-  expect outcome.spoken == "Happy birthday to Mia, who is 5 today!"
+  expect outcome.spoken() == "Happy birthday to Mia, who is 5 today!"
   expect outcome.notices == [left_out]
 }
 
@@ -346,7 +321,7 @@ test "an older desk's respelled surnames are left out when their cards are sent 
     2,Sam,Kelly,2020-01-07,,yes,love from the kellies,
     3,Uma,Müller,2021-01-07,,yes,love from the muellers,
     """
-  expect after_runs([""], desk_with_surnames_read).spoken.count("love from") == 2
-  spoken = after_runs([again], desk_with_surnames_read).spoken
+  expect after_runs([""], desk_with_surnames_read).spoken().count("love from") == 2
+  spoken = after_runs([again], desk_with_surnames_read).spoken()
   expect spoken.contains("Sam") and spoken.contains("Uma") and not spoken.contains("love from")
 }
