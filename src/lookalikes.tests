@@ -1,13 +1,9 @@
-import ./card_file
 import ./inbox { Inbox }
-import ./samples { date, today }
-
-const header = "card,first_name,surname,born,family,permission\n"
+import ./runs { take_lines, worded }
+import ./samples { date }
 
 fn flaws(edit inbox: Inbox, lines: Str) -> List<Text> {
-  card_file.take_in(edit inbox, header + lines, today())
-    .filter(notice => notice.needs_fixing)
-    .map(notice => "{notice.card} {notice.text}")
+  worded(take_lines(edit inbox, lines).filter(notice => notice.needs_fixing))
 }
 
 test "Tom and Thomas are both used, and the desk asks once if they're one child" {
@@ -96,7 +92,7 @@ fn Model.warning(edit self, line: Line) -> Text? {
 
 test "each new card is queried just if it looks like another for this year" (files: [Lines; 3]) {
   var inbox = Inbox.new()
-  _ = card_file.take_in(edit inbox, header + "0,Tom,Lund,2021-01-07,,yes", date("2026-01-07"))
+  _ = take_lines(edit inbox, "0,Tom,Lund,2021-01-07,,yes", date("2026-01-07"))
   var model = Model { inbox }
   for lines in files {
     var expected = List<Text>()

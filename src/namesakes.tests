@@ -1,12 +1,9 @@
 import time { Date }
-import ./card_file
+import ./runs { mia, take_lines }
 import ./samples { date, today }
 
-const header = "card,first_name,surname,born,family,permission\n"
-const mia = "1,Mia,Jones,2022-01-07,F1,yes\n"
-
 fn to_check(edit inbox: Inbox, lines: Str, day: Date = today()) -> List<Int> {
-  card_file.take_in(edit inbox, header + lines, day)
+  take_lines(edit inbox, lines, day)
     .filter(notice => notice.needs_fixing)
     .map(notice => notice.card)
 }
@@ -20,39 +17,39 @@ test "another first name, birthday or family is another child, and the same surn
     ("2,Mia,Smith,2022-01-07,,yes", 1),
     ("2,Mia,Jones,2022-01-07,F1,yes", 0),
   )
-  expect to_check(edit inbox, mia + other).size == queries and inbox.card_numbered(2) is not none
+  expect to_check(edit inbox, mia() + other).size == queries and inbox.card_numbered(2) is not none
 }
 
 test "a surname can be mended by stopping the first card, but a withdrawal still holds" {
   var inbox = Inbox.new()
   said = each("no", "withdrawn")
-  expect to_check(edit inbox, "{mia}1,,,,,{said}\n2,Mia,Smith,2022-01-07,F1,yes") == []
+  expect to_check(edit inbox, "{mia()}1,,,,,{said}\n2,Mia,Smith,2022-01-07,F1,yes") == []
   expect (inbox.usable_card(2) is none) == (said == "withdrawn")
 }
 
 test "a card can be sent again with the right surname" {
   var inbox = Inbox.new()
-  expect to_check(edit inbox, mia + "2,Mia,Smith,2022-01-07,F1,yes") == [2]
+  expect to_check(edit inbox, mia() + "2,Mia,Smith,2022-01-07,F1,yes") == [2]
   expect to_check(edit inbox, "2,Mia,Jones,2022-01-07,F1,yes") == []
 }
 
 test "a child may have a new surname next year, even if the old file is read again" {
   var inbox = Inbox.new()
-  expect to_check(edit inbox, mia) == []
+  expect to_check(edit inbox, mia()) == []
   renamed = "2,Mia,Smith,2022-01-07,F1,yes\n"
-  expect to_check(edit inbox, each(mia + renamed, renamed + mia), date("2028-01-01")) == []
+  expect to_check(edit inbox, each(mia() + renamed, renamed + mia()), date("2028-01-01")) == []
 }
 
 test "an old file's repeats and refused lines stay as they were next year" {
   var inbox = Inbox.new()
-  lines = mia + "2,Mia,Jones,2022-01-07,F1,yes\n3,Mia,Smith,2022-01-07,F1,yes"
+  lines = mia() + "2,Mia,Jones,2022-01-07,F1,yes\n3,Mia,Smith,2022-01-07,F1,yes"
   expect to_check(edit inbox, lines) == [3]
   expect to_check(edit inbox, lines, date("2028-01-01")) == [3] and inbox.permitted.size == 1
 }
 
 test "a withdrawal of the refused card stops the child" {
   var inbox = Inbox.new()
-  lines = mia + "2,Mia,Smith,2022-01-07,F1,yes\n2,,,,,withdrawn"
+  lines = mia() + "2,Mia,Smith,2022-01-07,F1,yes\n2,,,,,withdrawn"
   expect to_check(edit inbox, lines) == [2] and inbox.card_for(inbox.birthdays[1]) is none
 }
 

@@ -3,11 +3,11 @@
 import json
 import time { Date }
 import zone
-import ./card_file
 import ./cards { Birthday, Form }
 import ./desk { Desk }
 import ./planner
 import ./playout
+import ./runs { take_lines }
 import ./samples { date }
 import ./script
 import ./start { Start }
@@ -211,7 +211,7 @@ fn Channel.send(
   }
 
   details = "{child.first_name},{child.surname},{@born(child.day)},{child.family}"
-  @last_lines[child] = "{number},{details},{permission.name},{words}"
+  @last_lines[child] = "{number},{details},{permission.name},{words},"
   @send_last_line(child, town)
   match permission {
     :yes => _ = @permitted.add(((child, @year), is_repeat))
@@ -221,11 +221,7 @@ fn Channel.send(
 }
 
 fn Channel.send_last_line(edit self, child: Child, town: Town) {
-  text = """
-    card,first_name,surname,born,family,permission,message,town
-    {@last_lines[child]},{town_of(child, town)}
-    """
-  _ = card_file.take_in(edit @desk.inbox, text, @now().date)
+  _ = take_lines(edit @desk.inbox, "{@last_lines[child]},{town_of(child, town)}", @now().date)
 }
 
 fn town_of(child: Child, town: Town) -> Text {

@@ -1,9 +1,8 @@
 // These tests send lines without a yes under any number, and look at what the run says of them.
 import ./card_file { Notice }
 import ./inbox { Inbox }
-import ./samples { today }
+import ./runs { take_lines }
 
-const header = "card,first_name,surname,born,family,permission\n"
 const wrong_number = "its number belongs to another child's card"
 
 // The first two are one child, since they share a reference.
@@ -22,14 +21,14 @@ data Line { number: Number, named: Named, permission: Permission }
 
 type File = List<Line> where it.size <= 5
 
-fn send(edit inbox: Inbox, lines: [Line]) -> List<Notice> {
+fn notices_for(edit inbox: Inbox, lines: [Line]) -> List<Notice> {
   rows = lines.map(line => "{line.number},{line.named.cells},{line.permission.name}\n")
-  card_file.take_in(edit inbox, header + rows.join(""), today())
+  take_lines(edit inbox, rows.join(""))
 }
 
 fn busy_inbox() -> Inbox {
   var inbox = Inbox.new()
-  _ = send(edit inbox, [
+  _ = notices_for(edit inbox, [
     Line { number: 1, named: :mia, permission: :yes },
     Line { number: 2, named: :ada, permission: :yes },
   ])
@@ -41,7 +40,7 @@ test "a file ends by naming each card in use whose child has a line without a ye
 ) {
   var inbox = busy_inbox()
   for lines in files {
-    notices = send(edit inbox, lines)
+    notices = notices_for(edit inbox, lines)
     var expected = List<Notice>()
     for line in lines.filter(line => line.permission != :yes) {
       used = [1, 2, 3].first_where(number => {
@@ -67,9 +66,9 @@ test "a line without a yes has to be checked just if its number would get a yes 
   var inbox = busy_inbox()
   for line in lines {
     var trial = copy inbox
-    with_yes = send(edit trial, [Line { ..line, permission: :yes }])
+    with_yes = notices_for(edit trial, [Line { ..line, permission: :yes }])
     is_refused = with_yes.first()?.text == "was set aside: {wrong_number}"
-    notices = send(edit inbox, [line])
+    notices = notices_for(edit inbox, [line])
     query = Notice {
       card: line.number,
       text: "has to be checked: {wrong_number}",
