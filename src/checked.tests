@@ -1,6 +1,5 @@
 // These tests send files with the `checked` column, and look at what would be read.
-import ./cards { Card }
-import ./runs { after_runs }
+import ./runs { Source, after_giving, after_runs }
 
 test "Edward Ward is greeted as our little star, once a person has checked his card" {
   edward = "1,Edward,Ward,2022-01-07,F1,yes,our little star,yes"
@@ -12,22 +11,6 @@ table Surname  | text: Str {
   four_letters | "Ward"
   long         | "Bellamy"
   accented     | "Müller"
-}
-
-// Which line gives the surname, and when.
-type Source = own | sibling_before | sibling_after | refused_correction
-
-// Sends card 1, and gives the surname for that child or their family.
-fn given(surname: Str, source: Source, first_name: Str, message: Str, checked: Str) -> Card? {
-  own = "1,{first_name},{surname},2022-01-07,F1,yes,{message},{checked}"
-  other = "1,{first_name},Okafor,2022-01-07,F1,yes,{message},{checked}"
-  sibling = "2,Sam,{surname},2020-06-01,F1,no,,{checked}"
-  after_runs(match source {
-    :own => [own]
-    :sibling_before => [sibling, other]
-    :sibling_after => [other, sibling]
-    :refused_correction => [other, "1,Sam,{surname},2022-01-07,,yes,,{checked}"]
-  }).card(1)
 }
 
 // Returns the first names that can be made from a surname, and whether each plainly shows it.
@@ -49,8 +32,9 @@ fn first_names(surname: Str) -> List<(Text, Bool)> {
 test "a checked first name is refused just if it shows the surname, wherever that was given" {
   (surname, source, not_yes) = (each(Surname.all), each(Source.all), each("", "y"))
   for (first_name, shows_surname) in first_names(surname.text) {
-    expect (given(surname.text, source, first_name, "", "YES") is none) == shows_surname
-    expect (given(surname.text, source, first_name, "", not_yes) is none)
+    expect (after_giving(surname.text, source, first_name, checked: "YES").card(1) is none)
+      == shows_surname
+    expect (after_giving(surname.text, source, first_name, checked: not_yes).card(1) is none)
       == (shows_surname or surname != :short)
   }
 }
@@ -58,10 +42,11 @@ test "a checked first name is refused just if it shows the surname, wherever tha
 test "a checked message never has the surname, wherever that was given" {
   (surname, source) = (each(Surname.all).text, each(Source.all))
   for message in ["Love from Granny {surname}", "from the {surname.lower_ascii()}s"] {
-    expect given(surname, source, "Mia", message, "yes")?.message == ""
+    expect after_giving(surname, source, message: message, checked: "yes").card(1)?.message == ""
   }
 
-  expect given(surname, source, "Mia", "Love from Oscar", "yes")?.message == "Love from Oscar"
+  expect after_giving(surname, source, message: "Love from Oscar", checked: "yes").card(1)?.message
+    == "Love from Oscar"
 }
 
 test "only a yes on the latest line spares a message with a capital or a stranger's surname" {

@@ -70,3 +70,39 @@ pub fn Outcome.spoken(self) -> Text { script.lines(@desk, at(7)).map(line => lin
 
 // Returns the card with this number, if it's in use.
 pub fn Outcome.card(self, number: Int) -> Card? { @desk.inbox.usable_card(number) }
+
+// Which line gives a surname for card 1's child or their family, and when.
+pub type Source =
+  | own
+  | own_without_family
+  | sibling_before
+  | sibling_after
+  | stopped_sibling_before
+  | stopped_sibling_after
+  | refused_correction
+  | other_child_under_its_number
+
+// Sends card 1 with these details, and gives the surname from that source.
+pub fn after_giving(
+  surname: Str,
+  source: Source,
+  first_name: Str = "Mia",
+  message: Str = "",
+  checked: Str = "",
+  town: Str = "",
+) -> Outcome {
+  rest = "yes,{message},{checked},{town}"
+  other_surname = "1,{first_name},Quick,2022-01-07,F1,{rest}"
+  sibling = "2,Zed,{surname},2020-06-01,F1,yes"
+  stopped_sibling = "2,Zed,{surname},2020-06-01,F1,no,,{checked}"
+  after_runs(match source {
+    :own => ["1,{first_name},{surname},2022-01-07,F1,{rest}"]
+    :own_without_family => ["1,{first_name},{surname},2022-01-07,,{rest}"]
+    :sibling_before => [sibling, other_surname]
+    :sibling_after => [other_surname, sibling]
+    :stopped_sibling_before => [stopped_sibling, other_surname]
+    :stopped_sibling_after => [other_surname, stopped_sibling]
+    :refused_correction => [other_surname, "1,Mia,{surname},2022-01-07,,yes,,{checked}"]
+    :other_child_under_its_number => [other_surname, "1,Sam,{surname},2022-01-07,,yes,,{checked}"]
+  })
+}

@@ -1,25 +1,6 @@
 // These tests look for other spellings of a surname in card 1's message, wherever it was given.
 import unicode
-import ./cards
-import ./runs { after_runs }
-
-// Which line gives the surname, and when.
-type Source = own | sibling_before | sibling_after | refused_correction | stranger
-
-// Returns what's left of card 1. Each line is a run of its own, which starts from the saved inbox.
-fn filed(source: Source, surname: Str, message: Str, checked: Str) -> cards.Card {
-  sent = "1,Mia,Quick,2022-01-07,F1,yes,{message},{checked}"
-  sibling = "2,Zed,{surname},2020-06-01,F1,no,,"
-  lines: List<Text> = match source {
-    :own => ["1,Mia,{surname},2022-01-07,,yes,{message},{checked}"]
-    :sibling_before => [sibling, sent]
-    :sibling_after => [sent, sibling]
-    :refused_correction => [sent, "1,Mia,{surname},2022-01-07,,yes,,{checked}"]
-    :stranger => [sibling.replace("F1", "F2"), sent]
-  }
-
-  after_runs(lines).card(1) else panic("a message never stops a card")
-}
+import ./runs { Source, after_giving, after_runs, mia }
 
 table Letter | in_surname: Str | in_message: Str {
   k          | "k"             | "k"
@@ -52,8 +33,8 @@ test "a message never has the child's or family's surname in any of the spelling
   message = "love from {if is_checked { unicode.upper(word) } else { word }}!"
 
   checked = if is_checked { "yes" } else { "" }
-  for source in Source.all.filter(source => source != :stranger) {
-    expect filed(source, surname, message, checked).message == ""
+  for source in Source.all {
+    expect after_giving(surname, source, message: message, checked: checked).card(1)?.message == ""
   }
 }
 
@@ -66,10 +47,11 @@ test "a message may have a word that only comes close to one of those spellings"
     ("Muller", "the muellers"),
     ("Kelli", "the kellys"),
   )
-  expect filed(each(Source.all), surname, message, each("", "yes")).message == message
+  outcome = after_giving(surname, each(Source.all), message: message, checked: each("", "yes"))
+  expect outcome.card(1)?.message == message
 }
 
 test "those spellings don't count for a stranger's surname" {
   (surname, word) = each(("Kelly", "kellies"), ("Müller", "mueller"), ("Fox", "foxfamily"))
-  expect filed(:stranger, surname, word, "").message == word
+  expect after_runs(["2,Zed,{surname},2020-06-01,F2,no", mia(word)]).card(1)?.message == word
 }

@@ -1,5 +1,5 @@
 // These tests send files with the `town` column, and look at the notices and the town that's kept.
-import ./runs { after_runs, mia }
+import ./runs { Source, after_giving, after_runs, mia }
 
 const no_town = "1 has a town that can't be used, so the town is left out"
 const no_message = "1 has a message that may reveal a surname, so the message is left out"
@@ -58,40 +58,26 @@ test "a town with the child's surname is left out, even on a checked line" {
   expect kept([mia(checked: each("", "yes"), town: town)]) == Kept { notices: [no_town] }
 }
 
-// Which line gives the surname, and when.
-type Source = own | sibling_before | sibling_after | refused_correction
-
-// Sends card 1, and gives the surname Ford for that child or their family.
-fn with_ford(source: Source, town: Str, message: Str, checked: Str) -> Kept {
-  sent = mia(message, checked, town)
-  sibling = "2,Sam,Ford,2020-06-01,F1,yes"
-  kept(match source {
-    :own => [sent.replace("Jones", "Ford")]
-    :sibling_before => [sibling, sent]
-    :sibling_after => [sent, sibling]
-    :refused_correction => [sent, "1,Mia,Ford,2022-01-07,,yes,,{checked}"]
-  })
-}
-
 test "a town never has the surname as a word, wherever that was given" {
-  outcome = with_ford(each(Source.all), each("Ford", "Chandler's Ford"), "", each("", "yes"))
-  expect outcome.town == "" and outcome.notices.last() == no_town
+  town = each("Ford", "Chandler's Ford")
+  outcome = after_giving("Ford", each(Source.all), checked: each("", "yes"), town: town)
+  expect outcome.card(1)?.town == "" and outcome.notices.last() == no_town
   expect not outcome.notices.has(no_message)
 }
 
 test "only a checked town may have the surname inside a word" {
   source = each(Source.all)
-  expect with_ford(source, "Oxford", "", "").town == ""
-  expect with_ford(source, "Oxford", "", "yes").town == "Oxford"
+  expect after_giving("Ford", source, town: "Oxford").card(1)?.town == ""
+  expect after_giving("Ford", source, checked: "yes", town: "Oxford").card(1)?.town == "Oxford"
 }
 
 test "a message with the surname doesn't cost a card its town" {
-  outcome = with_ford(each(Source.all), "York", "from the fords", "")
-  expect outcome.town == "York" and outcome.notices.last() == no_message
+  outcome = after_giving("Ford", each(Source.all), message: "from the fords", town: "York")
+  expect outcome.card(1)?.town == "York" and outcome.notices.last() == no_message
 }
 
 test "a town is reported after the message, whichever line costs the card each of them" {
-  outcome = with_ford(each(Source.all), "Ford", "from the fords", "")
+  outcome = after_giving("Ford", each(Source.all), message: "from the fords", town: "Ford")
   expect outcome.notices.filter(notice => notice.contains("left out")) == [no_message, no_town]
 }
 
