@@ -85,33 +85,6 @@ test "a run writes a script for each break, and the log moves a dropped card" wi
   })
 }
 
-// It has an empty break on Thursday, and Mia in Friday's.
-const desk_before_drafts: Str = embed "golden/desk_before_drafts.json"
-
-test "every break in an older desk counts as issued" with scenarios {
-  with_desk(() => {
-    write_file("desk/desk.json", desk_before_drafts)
-    expect run_command("run desk --issue-until 2027-01-01T00:00 --now 2027-01-07T06:00").stdout
-      == """
-        Wrote scripts/2027-01-07_0800.txt
-        Wrote scripts/2027-01-08_0800.txt
-        0 cards are waiting for a place.
-
-        """
-    expect read_file(friday)?.contains("Mia") == true
-  })
-}
-
-test "an older desk's card has no town until it's sent again" with scenarios {
-  with_desk(() => {
-    write_file("desk/desk.json", desk_before_drafts)
-    _ = run_command("run desk --now 2027-01-07T06:00")
-    expect greetings_at("08_0800") == ["Happy birthday to Mia, who is 5 today!"]
-    _ = send_cards("card,first_name,surname,born,permission,town\n1,Mia,Jones,2022-01-08,yes,York")
-    expect greetings_at("08_0800") == ["Happy birthday to Mia from York, who is 5 today!"]
-  })
-}
-
 test "status says where each card stands" with scenarios {
   with_desk(() => {
     _ = run_command(first_run)

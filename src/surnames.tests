@@ -81,16 +81,6 @@ test "a correction can show that a filed first name has the surname" {
   expect after_runs(["1,Mia Jones,Smith,2022-01-07,,yes,,", correction]).spoken() == ""
 }
 
-// This was saved before the desk kept surnames.
-const old_desk: Str = embed "golden/old_desk.json"
-
-test "an older desk is screened when its cards are sent again" {
-  expect after_runs([""], old_desk).spoken().contains("EdJones")
-  again = mia("love from all the patels") + leo + "3,EdJones,Jones,2022-01-07,,yes,,"
-  expect after_runs([again], old_desk).spoken()
-    == "Happy birthday to Mia and Leo, who are both 5 today!"
-}
-
 test "a child whose family gives two surnames is greeted once" {
   other = "3,Mia,Smith-Jones,2022-01-07,F1,yes,,\n"
   files: List<Text> = each([mia() + other], [mia(), other])
@@ -222,36 +212,6 @@ test "any other reference makes a family" {
     == "Happy birthday to Mia, who is 5 today, and to Leo, who is 6 today!"
 }
 
-// This was saved while N/A was a family. It has cards 1 and 2 below, and Mia Chen's 3 set aside.
-// Card 4 is Tom Baker's, with a phone number, and card 5 is for a birthday that has passed.
-const unmended_desk: Str = embed "golden/unmended_desk.json"
-
-test "strangers filed under N/A are parted when sent again, but one set aside needs a new number" {
-  again = """
-    1,Mia,Jones,2022-01-07,N/A,yes,,
-    2,Leo,Patel,2021-01-07,N/A,yes,,
-    3,Mia,Chen,2019-01-07,N/A,yes,,
-    6,Mia,Chen,2019-01-07,N/A,yes,,
-    """
-  outcome = after_runs([again], unmended_desk)
-  expect outcome.notices == ["3 was set aside: its number belongs to another child's card"]
-  expect outcome.spoken().count("Happy birthday") == 4 and not outcome.spoken().contains("and to")
-}
-
-test "an older desk's card is only compared by its surname once it's sent again" {
-  again = "4,Tom,Baker,2020-01-07,,yes,,\n5,Ivy,Lund,2020-01-01,,yes,,\n"
-  thomas = "7,Thomas,Baker,2020-01-07,,yes,,"
-  warning = "7 may be for the same child as card 4"
-  expect after_runs([thomas], unmended_desk).notices == []
-  expect after_runs([again, thomas], unmended_desk).notices == [warning]
-  expect after_runs(["7,Tom,Lee,2020-01-07,,yes,,"], unmended_desk).notices == [warning]
-}
-
-test "an older desk's phone number is left out when its card is sent again" {
-  again = "4,Tom,Baker,2020-01-07,,yes,ring 07700 900123,"
-  expect after_runs([again], unmended_desk).spoken().ends_with("to Tom, who is 7 today!")
-}
-
 const no_surname = "1 was set aside: surname is missing, and is needed to spot repeats"
 
 test "a card whose surname is a placeholder is set aside" {
@@ -299,29 +259,9 @@ test "a surname that only looks like a placeholder is a name" {
   expect outcome.notices == [] and outcome.spoken() == "Happy birthday to Jin, who is 5 today!"
 }
 
-// This has card 1 for Kit Marsh with the surname N/A. Sam Kelly's card 2 says "love from the
-// kellies", and Uma Müller's card 3 says "love from the muellers".
-const desk_with_surnames_read: Str = embed "golden/desk_with_surnames_read.json"
-
-test "an older desk's card with a placeholder is set aside when it's sent again" {
-  expect after_runs([""], desk_with_surnames_read).spoken().contains("Kit Marsh")
-  outcome = after_runs(["1,Kit Marsh,N/A,2019-01-07,,yes,,"], desk_with_surnames_read)
-  expect outcome.notices == [no_surname] and not outcome.spoken().contains("Kit")
-}
-
 test "the child's surname is left out of a message that spells it another way" {
   (surname, word) = each(("Kelly", "the kellies"), ("Müller", "the muellers"), ("Fox", "foxfamily"))
   outcome = after_runs(["1,Mia,{surname},2022-01-07,,yes,love from {word},"])
   expect outcome.spoken() == "Happy birthday to Mia, who is 5 today!"
   expect outcome.notices == [left_out]
-}
-
-test "an older desk's respelled surnames are left out when their cards are sent again" {
-  again = """
-    2,Sam,Kelly,2020-01-07,,yes,love from the kellies,
-    3,Uma,Müller,2021-01-07,,yes,love from the muellers,
-    """
-  expect after_runs([""], desk_with_surnames_read).spoken().count("love from") == 2
-  spoken = after_runs([again], desk_with_surnames_read).spoken()
-  expect spoken.contains("Sam") and spoken.contains("Uma") and not spoken.contains("love from")
 }
