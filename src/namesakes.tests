@@ -1,5 +1,5 @@
 import time { Date }
-import ./runs { mia, take_lines }
+import ./runs { after_runs, mia, take_lines }
 import ./samples { date, today }
 
 fn to_check(edit inbox: Inbox, lines: Str, day: Date = today()) -> List<Int> {
@@ -57,4 +57,36 @@ test "29 February and the 28th are one birthday in other years" {
   var inbox = Inbox.new()
   lines = "1,Mia,Jones,2024-02-29,F1,yes\n2,Mia,Jones,2024-02-28,F1,yes"
   expect to_check(edit inbox, lines) == [2]
+}
+
+test "a child whose family gives two surnames is greeted once" {
+  other = "3,Mia,Smith-Jones,2022-01-07,F1,yes\n"
+  files: List<Text> = each([mia() + other], [mia(), other])
+  outcome = after_runs(files)
+  expect outcome.spoken() == "Happy birthday to Mia, who is 5 today!"
+  expect outcome.notices
+    == ["3 was set aside: its family's card 1 has the same first name and birthday"]
+}
+
+table Spelling | typed: Str {
+  usual        | "Mia,Jones"
+  capitals     | "MIA,JONES"
+  double       | "Mia,Smith-Jones"
+  slip         | "mia,Jnoes"
+}
+
+type Permission = yes | no | withdrawn
+type Number = Int where 1 <= it <= 4
+type Run = List<(Number, Spelling, Permission)> where it.size <= 5
+
+test "whatever a family sends for one child, the script has that child at most once" (
+  runs: [Run; 3],
+) {
+  files = runs[..].map(run => {
+    run
+      .map(((number, spelling, said)) => "{number},{spelling.typed},2022-01-07,F1,{said.name}\n")
+      .join("")
+  })
+
+  expect after_runs(files).spoken().lower_ascii().count("mia") <= 1
 }
