@@ -130,7 +130,7 @@ fn free_on(desk: Desk, family: [Card], day: Date, now: Start) -> List<Card> {
 // Siblings wait for room together, unless even an empty break would be too short for them.
 fn can_join(siblings: [Card], openings: [Opening], day: Date) -> Bool {
   if siblings.size < 2 { return false }
-  seconds = wording.speaking_seconds(wording.greeting(siblings, day, has_messages: false))
+  seconds = wording.speaking_seconds(wording.greeting(siblings, day, has_extras: false))
   openings.any(opening => seconds <= opening.seconds)
 }
 
@@ -178,13 +178,13 @@ fn place(
   proved require every card in party { desk.schedule.is_free(card.birthday) }
   claim keeps_issued_places((old desk).schedule, desk.schedule)
 
-  for has_messages in [true, false] {
-    seconds = wording.speaking_seconds(wording.greeting(party, day, has_messages))
+  for has_extras in [true, false] {
+    seconds = wording.speaking_seconds(wording.greeting(party, day, has_extras))
     edit opening = openings.first_where(each => seconds <= each.room) else continue
     opening.room -= seconds
     birthdays = party.map(card => card.birthday)
     if desk.schedule.breaks[opening.start].is_issued() {
-      desk.schedule.book(opening.start, Greeting { birthdays, has_messages, priority })
+      desk.schedule.book(opening.start, Greeting { birthdays, has_extras, priority })
     } else {
       for birthday in birthdays { desk.drafted[birthday] = opening.start }
     }

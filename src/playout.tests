@@ -9,7 +9,7 @@ fn dropped_by(lines: Str) -> List<Birthday> {
   _ = take_breaks(edit schedule, "break,seconds\n2027-01-07 08:00,30\n2027-01-07 09:00,30", at(6))
   schedule.issue_breaks(at(6))
   for birthday in birthdays() {
-    schedule.book(at(7), Greeting { birthdays: [birthday], has_messages: true })
+    schedule.book(at(7), Greeting { birthdays: [birthday], has_extras: true })
   }
 
   take_log(edit schedule, "break,aired\n{lines}", at(7, "08:30"))

@@ -12,8 +12,8 @@ pub type Priority = missed_last_year | dropped | ordinary
 
 pub type Stage = scripted(Slot) | dropped | aired(Start)
 
-// A greeting that's booked without its messages has no town either.
-pub data Greeting { birthdays: List<Birthday>, has_messages: Bool, priority: Priority = :ordinary }
+// A greeting's extras are its town and its messages, which are read or left out together.
+pub data Greeting { birthdays: List<Birthday>, has_extras: Bool, priority: Priority = :ordinary }
 
 // A break is only `listed` until a run has seen it, or if it started without being issued.
 pub type BreakState = listed | draft | issued
@@ -71,6 +71,7 @@ pub type Schedule {
   }
 
 pub Schedule is Json
+pub Greeting is Json { has_extras as "has_messages" }  // Saved desks have the older name.
 
 pub fn Break.is_issued(self) -> Bool { @state == :issued }
 

@@ -2,7 +2,7 @@ import ./samples { at, card }
 
 fn mia() -> Birthday { card(1, "Mia").birthday }
 fn leo() -> Birthday { card(2, "Leo").birthday }
-fn alone(birthday: Birthday) -> Greeting { Greeting { birthdays: [birthday], has_messages: true } }
+fn alone(birthday: Birthday) -> Greeting { Greeting { birthdays: [birthday], has_extras: true } }
 
 fn mia_then_leo() -> Schedule {
   var schedule = Schedule.new()
@@ -69,4 +69,11 @@ test "a break is issued if it's still to start and due, and stays so" {
   schedule.set_issue_until(at(31))
   schedule.issue_breaks(at(7, "07:00"))
   expect states(schedule) == [:listed, :issued, :issued, :listed]
+}
+
+test "whether a greeting has its extras is saved as has_messages, as it always was" {
+  has_extras = each(false, true)
+  saved = `{"birthdays":[],"has_messages":?,"priority":"ordinary"}`.replace("?", "{has_extras}")
+  expect json.decode<Greeting>(saved) == Greeting { birthdays: [], has_extras }
+  expect json.encode(Greeting { birthdays: [], has_extras }) == saved
 }

@@ -1,5 +1,5 @@
 // Works out a break's script. It's never stored, so a shorter break, a lost permission or a
-// corrected log changes it at once. A town counts here as one of its greeting's messages.
+// corrected log changes it at once. A greeting's extras are its town and its messages.
 import zone
 import unicode/wrapping
 import ./cards { Card, are_for_distinct_birthdays }
@@ -27,7 +27,7 @@ pub fn lines(desk: Desk, start: Start) -> List<Line> {
   // Nothing is read before a greeting that was booked with a higher priority.
   claim is_by_priority(desk.schedule.breaks[start], result)
 
-  // No child is cut while there'd be room for them if every message were left out.
+  // No child is cut while there'd be room for them if all the extras were left out.
   claim every at, greeting in desk.schedule.breaks[start].greetings {
     if usable_cards(desk, Slot { start, number: at + 1 }, greeting) returns cards
         and 0 < cards.size == greeting.birthdays.size {
@@ -37,16 +37,16 @@ pub fn lines(desk: Desk, start: Start) -> List<Line> {
     }
   }
 
-  // A booked message is only left out if it wouldn't fit.
+  // Booked extras are only left out if they wouldn't fit.
   claim every at in 0..result.size {
-    has_messages_if_room(desk.schedule.breaks[start], start, result, at)
+    has_extras_if_room(desk.schedule.breaks[start], start, result, at)
   }
 
-  // Every child gets their time before any message does, since a card can be changed at any point.
-  with_messages(desk.schedule.breaks[start], start, plain_lines(desk, start))
+  // Every child gets their time before any extras do, since a card can be changed at any point.
+  with_extras(desk.schedule.breaks[start], start, plain_lines(desk, start))
 }
 
-// Returns the greetings that fit the break without their messages.
+// Returns the greetings that fit the break without their extras.
 fn plain_lines(desk: Desk, start: Start) -> List<Line> {
   require desk.schedule.breaks.has(start)
   claim result.sum(line => line.seconds) <= desk.schedule.breaks[start].seconds
@@ -105,19 +105,16 @@ spec fn has_had_turn(desk: Desk, start: Start, at: Int, script: [Line], room: In
   }
 }
 
-// Adds each greeting's messages in turn, if the break still has room for them.
-fn with_messages(booked: Break, start: Start, plain: [Line]) -> List<Line> {
+// Adds each greeting's extras in turn, if the break still has room for them.
+fn with_extras(booked: Break, start: Start, plain: [Line]) -> List<Line> {
   claim result.size == plain.size
   claim every at, line in result {
     line == plain[at]
       or (line.number == plain[at].number
         and line.cards == plain[at].cards
         and line.seconds == wording.speaking_seconds(line.text)
-        and line.text == wording.greeting(
-          line.cards,
-          start.date,
-          booked.greetings[line.number - 1].has_messages,
-        ))
+        and line.text
+          == wording.greeting(line.cards, start.date, booked.greetings[line.number - 1].has_extras))
   }
 
   claim if plain.sum(line => line.seconds) <= booked.seconds {
@@ -129,7 +126,7 @@ fn with_messages(booked: Break, start: Start, plain: [Line]) -> List<Line> {
 
   // A line is as it was booked, unless that would overrun the break when its turn comes.
   claim every at, line in result {
-    whole = wording.greeting(line.cards, start.date, booked.greetings[line.number - 1].has_messages)
+    whole = wording.greeting(line.cards, start.date, booked.greetings[line.number - 1].has_extras)
     others = result[..at].sum(each => each.seconds) + plain[at + 1..].sum(each => each.seconds)
     line.text == whole or others + wording.speaking_seconds(whole) > booked.seconds
   }
@@ -141,7 +138,7 @@ fn with_messages(booked: Break, start: Start, plain: [Line]) -> List<Line> {
     invariant room
       == booked.seconds - script.sum(each => each.seconds) - plain[at..].sum(each => each.seconds)
 
-    text = wording.greeting(line.cards, start.date, booked.greetings[line.number - 1].has_messages)
+    text = wording.greeting(line.cards, start.date, booked.greetings[line.number - 1].has_extras)
     seconds = wording.speaking_seconds(text)
     if seconds - line.seconds <= room {
       room -= seconds - line.seconds
@@ -155,12 +152,12 @@ fn with_messages(booked: Break, start: Start, plain: [Line]) -> List<Line> {
 }
 
 // The line at this position is worded as it was booked, or else the break couldn't hold that after
-// the lines before it, even if those after it had no messages.
-spec fn has_messages_if_room(booked: Break, start: Start, script: [Line], at: Int) -> Bool {
+// the lines before it, even if those after it had no extras.
+spec fn has_extras_if_room(booked: Break, start: Start, script: [Line], at: Int) -> Bool {
   line = script.get(at) else return false
   greeting = booked.greetings.get(line.number - 1) else return false
   if line.cards.is_empty() { return false }
-  whole = wording.greeting(line.cards, start.date, greeting.has_messages)
+  whole = wording.greeting(line.cards, start.date, greeting.has_extras)
   line.text == whole
     or script[..at].sum(earlier => earlier.seconds)
         + wording.speaking_seconds(whole)
@@ -168,10 +165,10 @@ spec fn has_messages_if_room(booked: Break, start: Start, script: [Line], at: In
       > booked.seconds
 }
 
-// How long these children's greeting takes without its messages.
+// How long these children's greeting takes without its extras.
 spec fn plain_seconds(cards: [Card], start: Start) -> Int {
   if cards.is_empty() { return 0 }
-  wording.speaking_seconds(wording.greeting(cards, start.date, has_messages: false))
+  wording.speaking_seconds(wording.greeting(cards, start.date, has_extras: false))
 }
 
 spec fn is_by_priority(booked: Break, script: [Line]) -> Bool {
@@ -196,8 +193,8 @@ spec fn is_as_booked(booked: Break, start: Start, line: Line) -> Bool {
   booked.greetings.get(line.number - 1) is some(greeting)
     and line.cards.map(card => card.birthday) == greeting.birthdays
     and not line.cards.is_empty()
-    and (line.text == wording.greeting(line.cards, start.date, greeting.has_messages)
-      or line.text == wording.greeting(line.cards, start.date, has_messages: false))
+    and (line.text == wording.greeting(line.cards, start.date, greeting.has_extras)
+      or line.text == wording.greeting(line.cards, start.date, has_extras: false))
 }
 
 spec fn may_be_read(desk: Desk, start: Start, line: Line) -> Bool {
@@ -216,14 +213,14 @@ fn plain_line(desk: Desk, slot: Slot, greeting: Greeting) -> Line? {
       and not line.cards.is_empty()
       and line.cards.map(card => card.birthday) == greeting.birthdays
       and may_be_read(desk, slot.start, line)
-      and line.text == wording.greeting(line.cards, slot.start.date, has_messages: false)
+      and line.text == wording.greeting(line.cards, slot.start.date, has_extras: false)
       and line.seconds == wording.speaking_seconds(line.text)
       and line.seconds == plain_seconds(line.cards, slot.start)
   }
 
   cards = usable_cards(desk, slot, greeting)
   if cards.is_empty() or cards.size != greeting.birthdays.size { return none }
-  text = wording.greeting(cards, slot.start.date, has_messages: false)
+  text = wording.greeting(cards, slot.start.date, has_extras: false)
   Line { number: slot.number, cards, text, seconds: wording.speaking_seconds(text) }
 }
 

@@ -9,7 +9,7 @@ fn ada_then_twins(seconds: Size) -> Desk {
   for party in [[card(1, "Ada", message: message)][..], [card(2, "Mia"), card(3, "Leo")][..]] {
     for child in party { _ = desk.inbox.add(child) }
     birthdays = party.map(child => child.birthday)
-    desk.schedule.book(at(7), Greeting { birthdays, has_messages: true })
+    desk.schedule.book(at(7), Greeting { birthdays, has_extras: true })
   }
 
   desk
@@ -46,7 +46,7 @@ test "a message that doesn't fit doesn't keep out a shorter one after it" {
   desk.inbox.remove(2)
   sam = card(4, "Sam", message: "Love from Mum")
   _ = desk.inbox.add(sam)
-  desk.schedule.book(at(7), Greeting { birthdays: [sam.birthday], has_messages: true })
+  desk.schedule.book(at(7), Greeting { birthdays: [sam.birthday], has_extras: true })
   expect lines(desk, at(7)).map(line => line.text) == [
     "Happy birthday to Ada, who is 5 today!",
     "Happy birthday to Sam, who is 5 today! Love from Mum.",
@@ -58,7 +58,7 @@ test "a greeting that's too long doesn't keep out a shorter one after it" {
   desk.inbox.remove(1)
   sam = card(4, "Sam")
   _ = desk.inbox.add(sam)
-  desk.schedule.book(at(7), Greeting { birthdays: [sam.birthday], has_messages: true })
+  desk.schedule.book(at(7), Greeting { birthdays: [sam.birthday], has_extras: true })
   expect numbers(desk) == [3]
 }
 

@@ -8,26 +8,26 @@ const words_per_minute = 150
 const letters_per_word = 8
 const pause_seconds = 1  // The announcer picks up the next card.
 
-// Returns one greeting for all of these children, to be read on a day near their birthdays. Their
-// town is read or left out along with their messages.
-pub fn greeting(siblings: [Card], day: Date, has_messages: Bool) -> Text {
+// Returns one greeting for all of these children, to be read on a day near their birthdays. Its
+// extras are their town and their messages.
+pub fn greeting(siblings: [Card], day: Date, has_extras: Bool) -> Text {
   require not siblings.is_empty()
 
-  town = if has_messages { shared_town(siblings) } else { "" }
+  town = if has_extras { shared_town(siblings) } else { "" }
   var clauses = List<Text>()
   for _, same_age in siblings.group_by(card => (card.date(), card.age())) {
     clauses.push(age_clause(same_age, day, if clauses.is_empty() { town } else { "" }))
   }
 
   opening = "Happy birthday to {clauses.join(", and to ")}!"
-  if has_messages { opening + messages(siblings) } else { opening }
+  if has_extras { opening + messages(siblings) } else { opening }
 }
 
 // A script chooses its greetings by these words, so a town can't be what cuts one.
-pub proof fn towns_go_with_messages(siblings: [Card], day: Date) {
+pub proof fn towns_are_extras(siblings: [Card], day: Date) {
   require not siblings.is_empty()
-  tested claim greeting(siblings, day, has_messages: false)
-    == greeting(siblings.map(card => card.without_town()), day, has_messages: false)
+  tested claim greeting(siblings, day, has_extras: false)
+    == greeting(siblings.map(card => card.without_town()), day, has_extras: false)
 }
 
 // Returns the town as the first child's card spells it, or a blank unless they all have it.
