@@ -393,13 +393,13 @@ fn refuse(edit inbox: Inbox, entry: Entry, reason: Str) -> List<Notice> {
   is_checked = entry.form.is_checked and earlier.is_checked
   surname = entry.form.given_surname()
   if entry.form.has_placeholder_of(earlier)
-      or names.includes_surname(earlier.first_name, surname, is_checked) {
+      or names.name_or_town_has_surname(earlier.first_name, surname, is_checked) {
     inbox.put_aside(entry.number)
     return [stop(refusal)]
   }
 
-  loses_message = names.has_surname(earlier.message, surname)
-  loses_town = names.includes_surname(earlier.town, surname, is_checked)
+  loses_message = names.message_has_surname(earlier.message, surname)
+  loses_town = names.name_or_town_has_surname(earlier.town, surname, is_checked)
   if loses_message or loses_town {
     rest = if loses_town { earlier.without_town() } else { earlier }
     _ = inbox.add(if loses_message { rest.without_message() } else { rest })

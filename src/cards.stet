@@ -57,7 +57,7 @@ pub table Flaw          | message: Str {
 // Returns the birthday that the form is for, which is the child's nearest.
 pub fn Form.birthday(self, today: Date) -> Birthday {
   if not names.is_name(names.tidy(@first_name)) { fail Flaw.bad_first_name }
-  if not @has_surname() { fail Flaw.no_surname }
+  if not @gives_surname() { fail Flaw.no_surname }
   born = @birth_date(today)
 
   child = child_code(@first_name, @surname, born)
@@ -74,7 +74,7 @@ pub fn Form.alias(self, today: Date) -> Alias? {
   claim if @birthday(today) returns named { result?.birthday == named }
 
   family = @family_code()
-  surname = if @has_surname() { @surname } else { try family }
+  surname = if @gives_surname() { @surname } else { try family }
   birthday = Form { ..self, surname }.birthday(today) catch _ { return none }
   born = @birth_date(today) catch _ { return none }
   alias_of(birthday, names.tidy(@first_name), born, family)
@@ -88,7 +88,7 @@ fn alias_of(birthday: Birthday, first_name: Str, born: Date, family: Text?) -> A
 }
 
 // Na and Noné are names, though they have the keys of N/A and none.
-fn Form.has_surname(self) -> Bool {
+fn Form.gives_surname(self) -> Bool {
   match names.key(@surname) {
     "" => false
     "na" => not names.tidy(@surname).contains("/")
@@ -99,12 +99,12 @@ fn Form.has_surname(self) -> Bool {
 
 // Returns the surname, or a blank for a placeholder such as N/A.
 pub fn Form.given_surname(self) -> Str {
-  if @has_surname() { @surname } else { "" }
+  if @gives_surname() { @surname } else { "" }
 }
 
 // Returns true if this form has a placeholder, and an older desk took it for the card's surname.
 pub fn Form.has_placeholder_of(self, card: Card) -> Bool {
-  not @has_surname() and card.birthday.child == child_code(card.first_name, @surname, card.born)
+  not @gives_surname() and card.birthday.child == child_code(card.first_name, @surname, card.born)
 }
 
 pub fn Form.family_code(self) -> Text? {
@@ -117,7 +117,7 @@ fn Form.given_town(self) -> Text? {
 
 fn Form.has_unusable_town(self) -> Bool {
   town = @given_town() else return false
-  not names.is_name(town) or names.includes_surname(town, @surname, @is_checked)
+  not names.is_name(town) or names.name_or_town_has_surname(town, @surname, @is_checked)
 }
 
 fn Form.birth_date(self, today: Date) -> Date {
@@ -136,7 +136,9 @@ pub fn Form.to_card(self, number: Int, today: Date) -> Card {
 
   birthday = @birthday(today)
   first_name = names.tidy(@first_name)
-  if names.includes_surname(first_name, @surname, @is_checked) { fail Flaw.surname_in_first_name }
+  if names.name_or_town_has_surname(first_name, @surname, @is_checked) {
+    fail Flaw.surname_in_first_name
+  }
 
   message = names.tidy(@message)
   is_withheld = names.may_reveal_surname(
@@ -173,7 +175,7 @@ pub proof fn no_town_gets_a_card_refused(form: Form, town: Text, number: Int, to
 spec fn Form.is_screened_as(self, card: Card) -> Bool {
   card.first_name == names.tidy(@first_name)
     and card.is_checked == @is_checked
-    and not names.includes_surname(card.first_name, @surname, @is_checked)
+    and not names.name_or_town_has_surname(card.first_name, @surname, @is_checked)
     and card.is_message_withheld == @has_risky_message()
     and card.message == if card.is_message_withheld { "" } else { names.tidy(@message) }
     and card.is_town_withheld == @has_unusable_town()

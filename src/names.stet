@@ -61,14 +61,15 @@ pub fn is_name(text: Str) -> Bool {
     and text.chars.all(c => is_word_char(c) or c is ' ' | '-' | '.' | '\'' | '’')
 }
 
-pub fn includes_surname(first_name: Str, surname: Str, is_checked: Bool = false) -> Bool {
-  claim if is_named_in(first_name, surname, is_checked) { result }
+// `name` is a first name or a town, which are screened alike and less strictly than a message.
+pub fn name_or_town_has_surname(name: Str, surname: Str, is_checked: Bool = false) -> Bool {
+  claim if is_named_in(name, surname, is_checked) { result }
 
   surname_parts(surname)
-    .any(part => spellings_in_first_name(first_name, part.size, is_checked).has(part))
+    .any(part => spellings_in_name_or_town(name, part.size, is_checked).has(part))
 }
 
-pub fn has_surname(message: Str, surname: Str) -> Bool {
+pub fn message_has_surname(message: Str, surname: Str) -> Bool {
   claim if mentions(message, surname) { result }
 
   spoken = word_keys(message)
@@ -87,7 +88,7 @@ pub fn may_reveal_surname(
   claim if mentions(message, surname) { result }
 
   message.chars.any(c => c is '@' | '#' | '/' | '_')  // An address or a handle can hide a surname.
-    or has_surname(message, surname)
+    or message_has_surname(message, surname)
     or word_keys(message).any(plain => titles.has(plain))
     or (not is_checked and has_unknown_name(message, first_names))
 }
@@ -101,8 +102,8 @@ fn has_unknown_name(message: Str, first_names: Str) -> Bool {
 }
 
 // These say what the screen must never let through. It catches more than they do.
-pub spec fn is_named_in(first_name: Str, surname: Str, is_checked: Bool) -> Bool {
-  any part in surname_parts(surname) { is_among(word_keys(first_name), part, is_checked) }
+pub spec fn is_named_in(name: Str, surname: Str, is_checked: Bool) -> Bool {
+  any part in surname_parts(surname) { is_among(word_keys(name), part, is_checked) }
 }
 
 pub spec fn mentions(message: Str, surname: Str) -> Bool {
@@ -142,20 +143,20 @@ pub fn respelled_parts(surname: Str) -> List<Text> {
   surname_parts(respelled).filter(part => not usual.has(part))
 }
 
-// Returns the key of every surname of this many bytes that a first name could be giving away. A
-// short surname isn't looked for inside a name, or Olivia Li couldn't be greeted. Nor is one that
-// the name only adds an A to, for the sake of Paula Paul, or any if a person has checked the name.
-pub fn spellings_in_first_name(first_name: Str, size: Int, is_checked: Bool) -> List<Text> {
+// Returns the key of every surname of this many bytes that a first name or a town could be giving
+// away. A short surname isn't looked for inside a name, or Olivia Li couldn't be greeted. Nor is
+// one that the name only adds an A to, for the sake of Paula Paul, or any if the name is checked.
+pub fn spellings_in_name_or_town(name: Str, size: Int, is_checked: Bool) -> List<Text> {
   claim every part: Text {
-    if part.size == size and is_among(word_keys(first_name), part, is_checked) { result.has(part) }
+    if part.size == size and is_among(word_keys(name), part, is_checked) { result.has(part) }
   }
 
-  runs = words(first_name).flat_map(word => split_at_capitals(word))
-  in_plain_sight = spelled_out(word_keys(first_name), size)
+  runs = words(name).flat_map(word => split_at_capitals(word))
+  in_plain_sight = spelled_out(word_keys(name), size)
     + spelled_out(runs.map(run => key(run)), size)
-    + pieces(key(first_name), size).filter(piece => is_caseless(piece))
+    + pieces(key(name), size).filter(piece => is_caseless(piece))
   if is_checked { return in_plain_sight }
-  in_plain_sight + word_keys(first_name).flat_map(word => {
+  in_plain_sight + word_keys(name).flat_map(word => {
     pieces(word, size).filter(piece => piece.char_count() > 3 and word != piece + "a")
   })
 }

@@ -23,24 +23,27 @@ expect is_name(each("Mia", "Mary-Jane", "D’Arcy", "小明"))
 expect not is_name(each("", "-", "Mia (Jones)", "Mia2"))
 
 test "a surname is found in a first name" {
-  expect includes_surname(each("Mia Jones", "jones", "Mia-Smith", "Smithjones"), "Smith-Jones")
-  expect includes_surname(each("Mia O'Brien", "Mia Obrien"), "O’Brien")
-  expect includes_surname("王小明", "王")
-  expect not includes_surname("Paula", "Paul")
-  expect not includes_surname("D'Arcy", "D'Souza")
+  expect name_or_town_has_surname(
+    each("Mia Jones", "jones", "Mia-Smith", "Smithjones"),
+    "Smith-Jones",
+  )
+  expect name_or_town_has_surname(each("Mia O'Brien", "Mia Obrien"), "O’Brien")
+  expect name_or_town_has_surname("王小明", "王")
+  expect not name_or_town_has_surname("Paula", "Paul")
+  expect not name_or_town_has_surname("D'Arcy", "D'Souza")
 }
 
 test "a surname is found where it was run into a first name" {
   name = each("EdJones", "Edjones", "EDJONES", "JonesEd", "EJones", "JonesA", "Jonesy", "Ed Jo Nes")
-  expect includes_surname(name, "Jones")
-  expect includes_surname(each("EdLi", "EDLi", "EdLI", "LiEd"), "Li")
-  expect includes_surname(each("EdMcDonald", "EdmcDonald", "Ed Mc Donald"), "McDonald")
+  expect name_or_town_has_surname(name, "Jones")
+  expect name_or_town_has_surname(each("EdLi", "EDLi", "EdLI", "LiEd"), "Li")
+  expect name_or_town_has_surname(each("EdMcDonald", "EdmcDonald", "Ed Mc Donald"), "McDonald")
 }
 
 test "a first name may happen to have the letters of a short surname" {
-  expect not includes_surname(each("Olivia", "OLIVIA", "Lily", "Eli"), "Li")
-  expect not includes_surname("Лиза", "Ли")
-  expect not includes_surname("Sarah Allison", "Hall")
+  expect not name_or_town_has_surname(each("Olivia", "OLIVIA", "Lily", "Eli"), "Li")
+  expect not name_or_town_has_surname("Лиза", "Ли")
+  expect not name_or_town_has_surname("Sarah Allison", "Hall")
 }
 
 test "a surname is found where a message splits it up" {
@@ -99,5 +102,5 @@ test "a surname of four letters or more is found whatever is joined to it" (
   surname = spell(start) + spell(rest)
   typed = spell(before) + each(surname, unicode.lower(surname), key(surname)) + spell(after)
   expect may_reveal_surname("from {typed}", surname, typed)
-  expect includes_surname(typed, surname) or (before.is_empty() and after == [:a])
+  expect name_or_town_has_surname(typed, surname) or (before.is_empty() and after == [:a])
 }

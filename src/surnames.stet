@@ -72,14 +72,14 @@ pub fn Surnames.is_in_first_name(self, card: Card) -> Bool {
   }
 
   known = @of_family(card.family) else return false
-  known.is_in_first_name(card.first_name, card.is_checked)
+  known.is_in_name_or_town(card.first_name, card.is_checked)
 }
 
 // A town is screened as a first name is, since many towns are some stranger's surname too.
 fn Surnames.is_in_town(self, card: Card) -> Bool {
   if card.town.is_empty() { return false }
   known = @of_family(card.family) else return false
-  known.is_in_first_name(card.town, card.is_checked)
+  known.is_in_name_or_town(card.town, card.is_checked)
 }
 
 // The family's surnames are looked for as strictly as the child's own, and others as whole words
@@ -117,12 +117,12 @@ fn Hashed.add(edit self, parts: [Text]) {
 
 fn Hashed.has(self, part: Str) -> Bool { @sizes.has(part.size) and @codes.has(names.hash(part)) }
 
-fn Hashed.is_in_first_name(self, first_name: Str, is_checked: Bool) -> Bool {
+fn Hashed.is_in_name_or_town(self, first_name: Str, is_checked: Bool) -> Bool {
   claim every part: Text {
     if @has(part) and names.is_among(names.word_keys(first_name), part, is_checked) { result }
   }
 
-  @sizes.any(size => @has_any(names.spellings_in_first_name(first_name, size, is_checked)))
+  @sizes.any(size => @has_any(names.spellings_in_name_or_town(first_name, size, is_checked)))
 }
 
 fn Hashed.is_in_message(self, spoken: [Text]) -> Bool {
