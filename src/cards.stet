@@ -3,6 +3,7 @@ import json { Json }
 import time { Date }
 import unicode
 import ./names
+import ./identity
 
 pub const near_days = 3
 const max_message_digits = 4
@@ -66,7 +67,7 @@ pub fn Form.birthday(self, today: Date) -> Birthday {
 
 // The year of birth is left out, since relatives often get it wrong.
 fn child_code(first_name: Str, surname: Str, born: Date) -> Text {
-  names.fingerprint([first_name, surname, "{born.month}", "{born.day}"])
+  identity.fingerprint([first_name, surname, "{born.month}", "{born.day}"])
 }
 
 // Returns the child that the form names. Without a surname, the family's code stands in for one.
@@ -83,13 +84,13 @@ pub fn Form.alias(self, today: Date) -> Alias? {
 pub fn Card.alias(self) -> Alias { alias_of(@birthday, @first_name, @born, @family) }
 
 fn alias_of(birthday: Birthday, first_name: Str, born: Date, family: Text?) -> Alias {
-  name_and_date = names.fingerprint([first_name, "{birthday_in(born, birthday.year)}"])
+  name_and_date = identity.fingerprint([first_name, "{birthday_in(born, birthday.year)}"])
   Alias { birthday, name_and_date, family }
 }
 
 // Na and Noné are names, though they have the keys of N/A and none.
 fn Form.gives_surname(self) -> Bool {
-  match names.key(@surname) {
+  match identity.key(@surname) {
     "" => false
     "na" => not names.tidy(@surname).contains("/")
     "none" | "unknown" | "tbc" => not names.tidy(@surname).is_ascii()
@@ -108,11 +109,11 @@ pub fn Form.has_placeholder_of(self, card: Card) -> Bool {
 }
 
 pub fn Form.family_code(self) -> Text? {
-  if no_answer.has(names.key(@family)) { none } else { names.fingerprint([@family]) }
+  if no_answer.has(identity.key(@family)) { none } else { identity.fingerprint([@family]) }
 }
 
 fn Form.given_town(self) -> Text? {
-  if no_answer.has(names.key(@town)) { none } else { names.tidy(@town) }
+  if no_answer.has(identity.key(@town)) { none } else { names.tidy(@town) }
 }
 
 fn Form.has_unusable_town(self) -> Bool {
@@ -153,7 +154,7 @@ pub fn Form.to_card(self, number: Int, today: Date) -> Card {
     birthday,
     born: @birth_date(today),
     first_name,
-    surname_code: names.fingerprint([@surname]),
+    surname_code: identity.fingerprint([@surname]),
     family: @family_code(),
     message: if is_withheld { "" } else { message },
     is_message_withheld: is_withheld,

@@ -2,7 +2,7 @@
 import time { Date }
 import ./cards { Card }
 import ./inbox { Inbox }
-import ./names
+import ./identity
 
 // The numbers of the cards that were filed with each likeness, lowest first. Some may have been
 // stopped or corrected since.
@@ -57,7 +57,7 @@ fn first_outside_family(edit numbers: List<Int>, inbox: Inbox, card: Card) -> In
 }
 
 fn likenesses(card: Card) -> List<Likeness> {
-  var known: List<Name> = [:first_name(names.key(card.first_name))]
+  var known: List<Name> = [:first_name(identity.key(card.first_name))]
   if card.surname_code is some(code) { known.push(:surname(code)) }
   known.map(name => Likeness { born: card.born, year: card.birthday.year, name })
 }

@@ -1,43 +1,6 @@
-// Compares names however they were typed, and keeps surnames out of what's read on air.
-import codec
-import sha256
+// Tidies the first names, towns and messages that are read on air, and screens them for surnames.
 import unicode
-
-// Returns a name without its case, accents, spaces and punctuation. Saved fingerprints are made
-// from these, so a change here would make the desk forget who has been greeted.
-pub fn key(name: Str) -> Text {
-  if name.bytes.all(byte => byte.is_letter()) { name.lower_ascii() } else { unicode_key(name) }
-}
-
-fn unicode_key(name: Str) -> Text {
-  var plain = ""
-  for c in unicode.fold_full(unicode.nfkd(name)).chars {
-    if c is '\u{300}'..='\u{36f}' | 'ʼ' or unicode.is_default_ignorable(c) { continue }
-    if plain_spelling(c) is some(letters) {
-      plain.add(letters)
-    } else if is_word_char(c) or c.is_digit() {
-      plain.push_char(c)
-    }
-  }
-
-  plain
-}
-
-// Unicode doesn't split these into a letter and an accent.
-table plain_spelling(letter: Char) -> Str? {
-  'æ'  => "ae"
-  'œ'  => "oe"
-  'ø'  => "o"
-  'đ'  => "d"
-  'ł'  => "l"
-  'ı'  => "i"
-  else => none
-}
-
-// Returns a code that's the same for the same names, so that they needn't be kept.
-pub fn fingerprint(names: [Str]) -> Text { hash(names.map(name => key(name)).join("/")) }
-
-pub fn hash(keys: Str) -> Text { codec.hex(sha256.sha256(keys)[..16]) }
+import ./identity { is_word_char, key }
 
 // Returns the text on one line, without emoji or invisible characters.
 pub fn tidy(text: Str) -> Text {
@@ -303,10 +266,6 @@ fn is_caseless(word: Str) -> Bool {
 
 fn words(text: Str) -> List<Str> {
   unicode.split_where(text, c => not is_word_char(c)).filter(word => not word.is_empty())
-}
-
-fn is_word_char(c: Char) -> Bool {
-  unicode.is_letter(c) or unicode.category(c) is :nonspacing_mark | :spacing_mark
 }
 
 // The word after one of these is usually a surname.

@@ -1,20 +1,6 @@
-test "a name has one key however it was typed" {
-  expect key(each("Zoë-Ann", "zoe ann", " ZOE\u{308}ANN ", "Zoe\u{200b}ann")) == "zoeann"
-  expect key(each("O'Brien", "O’Brien", "OʼBrien", "OBrien")) == "obrien"
-  expect key("Bjørn Łukasz") == "bjornlukasz"
-  expect key("राम") != key("रमा")
-  expect key("House 12") != key("House 13")
-}
-
-test "a fingerprint tells where each name ends, and never changes" {
-  expect fingerprint(["Ann", "Alee"]) != fingerprint(["Anna", "Lee"])
-  expect fingerprint(["MIA", "Jones"]) == "bfe779c6939eb179adf38a8430fe0717"
-}
-
-test "the shortcuts for plain text give what Unicode's rules would" (text: Text) {
+test "the shortcut for plain text gives what Unicode's rules would" (text: Text) {
   for sample in [text] + List.filled_by(128, byte => " A{Char(u8(byte))}  z ") {
     expect tidy(sample) == unicode_tidy(sample)
-    expect key(sample.replace(" ", "")) == unicode_key(sample.replace(" ", ""))
   }
 }
 
@@ -100,7 +86,8 @@ test "a surname of four letters or more is found whatever is joined to it" (
   after: Letters,
 ) {
   surname = spell(start) + spell(rest)
-  typed = spell(before) + each(surname, unicode.lower(surname), key(surname)) + spell(after)
+  typed =
+    spell(before) + each(surname, unicode.lower(surname), identity.key(surname)) + spell(after)
   expect may_reveal_surname("from {typed}", surname, typed)
   expect name_or_town_has_surname(typed, surname) or (before.is_empty() and after == [:a])
 }

@@ -3,6 +3,7 @@
 import json { Json }
 import ./cards { Card }
 import ./names
+import ./identity
 
 pub type Surnames {
   everyone: Hashed = Hashed {},
@@ -111,11 +112,11 @@ fn Hashed.add(edit self, parts: [Text]) {
 
   for part in parts {
     @sizes.push_unique(part.size)
-    _ = @codes.add(names.hash(part))
+    _ = @codes.add(identity.hash(part))
   }
 }
 
-fn Hashed.has(self, part: Str) -> Bool { @sizes.has(part.size) and @codes.has(names.hash(part)) }
+fn Hashed.has(self, part: Str) -> Bool { @sizes.has(part.size) and @codes.has(identity.hash(part)) }
 
 fn Hashed.is_in_name_or_town(self, first_name: Str, is_checked: Bool) -> Bool {
   claim every part: Text {

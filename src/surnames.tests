@@ -4,6 +4,7 @@ import ./report
 import ./runs { Outcome, after_runs, mia }
 import ./samples { at }
 import ./script
+import ./identity
 
 const leo = "2,Leo,Patel,2022-01-07,F1,yes\n"
 const left_out = "1 has a message that may reveal a surname, so the message is left out"
@@ -101,7 +102,7 @@ test "a surname that's sent under a card's number is never read from it, even if
     "1,{each("Mia", "Mia Best", "")},Best,{each("2022-01-07", "soon")},{each(family, "F2")},yes\n"
   files: List<Text> = each([sent + again], [sent, again])
   outcome = after_runs(files)
-  expect not names.key(outcome.spoken()).contains("best")
+  expect not identity.key(outcome.spoken()).contains("best")
   expect outcome.spoken().contains("Mia") == (first_name == "Mia")
 }
 
