@@ -7,6 +7,7 @@ import ./names
 import ./namesakes { Namesakes, Obstacle }
 import ./sheet
 import ./surnames { Surnames }
+import ./entries { Entry, Permission, read_entries }
 
 pub data Notice {
   card: Int,
@@ -14,9 +15,6 @@ pub data Notice {
   needs_fixing: Bool = false,  // The line has to be checked, and perhaps typed in again.
   stops_card: Bool = false,
 }
-
-// One line of the file. Its permission is in lower case.
-data Entry { number: Int, permission: Text, form: Form }
 
 const message_left_out = "has a message that may reveal a surname, so the message is left out"
 const number_taken = "its number belongs to another child's card"
@@ -38,7 +36,7 @@ pub fn take_in(edit inbox: Inbox, text: Str, today: Date) -> List<Notice> {
   // No line without a yes leaves its child in use without saying so.
   claim if succeeds and read_entries(text) returns entries {
     every entry in entries {
-      if entry.permission != "yes" and inbox.used_instead_of(entry.number, today) is some(other) {
+      if entry.permission != :yes and inbox.used_instead_of(entry.number, today) is some(other) {
         result.has(still_used(entry.number, other))
       }
     }
@@ -47,7 +45,7 @@ pub fn take_in(edit inbox: Inbox, text: Str, today: Date) -> List<Notice> {
   // Nor does it leave the child that it names in use without saying so, whatever its number.
   claim if succeeds and read_entries(text) returns entries {
     every entry in entries {
-      if entry.permission != "yes"
+      if entry.permission != :yes
           and entry.form.birthday(today) returns named
           and inbox.card_for(named) is some(other) {
         result.has(still_named(entry.number, other)) or result.has(still_used(entry.number, other))
@@ -107,7 +105,7 @@ fn children_still_named(
   today: Date,
 ) -> List<Notice> {
   claim every entry in entries {
-    if entry.permission != "yes"
+    if entry.permission != :yes
         and entry.form.birthday(today) returns named
         and inbox.card_for(named) is some(other) {
       result.has(still_named(entry.number, other)) or told.has(still_used(entry.number, other))
@@ -117,14 +115,14 @@ fn children_still_named(
   var notices = Set<Notice>()
   for at, entry in entries {
     invariant every done in entries[..at] {
-      if done.permission != "yes"
+      if done.permission != :yes
           and done.form.birthday(today) returns named
           and inbox.card_for(named) is some(other) {
         notices.has(still_named(done.number, other)) or told.has(still_used(done.number, other))
       }
     }
 
-    if entry.permission == "yes" { continue }
+    if entry.permission == :yes { continue }
     alias = entry.form.alias(today) else continue
     other = namesakes.card_in_use(inbox, alias) else continue
     if not told.has(still_used(entry.number, other)) {
@@ -140,7 +138,7 @@ spec fn needs_latest_yes(before: Inbox, entries: [Entry], after: Inbox) -> Bool 
   every card: Card {
     if after.allows(card) {
       match entries.last_where(entry => entry.number == card.number) {
-        some(latest) => latest.permission == "yes"
+        some(latest) => latest.permission == :yes
         none => before.allows_version_of(card)
       }
     }
@@ -151,7 +149,7 @@ spec fn needs_latest_yes(before: Inbox, entries: [Entry], after: Inbox) -> Bool 
 spec fn honors_withdrawals(before: Inbox, entries: [Entry], today: Date, after: Inbox) -> Bool {
   (every birthday in before.withdrawn { after.withdrawn.has(birthday) })
     and every entry in entries {
-      if entry.permission == "withdrawn" and entry.form.birthday(today) returns named {
+      if entry.permission == :withdrawn and entry.form.birthday(today) returns named {
         after.withdrawn.has(named)
       }
     }
@@ -183,23 +181,6 @@ spec fn learns_surnames(before: Surnames, entries: [Entry], after: Surnames) -> 
       entry.form.family_code() is none
         or after.knows(entry.form.given_surname(), entry.form.family_code())
     }
-}
-
-fn read_entries(text: Str) -> List<Entry> {
-  sheet.rows(text, ["card", "first_name", "surname", "born", "permission"]).map(row => Entry {
-    number: row.cell("card").parse_digits(10) else fail row.mistake("card has to be a number"),
-    permission: row.cell("permission").lower_ascii(),
-    form: Form {
-      first_name: row.cell("first_name"),
-      surname: row.cell("surname"),
-      born: row.cell("born"),
-      family: row.cell("family"),
-      town: row.cell("town"),
-      message: row.cell("message"),
-      other_names: row.cell("other_names"),
-      is_checked: row.cell("checked").lower_ascii() == "yes",
-    },
-  })
 }
 
 // A surname has to stay off the air even if the card that it came on isn't used.
@@ -234,7 +215,7 @@ fn take_cards(edit inbox: Inbox, entries: [Entry], today: Date) -> (List<Notice>
 
 spec fn notes_stops(entries: [Entry], notices: [Notice]) -> Bool {
   every entry in entries {
-    entry.permission == "yes"
+    entry.permission == :yes
       or any notice in notices { notice.stops_card and notice.card == entry.number }
   }
 }
@@ -244,7 +225,7 @@ spec fn comes_from(before: Inbox, entries: [Entry], after: Inbox) -> Bool {
   every card: Card {
     if after.allows(card) {
       match entries.last_where(entry => entry.number == card.number) {
-        some(latest) => latest.permission == "yes"
+        some(latest) => latest.permission == :yes
           and (before.allows_version_of(card)
             or any entry in entries { is_safe_card_of(entry, card) })
         none => before.allows(card)
@@ -263,7 +244,7 @@ fn take_card(
   // Only a yes makes a card usable. Anything else stops this card, however flawed its line is.
   claim every card: Card {
     if inbox.allows(card) {
-      if card.number == entry.number { entry.permission == "yes" } else { (old inbox).allows(card) }
+      if card.number == entry.number { entry.permission == :yes } else { (old inbox).allows(card) }
     }
   }
 
@@ -278,9 +259,9 @@ fn take_card(
   claim notes_stops([entry], result)
 
   Entry { number, permission, form } = entry
-  if permission != "yes" {
+  if permission != :yes {
     doubts = number_query(inbox, namesakes, entry, today)
-    if permission == "withdrawn" {
+    if permission == :withdrawn {
       return [stop(withdraw(edit inbox, edit namesakes, number, form, today))] + doubts
     }
 
@@ -480,8 +461,8 @@ fn still_named(number: Int, other: Card) -> Notice {
   Notice { card: number, text: "has a line without permission, but {outcome}" }
 }
 
-fn not_permitted(number: Int, permission: Str) -> Notice {
-  if permission is "no" | "" {
+fn not_permitted(number: Int, permission: Permission) -> Notice {
+  if permission == :no {
     return Notice { card: number, text: "isn't used: no permission is recorded" }
   }
 

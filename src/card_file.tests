@@ -64,10 +64,10 @@ test "a file with two permission columns is refused" {
   expect take_in(edit inbox, text, today()) fails sheet.Mistake { line: 1, .. }
 }
 
-type Permission = yes | no | withdrawn
+type Said = yes | no | withdrawn
 type Number = Int where 1 <= it <= 3
 
-test "the lowest card whose last line says yes is read" (sent: List<(Number, Permission)>) {
+test "the lowest card whose last line says yes is read" (sent: List<(Number, Said)>) {
   lines = sent.map(((number, said)) => "{number},Mia,Jones,2022-01-07,,{said.name}\n").join("")
   usable = [1, 2, 3].filter(number => sent.last_where(line => line.0 == number)?.1 == :yes)
   is_withdrawn = sent.any(line => line.1 == :withdrawn)
