@@ -6,19 +6,15 @@ import ./lookalikes { Lookalikes }
 import ./names
 import ./namesakes { Namesakes, Obstacle }
 import ./sheet
+import ./notices { Notice, Reason, left_out, towns_after_messages }
 import ./surnames { Surnames }
-import ./entries { Entry, Permission, read_entries }
+import ./entries { Entry, read_entries }
 
-pub data Notice {
-  card: Int,
-  text: Text,
-  needs_fixing: Bool = false,  // The line has to be checked, and perhaps typed in again.
-  stops_card: Bool = false,
-}
+// What one line did. If it stops its card, the run looks for another that its child still has.
+data Outcome { notices: List<Notice>, stops_card: Bool = false }
 
-const message_left_out = "has a message that may reveal a surname, so the message is left out"
-const number_taken = "its number belongs to another child's card"
-const town_left_out = "has a town that can't be used, so the town is left out"
+// What all the lines did. `stopped` has the number on each line that stopped its card.
+data Taken { notices: List<Notice>, stopped: List<Int>, namesakes: Namesakes }
 
 pub fn take_in(edit inbox: Inbox, text: Str, today: Date) -> List<Notice> {
   claim if fails { identical(inbox, old inbox) }
@@ -37,7 +33,7 @@ pub fn take_in(edit inbox: Inbox, text: Str, today: Date) -> List<Notice> {
   claim if succeeds and read_entries(text) returns entries {
     every entry in entries {
       if entry.permission != :yes and inbox.used_instead_of(entry.number, today) is some(other) {
-        result.has(still_used(entry.number, other))
+        result.has(Notice(entry.number, :still_used(other.number)))
       }
     }
   }
@@ -48,18 +44,18 @@ pub fn take_in(edit inbox: Inbox, text: Str, today: Date) -> List<Notice> {
       if entry.permission != :yes
           and entry.form.birthday(today) returns named
           and inbox.card_for(named) is some(other) {
-        result.has(still_named(entry.number, other)) or result.has(still_used(entry.number, other))
+        result.has(Notice(entry.number, :still_named(other.number)))
+          or result.has(Notice(entry.number, :still_used(other.number)))
       }
     }
   }
 
   entries = read_entries(text)
-  (notices, namesakes) = take_cards(edit inbox, entries, today)
+  Taken { notices, stopped, namesakes } = take_cards(edit inbox, entries, today)
   learn_surnames(edit inbox, entries)
 
   // This comes last and covers every card, since siblings' cards can come in any order.
   caught = inbox.screen()
-  stopped = notices.filter(notice => notice.stops_card).map(notice => notice.card)
   screenings =
     caught.filter(card => not card.is_too_late(today)).flat_map(card => screened(inbox, card))
   by_number = children_still_used(inbox, stopped + caught.map(card => card.number), today)
@@ -67,32 +63,18 @@ pub fn take_in(edit inbox: Inbox, text: Str, today: Date) -> List<Notice> {
   towns_after_messages(notices + screenings) + by_number + by_name
 }
 
-// A card's town is reported after its message, even if that's only caught later in the run.
-fn towns_after_messages(take notices: List<Notice>) -> List<Notice> {
-  var to_come = Set.of(notices.filter(each => each.text == message_left_out).map(each => each.card))
-  var ordered = List<Notice>(), waiting = Map<Int, Notice>()
-  for notice in take notices {
-    number = notice.card
-    if notice.text == town_left_out and to_come.has(number) {
-      waiting[number] = notice
-    } else if notice.text == message_left_out and to_come.swap_remove(number) {
-      ordered.push(notice)
-      if waiting.swap_remove(number) is some(for_town) { ordered.push(for_town) }
-    } else {
-      ordered.push(notice)
-    }
-  }
-
-  ordered
-}
-
 // Returns a notice for each of these cards that's out of use while its child has another.
 fn children_still_used(inbox: Inbox, numbers: [Int], today: Date) -> List<Notice> {
   claim every number in numbers {
-    if inbox.used_instead_of(number, today) is some(other) { result.has(still_used(number, other)) }
+    if inbox.used_instead_of(number, today) is some(other) {
+      result.has(Notice(number, :still_used(other.number)))
+    }
   }
 
-  Set.of(numbers).filter_map(number => still_used(number, try inbox.used_instead_of(number, today)))
+  Set.of(numbers).filter_map(number => {
+    other = try inbox.used_instead_of(number, today)
+    Notice(number, :still_used(other.number))
+  })
 }
 
 // Returns a notice for each line without a yes whose child has a card in use, unless that has been
@@ -108,7 +90,8 @@ fn children_still_named(
     if entry.permission != :yes
         and entry.form.birthday(today) returns named
         and inbox.card_for(named) is some(other) {
-      result.has(still_named(entry.number, other)) or told.has(still_used(entry.number, other))
+      result.has(Notice(entry.number, :still_named(other.number)))
+        or told.has(Notice(entry.number, :still_used(other.number)))
     }
   }
 
@@ -118,15 +101,16 @@ fn children_still_named(
       if done.permission != :yes
           and done.form.birthday(today) returns named
           and inbox.card_for(named) is some(other) {
-        notices.has(still_named(done.number, other)) or told.has(still_used(done.number, other))
+        notices.has(Notice(done.number, :still_named(other.number)))
+          or told.has(Notice(done.number, :still_used(other.number)))
       }
     }
 
     if entry.permission == :yes { continue }
     alias = entry.form.alias(today) else continue
     other = namesakes.card_in_use(inbox, alias) else continue
-    if not told.has(still_used(entry.number, other)) {
-      _ = notices.add(still_named(entry.number, other))
+    if not told.has(Notice(entry.number, :still_used(other.number))) {
+      _ = notices.add(Notice(entry.number, :still_named(other.number)))
     }
   }
 
@@ -194,30 +178,29 @@ fn learn_surnames(edit inbox: Inbox, entries: [Entry]) {
   }
 }
 
-fn take_cards(edit inbox: Inbox, entries: [Entry], today: Date) -> (List<Notice>, Namesakes) {
+fn take_cards(edit inbox: Inbox, entries: [Entry], today: Date) -> Taken {
   claim comes_from(old inbox, entries, inbox)
   claim honors_withdrawals(old inbox, entries, today, inbox)
   claim identical(inbox.surnames, (old inbox).surnames)
-  claim notes_stops(entries, result.0)
+  claim notes_stops(entries, result.stopped)
 
   var namesakes = Namesakes.of(edit inbox)
-  var notices = List<Notice>(), lookalikes = Lookalikes.of(inbox)
+  var notices = List<Notice>(), stopped = List<Int>(), lookalikes = Lookalikes.of(inbox)
   for at, entry in entries {
     invariant comes_from(old inbox, entries[..at], inbox)
     invariant honors_withdrawals(old inbox, entries[..at], today, inbox)
-    invariant notes_stops(entries[..at], notices)
+    invariant notes_stops(entries[..at], stopped)
 
-    notices.append(take_card(edit inbox, edit namesakes, edit lookalikes, entry, today))
+    outcome = take_card(edit inbox, edit namesakes, edit lookalikes, entry, today)
+    if outcome.stops_card { stopped.push(entry.number) }
+    notices.append(outcome.notices)
   }
 
-  (notices, namesakes)
+  Taken { notices, stopped, namesakes }
 }
 
-spec fn notes_stops(entries: [Entry], notices: [Notice]) -> Bool {
-  every entry in entries {
-    entry.permission == :yes
-      or any notice in notices { notice.stops_card and notice.card == entry.number }
-  }
+spec fn notes_stops(entries: [Entry], stopped: [Int]) -> Bool {
+  every entry in entries { entry.permission == :yes or stopped.has(entry.number) }
 }
 
 // Each usable card was usable before or comes from a line, and its last line, if any, says yes.
@@ -240,7 +223,7 @@ fn take_card(
   edit lookalikes: Lookalikes,
   entry: Entry,
   today: Date,
-) -> List<Notice> {
+) -> Outcome {
   // Only a yes makes a card usable. Anything else stops this card, however flawed its line is.
   claim every card: Card {
     if inbox.allows(card) {
@@ -256,23 +239,26 @@ fn take_card(
 
   claim identical(inbox.surnames, (old inbox).surnames)
   claim honors_withdrawals(old inbox, [entry], today, inbox)
-  claim notes_stops([entry], result)
+  claim entry.permission == :yes or result.stops_card
 
   Entry { number, permission, form } = entry
   if permission != :yes {
     doubts = number_query(inbox, namesakes, entry, today)
     if permission == :withdrawn {
-      return [stop(withdraw(edit inbox, edit namesakes, number, form, today))] + doubts
+      notice = withdraw(edit inbox, edit namesakes, number, form, today)
+      return Outcome { notices: [notice] + doubts, stops_card: true }
     }
 
     inbox.remove(number)
     if form.alias(today) is some(alias) { namesakes.keep(edit inbox, alias) }
-    return [stop(not_permitted(number, permission))] + doubts
+    notice =
+      Notice(number, if permission == :no { :no_permission } else { :permission_not_understood })
+    return Outcome { notices: [notice] + doubts, stops_card: true }
   }
 
   card = form.to_card(number, today) catch flaw {
     if form.alias(today) is some(alias) { namesakes.keep(edit inbox, alias) }
-    return refuse(edit inbox, entry, flaw.message)
+    return refuse(edit inbox, entry, :flawed(flaw))
   }
 
   if namesakes.obstacle(inbox, card) is some(obstacle) {
@@ -286,20 +272,24 @@ fn take_card(
     lookalikes.note(filed)
   }
 
-  match receipt {
-    :added if is_new => query(number, lookalikes.find(inbox, number)) + remarks(card, today)
+  notices: List<Notice> = match receipt {
+    :added if is_new and lookalikes.find(inbox, number) is some(other) => {
+      [Notice(number, :looks_like(other))] + remarks(card, today)
+    }
     :added | :corrected => remarks(card, today)
-    :repeats(other) => [repeat(number, other)] + remarks(card, today)
+    :repeats(other) => [Notice(number, :repeats(other))] + remarks(card, today)
     :unchanged => []
     :withdrawn | :number_taken => panic("the card has no obstacle")
   }
+
+  Outcome { notices }
 }
 
 // Asks about a line without a yes, if a yes on it would be refused for its number.
 fn number_query(inbox: Inbox, namesakes: Namesakes, entry: Entry, today: Date) -> List<Notice> {
   card = entry.form.to_card(entry.number, today) catch _ { return [] }
   if namesakes.obstacle(inbox, card) is not some(:number_taken) { return [] }
-  [Notice { card: entry.number, text: "has to be checked: {number_taken}", needs_fixing: true }]
+  [Notice(entry.number, :wrong_number)]
 }
 
 // Answers a yes whose card can't be filed.
@@ -309,7 +299,7 @@ fn turn_away(
   entry: Entry,
   card: Card,
   obstacle: Obstacle,
-) -> List<Notice> {
+) -> Outcome {
   claim every other: Card {
     if inbox.allows(other) {
       (old inbox).allows(other)
@@ -321,19 +311,18 @@ fn turn_away(
     :withdrawn(alias) => {
       _ = inbox.withdraw(card.number, alias.birthday)
       namesakes.keep(edit inbox, alias)
-      [withdrawal(card.number)]
+      Outcome { notices: [Notice(card.number, :withdrawn)] }
     }
     :namesake(other) => {
       // The number goes with the other card's birthday, even if that card is given a new family.
       inbox.hold_number(card.number, other.birthday)
       namesakes.keep(edit inbox, other.alias())
       namesakes.keep(edit inbox, card.alias())
-      reason = "its family's card {other.number} has the same first name and birthday"
-      refuse(edit inbox, entry, reason)
+      refuse(edit inbox, entry, :namesake(other.number))
     }
     :number_taken => {
       namesakes.keep(edit inbox, card.alias())
-      refuse(edit inbox, entry, number_taken)
+      refuse(edit inbox, entry, :number_taken)
     }
   }
 }
@@ -341,25 +330,15 @@ fn turn_away(
 // Says what won't be read of a card that has just been filed.
 fn remarks(card: Card, today: Date) -> List<Notice> {
   if card.is_too_late(today) {
-    [Notice { card: card.number, text: "came too late for the birthday on {card.date()}" }]
+    [Notice(card.number, :too_late(card.date()))]
   } else {
     left_out(card.number, card.is_message_withheld, card.is_town_withheld)
   }
 }
 
-fn left_out(number: Int, loses_message: Bool, loses_town: Bool) -> List<Notice> {
-  var notices = List<Notice>()
-  if loses_message {
-    notices.push(Notice { card: number, text: message_left_out })
-  }
-
-  if loses_town { notices.push(Notice { card: number, text: town_left_out }) }
-  notices
-}
-
 // The card's earlier version stays in use, as far as it doesn't have this line's surname. One that
 // was filed under a placeholder doesn't, since it was never screened for a real one.
-fn refuse(edit inbox: Inbox, entry: Entry, reason: Str) -> List<Notice> {
+fn refuse(edit inbox: Inbox, entry: Entry, reason: Reason) -> Outcome {
   claim every card: Card {
     if inbox.allows(card) {
       (old inbox).allows(card)
@@ -367,8 +346,8 @@ fn refuse(edit inbox: Inbox, entry: Entry, reason: Str) -> List<Notice> {
     }
   }
 
-  refusal = set_aside(entry.number, reason)
-  earlier = inbox.card_numbered(entry.number) else return [refusal]
+  refusal = Notice(entry.number, :set_aside(reason))
+  earlier = inbox.card_numbered(entry.number) else return Outcome { notices: [refusal] }
 
   // A correction has to be checked again, and its check doesn't cover what was sent before.
   is_checked = entry.form.is_checked and earlier.is_checked
@@ -376,7 +355,7 @@ fn refuse(edit inbox: Inbox, entry: Entry, reason: Str) -> List<Notice> {
   if entry.form.has_placeholder_of(earlier)
       or names.name_or_town_has_surname(earlier.first_name, surname, is_checked) {
     inbox.put_aside(entry.number)
-    return [stop(refusal)]
+    return Outcome { notices: [refusal], stops_card: true }
   }
 
   loses_message = names.message_has_surname(earlier.message, surname)
@@ -386,7 +365,7 @@ fn refuse(edit inbox: Inbox, entry: Entry, reason: Str) -> List<Notice> {
     _ = inbox.add(if loses_message { rest.without_message() } else { rest })
   }
 
-  [refusal] + left_out(entry.number, loses_message, loses_town)
+  Outcome { notices: [refusal] + left_out(entry.number, loses_message, loses_town) }
 }
 
 fn withdraw(
@@ -404,10 +383,7 @@ fn withdraw(
   known = inbox.birthdays.get(number)
   earlier_withdrawals = inbox.withdrawn.size
   if not inbox.withdraw(number, named?.birthday) {
-    return set_aside(
-      number,
-      "the withdrawal needs a known card number, or first_name, surname and born",
-    )
+    return Notice(number, :set_aside(:incomplete_withdrawal))
   }
 
   is_first_time = inbox.withdrawn.size > earlier_withdrawals
@@ -419,15 +395,10 @@ fn withdraw(
   if [known, named?.birthday].any(
     each => each is some(birthday) and namesakes.has_filed(inbox, birthday)
   ) {
-    return withdrawal(number)
+    return Notice(number, :withdrawn)
   }
 
-  // The card may be still to come, so this is only counted as a flaw the first time that it's sent.
-  Notice {
-    card: number,
-    text: "is withdrawn, but matches no card on file: check the name and date, or use its number",
-    needs_fixing: is_first_time,
-  }
+  Notice(number, :unmatched_withdrawal(is_first_time))
 }
 
 // A withdrawal's line and the card that has its number can each supply the other's reference.
@@ -443,46 +414,8 @@ fn withdrawn_aliases(named: Alias?, on_card: [Alias], on_line: Text?) -> List<Al
 
 // Says what the screen did to a card, which is given as it was before.
 fn screened(inbox: Inbox, card: Card) -> List<Notice> {
-  kept = inbox.card_numbered(card.number) else return [
-    set_aside(card.number, "first_name includes a surname that was given for its family"),
-  ]
+  kept =
+    inbox.card_numbered(card.number) else return [Notice(card.number, :set_aside(:family_surname))]
 
   left_out(card.number, kept.message != card.message, kept.town != card.town)
-}
-
-fn stop(notice: Notice) -> Notice { Notice { ..notice, stops_card: true } }
-
-fn still_used(number: Int, other: Card) -> Notice {
-  Notice { card: number, text: "is stopped, but card {other.number} is still used for this child" }
-}
-
-fn still_named(number: Int, other: Card) -> Notice {
-  outcome = "card {other.number} is still used for the child that it names"
-  Notice { card: number, text: "has a line without permission, but {outcome}" }
-}
-
-fn not_permitted(number: Int, permission: Permission) -> Notice {
-  if permission == :no {
-    return Notice { card: number, text: "isn't used: no permission is recorded" }
-  }
-
-  text = "isn't used: permission has to be yes, no, withdrawn or blank"
-  Notice { card: number, text, needs_fixing: true }
-}
-
-fn query(number: Int, lookalike: Int?) -> List<Notice> {
-  other = lookalike else return []
-  [Notice { card: number, text: "may be for the same child as card {other}", needs_fixing: true }]
-}
-
-fn repeat(number: Int, other: Int) -> Notice {
-  Notice { card: number, text: "repeats card {other}, so only one of them is read" }
-}
-
-fn withdrawal(number: Int) -> Notice {
-  Notice { card: number, text: "isn't used: permission for this birthday was withdrawn" }
-}
-
-fn set_aside(number: Int, reason: Str) -> Notice {
-  Notice { card: number, text: "was set aside: {reason}", needs_fixing: true }
 }

@@ -92,15 +92,15 @@ test "however a withdrawal is typed, it stops the child or asks to be checked" {
   is_mias = first_name != "Amelia" and surname == "Jones" and born is "2022-01-07" | "2021-01-07"
   has_wrong_number = number == 1 and is_a_card and not is_mias
   expect is_stopped or number != 1
-  expect notices.any(notice => notice.needs_fixing) == (has_wrong_number or not is_stopped)
+  expect notices.any(notice => notice.needs_fixing()) == (has_wrong_number or not is_stopped)
 }
 
 test "a withdrawal that comes before its card still stops it, and is only a flaw once" {
   var inbox = Inbox.new()
   early = "2,Mia,Jones,2022-01-07,,withdrawn\n"
   notices = take_lines(edit inbox, early + early + mia)
-  expect notices.map(notice => notice.needs_fixing) == [true, false, false]
-  expect notices[1].text == notices[0].text and inbox.card_for(card(1, "Mia").birthday) is none
+  expect notices.map(notice => notice.needs_fixing()) == [true, false, false]
+  expect notices[1].text() == notices[0].text() and inbox.card_for(card(1, "Mia").birthday) is none
 }
 
 test "a no-break space doesn't turn a withdrawal into a plain no" {
@@ -110,7 +110,7 @@ test "a no-break space doesn't turn a withdrawal into a plain no" {
 test "a withdrawal under the number from before a name was mended asks to be checked" {
   var inbox = Inbox.new()
   _ = take_lines(edit inbox, "2,Mai,Jones,2022-01-07,,yes\n2,,,,,no\n" + mia)
-  expect take_lines(edit inbox, "2,,,,,withdrawn")[0].needs_fixing
+  expect take_lines(edit inbox, "2,,,,,withdrawn")[0].needs_fixing()
 }
 
 // The lines that can be sent under the number of one of Mia's cards.
@@ -149,8 +149,8 @@ test "however a card is stopped, the run goes on to name the child's card that's
 
     // Only the notices about the child that a line names come later.
     notices =
-      reported[..reported.size - reported.count(notice => notice.text.starts_with("has a line"))]
-    told = notices.last_items(notices.count(notice => notice.text.starts_with("is stopped")))
+      reported[..reported.size - reported.count(notice => notice.text().starts_with("has a line"))]
+    told = notices.last_items(notices.count(notice => notice.text().starts_with("is stopped")))
     used = inbox.card_for(card(1, "Mia").birthday) else {
       expect told.is_empty()
       continue
@@ -162,8 +162,8 @@ test "however a card is stopped, the run goes on to name the child's card that's
     }
 
     for notice in told {
-      expect notice.text == "is stopped, but card {used.number} is still used for this child"
-      expect not is_usable(inbox, notice.card) and not notice.needs_fixing
+      expect notice.text() == "is stopped, but card {used.number} is still used for this child"
+      expect not is_usable(inbox, notice.card) and not notice.needs_fixing()
     }
   }
 }

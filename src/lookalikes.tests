@@ -3,7 +3,7 @@ import ./runs { take_lines, worded }
 import ./samples { date }
 
 fn flaws(edit inbox: Inbox, lines: Str) -> List<Text> {
-  worded(take_lines(edit inbox, lines).filter(notice => notice.needs_fixing))
+  worded(take_lines(edit inbox, lines).filter(notice => notice.needs_fixing()))
 }
 
 test "Tom and Thomas are both used, and the desk asks once if they're one child" {

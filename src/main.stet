@@ -87,7 +87,7 @@ fn run(path: Path, inputs: Inputs) -> u8 {
     Console.print("The break at {start} started before it was issued.")
   }
 
-  for notice in notices { Console.print("Card {notice.card} {notice.text}.") }
+  for notice in notices { Console.print("Card {notice.card} {notice.text()}.") }
   for line in report.dropped_cards(desk, dropped, now) { Console.print(line) }
   for page in pages {
     Console.print("{if page.is_revised { "Revised" } else { "Wrote" }} scripts/{page.name}")
@@ -95,7 +95,7 @@ fn run(path: Path, inputs: Inputs) -> u8 {
 
   Console.print(report.summary(desk, now))
   if Stdout.flush() is :done { folder.mark_reported(path) }
-  if notices.any(notice => notice.needs_fixing) { cards_need_fixing } else { 0 }
+  if notices.any(notice => notice.needs_fixing()) { cards_need_fixing } else { 0 }
 }
 
 fn take_file<T: Owned>(

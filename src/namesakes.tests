@@ -4,7 +4,7 @@ import ./samples { date, today }
 
 fn to_check(edit inbox: Inbox, lines: Str, day: Date = today()) -> List<Int> {
   take_lines(edit inbox, lines, day)
-    .filter(notice => notice.needs_fixing)
+    .filter(notice => notice.needs_fixing())
     .map(notice => notice.card)
 }
 

@@ -1,10 +1,11 @@
 // Sends lines of cards to a desk, for the tests that don't need the command itself.
 import json
 import time { Date }
-import ./card_file { Notice }
+import ./card_file
 import ./cards { Card }
 import ./desk { Desk }
 import ./inbox { Inbox }
+import ./notices { Notice }
 import ./planner
 import ./samples { at, today }
 import ./script
@@ -44,7 +45,7 @@ pub fn take_lines(edit inbox: Inbox, lines: Str, day: Date = today()) -> List<No
 
 // Returns each notice as in "2 repeats card 1, so only one of them is read".
 pub fn worded(notices: [Notice]) -> List<Text> {
-  notices.map(notice => "{notice.card} {notice.text}")
+  notices.map(notice => "{notice.card} {notice.text()}")
 }
 
 // Makes one run: takes in the lines, plans, and then saves and reloads the desk.

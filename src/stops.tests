@@ -1,7 +1,7 @@
 // These tests send lines without a yes under any number, and look at what the run says of them.
-import ./card_file { Notice }
 import ./inbox { Inbox }
-import ./runs { take_lines }
+import ./notices { Notice }
+import ./runs { take_lines, worded }
 
 const wrong_number = "its number belongs to another child's card"
 
@@ -40,23 +40,23 @@ test "a file ends by naming each card in use whose child has a line without a ye
 ) {
   var inbox = busy_inbox()
   for lines in files {
-    notices = notices_for(edit inbox, lines)
-    var expected = List<Notice>()
+    reported = notices_for(edit inbox, lines)
+    notices = worded(reported)
+    var expected = List<Text>()
     for line in lines.filter(line => line.permission != :yes) {
       used = [1, 2, 3].first_where(number => {
         inbox.usable_card(number) is some(card) and card.first_name == line.named.first_name
       }) else continue
 
-      told = "is stopped, but card {used} is still used for this child"
-      if notices.has(Notice { card: line.number, text: told }) { continue }
-      expected.push_unique(Notice {
-        card: line.number,
-        text: "has a line without permission, but card {used} is still used for the child that it names",
-      })
+      told = "{line.number} is stopped, but card {used} is still used for this child"
+      if notices.has(told) { continue }
+      outcome = "card {used} is still used for the child that it names"
+      expected.push_unique("{line.number} has a line without permission, but {outcome}")
     }
 
     expect notices.last_items(expected.size) == expected
-    expect notices.count(notice => notice.text.starts_with("has a line")) == expected.size
+    expect notices.count(notice => notice.contains("has a line")) == expected.size
+    expect not reported.last_items(expected.size).any(notice => notice.needs_fixing())
   }
 }
 
@@ -67,15 +67,10 @@ test "a line without a yes has to be checked just if its number would get a yes 
   for line in lines {
     var trial = copy inbox
     with_yes = notices_for(edit trial, [Line { ..line, permission: :yes }])
-    is_refused = with_yes.first()?.text == "was set aside: {wrong_number}"
+    is_refused = with_yes.first()?.text() == "was set aside: {wrong_number}"
     notices = notices_for(edit inbox, [line])
-    query = Notice {
-      card: line.number,
-      text: "has to be checked: {wrong_number}",
-      needs_fixing: true,
-    }
-
-    expect notices.find(query)
-      == if is_refused and line.permission != :yes { some(1) } else { none }
+    query = worded(notices).find("{line.number} has to be checked: {wrong_number}")
+    expect query == if is_refused and line.permission != :yes { some(1) } else { none }
+    if query is some(at) { expect notices[at].needs_fixing() }
   }
 }

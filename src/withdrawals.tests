@@ -84,7 +84,7 @@ test "a withdrawal doesn't stop the next birthday, even if the old cards are sen
 test "a withdrawal that stops no filed card still asks to be checked" {
   var inbox = Inbox.new()
   lines = "1,Mia,Jones,2022-01-07,F1,withdrawn\n2,Mia,Smith,2022-01-07,F1,withdrawn"
-  expect take_lines(edit inbox, lines).map(notice => notice.needs_fixing) == [true, true]
+  expect take_lines(edit inbox, lines).map(notice => notice.needs_fixing()) == [true, true]
 }
 
 table Child | first_name: Str | born: Str {
@@ -154,7 +154,7 @@ fn check_against_model(runs: [Run]) {
       expect desk.inbox.usable_card(card.number()) is none or not ruled_out.has(card)
       var trial = copy desk.inbox
       notices = take_lines(edit trial, card.line("yes"))
-      expect (notices.map(notice => notice.text) == [stopped]) == ruled_out.has(card)
+      expect (notices.map(notice => notice.text()) == [stopped]) == ruled_out.has(card)
     }
   }
 }
