@@ -1,13 +1,14 @@
 // Takes a file of cards into the inbox.
 import time { Date }
-import ./cards { Alias, Card, Form }
+import ./cards { Alias, Birthday, Card }
 import ./inbox { Inbox }
 import ./lookalikes { Lookalikes }
 import ./names
-import ./namesakes { Namesakes, Obstacle }
+import ./namesakes { Namesakes }
 import ./sheet
 import ./notices { Notice, Reason, left_out, towns_after_messages }
 import ./surnames { Surnames }
+import ./withdrawals { Withdrawals }
 import ./entries { Entry, read_entries }
 
 // What one line did. If it stops its card, the run looks for another that its child still has.
@@ -184,14 +185,15 @@ fn take_cards(edit inbox: Inbox, entries: [Entry], today: Date) -> Taken {
   claim identical(inbox.surnames, (old inbox).surnames)
   claim notes_stops(entries, result.stopped)
 
-  var namesakes = Namesakes.of(edit inbox)
+  var namesakes = Namesakes.of(inbox)
+  var withdrawals = Withdrawals.spread_saved(edit inbox, namesakes)
   var notices = List<Notice>(), stopped = List<Int>(), lookalikes = Lookalikes.of(inbox)
   for at, entry in entries {
     invariant comes_from(old inbox, entries[..at], inbox)
     invariant honors_withdrawals(old inbox, entries[..at], today, inbox)
     invariant notes_stops(entries[..at], stopped)
 
-    outcome = take_card(edit inbox, edit namesakes, edit lookalikes, entry, today)
+    outcome = take_card(edit inbox, edit namesakes, edit withdrawals, edit lookalikes, entry, today)
     if outcome.stops_card { stopped.push(entry.number) }
     notices.append(outcome.notices)
   }
@@ -220,6 +222,7 @@ spec fn comes_from(before: Inbox, entries: [Entry], after: Inbox) -> Bool {
 fn take_card(
   edit inbox: Inbox,
   edit namesakes: Namesakes,
+  edit withdrawals: Withdrawals,
   edit lookalikes: Lookalikes,
   entry: Entry,
   today: Date,
@@ -243,26 +246,32 @@ fn take_card(
 
   Entry { number, permission, form } = entry
   if permission != :yes {
-    doubts = number_query(inbox, namesakes, entry, today)
+    doubts = number_query(inbox, namesakes, withdrawals, entry, today)
     if permission == :withdrawn {
-      notice = withdraw(edit inbox, edit namesakes, number, form, today)
+      notice = withdrawals.take_line(edit inbox, edit namesakes, entry, today)
       return Outcome { notices: [notice] + doubts, stops_card: true }
     }
 
     inbox.remove(number)
-    if form.alias(today) is some(alias) { namesakes.keep(edit inbox, alias) }
+    if form.alias(today) is some(alias) {
+      withdrawals.keep_alias_and_spread(edit inbox, edit namesakes, alias)
+    }
+
     notice =
       Notice(number, if permission == :no { :no_permission } else { :permission_not_understood })
     return Outcome { notices: [notice] + doubts, stops_card: true }
   }
 
   card = form.to_card(number, today) catch flaw {
-    if form.alias(today) is some(alias) { namesakes.keep(edit inbox, alias) }
+    if form.alias(today) is some(alias) {
+      withdrawals.keep_alias_and_spread(edit inbox, edit namesakes, alias)
+    }
+
     return refuse(edit inbox, entry, :flawed(flaw))
   }
 
-  if namesakes.obstacle(inbox, card) is some(obstacle) {
-    return turn_away(edit inbox, edit namesakes, entry, card, obstacle)
+  if obstacle_to(inbox, namesakes, withdrawals, card) is some(obstacle) {
+    return turn_away(edit inbox, edit namesakes, edit withdrawals, entry, card, obstacle)
   }
 
   is_new = inbox.is_new(number)
@@ -286,16 +295,49 @@ fn take_card(
 }
 
 // Asks about a line without a yes, if a yes on it would be refused for its number.
-fn number_query(inbox: Inbox, namesakes: Namesakes, entry: Entry, today: Date) -> List<Notice> {
+fn number_query(
+  inbox: Inbox,
+  namesakes: Namesakes,
+  withdrawals: Withdrawals,
+  entry: Entry,
+  today: Date,
+) -> List<Notice> {
   card = entry.form.to_card(entry.number, today) catch _ { return [] }
-  if namesakes.obstacle(inbox, card) is not some(:number_taken) { return [] }
+  if obstacle_to(inbox, namesakes, withdrawals, card) is not some(:number_taken) { return [] }
   [Notice(entry.number, :wrong_number)]
+}
+
+// What stops a card with a yes from being filed.
+type Obstacle = withdrawn(Alias) | namesake(Card) | number_taken
+
+fn obstacle_to(
+  inbox: Inbox,
+  namesakes: Namesakes,
+  withdrawals: Withdrawals,
+  card: Card,
+) -> Obstacle? {
+  // A line from an old file stays with the year that its number was filed under.
+  numbered = inbox.birthdays.get(card.number) else card.birthday
+  alias = Card { ..card, birthday: Birthday { ..card.birthday, year: numbered.year } }.alias()
+  if not withdrawals.covers(inbox, alias) {
+    if namesakes.find(inbox, alias, apart_from: card.number) is some(other) {
+      return :namesake(other)
+    }
+
+    return if inbox.is_taken(card) { :number_taken } else { none }
+  }
+
+  // The number may be this child's under another surname.
+  is_own_number = not inbox.is_taken(card)
+    or (card.family is not none and inbox.has_alias(Alias { ..alias, birthday: numbered }))
+  if is_own_number { :withdrawn(alias) } else { :number_taken }
 }
 
 // Answers a yes whose card can't be filed.
 fn turn_away(
   edit inbox: Inbox,
   edit namesakes: Namesakes,
+  edit withdrawals: Withdrawals,
   entry: Entry,
   card: Card,
   obstacle: Obstacle,
@@ -309,19 +351,18 @@ fn turn_away(
 
   match obstacle {
     :withdrawn(alias) => {
-      _ = inbox.withdraw(card.number, alias.birthday)
-      namesakes.keep(edit inbox, alias)
+      withdrawals.spread_to_later_card(edit inbox, edit namesakes, card.number, alias)
       Outcome { notices: [Notice(card.number, :withdrawn)] }
     }
     :namesake(other) => {
       // The number goes with the other card's birthday, even if that card is given a new family.
       inbox.hold_number(card.number, other.birthday)
-      namesakes.keep(edit inbox, other.alias())
-      namesakes.keep(edit inbox, card.alias())
+      withdrawals.keep_alias_and_spread(edit inbox, edit namesakes, other.alias())
+      withdrawals.keep_alias_and_spread(edit inbox, edit namesakes, card.alias())
       refuse(edit inbox, entry, :namesake(other.number))
     }
     :number_taken => {
-      namesakes.keep(edit inbox, card.alias())
+      withdrawals.keep_alias_and_spread(edit inbox, edit namesakes, card.alias())
       refuse(edit inbox, entry, :number_taken)
     }
   }
@@ -366,50 +407,6 @@ fn refuse(edit inbox: Inbox, entry: Entry, reason: Reason) -> Outcome {
   }
 
   Outcome { notices: [refusal] + left_out(entry.number, loses_message, loses_town) }
-}
-
-fn withdraw(
-  edit inbox: Inbox,
-  edit namesakes: Namesakes,
-  number: Int,
-  form: Form,
-  today: Date,
-) -> Notice {
-  claim inbox.only_adds_withdrawals(old inbox)
-  claim if form.birthday(today) returns named { inbox.withdrawn.has(named) }
-
-  // The number is enough if the card is known, so the rest of the line may be blank.
-  named = form.alias(today)
-  known = inbox.birthdays.get(number)
-  earlier_withdrawals = inbox.withdrawn.size
-  if not inbox.withdraw(number, named?.birthday) {
-    return Notice(number, :set_aside(:incomplete_withdrawal))
-  }
-
-  is_first_time = inbox.withdrawn.size > earlier_withdrawals
-  on_card = if known is some(birthday) { inbox.aliases_of(birthday).keys() } else { [] }
-  for alias in withdrawn_aliases(named, on_card, form.family_code()) {
-    namesakes.keep(edit inbox, alias)
-  }
-
-  if [known, named?.birthday].any(
-    each => each is some(birthday) and namesakes.has_filed(inbox, birthday)
-  ) {
-    return Notice(number, :withdrawn)
-  }
-
-  Notice(number, :unmatched_withdrawal(is_first_time))
-}
-
-// A withdrawal's line and the card that has its number can each supply the other's reference.
-fn withdrawn_aliases(named: Alias?, on_card: [Alias], on_line: Text?) -> List<Alias> {
-  var aliases = on_card.map(alias => Alias { ..alias, family: on_line else alias.family })
-  if named is some(child) {
-    aliases.append(aliases.map(alias => Alias { ..child, family: alias.family }))
-    aliases.push(child)
-  }
-
-  aliases
 }
 
 // Says what the screen did to a card, which is given as it was before.

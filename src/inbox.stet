@@ -215,9 +215,14 @@ pub fn Inbox.put_aside(edit self, number: Int) {
 
 // Ties a new number to a birthday though its card isn't filed. So its line can't become a card for
 // next year, and a withdrawal under that number covers this birthday.
+pub fn Inbox.tie_number(edit self, number: Int, birthday: Birthday) {
+  if not @birthdays.has(number) { @birthdays[number] = birthday }
+}
+
+// The same, for a card that's set aside and may still be filed.
 pub fn Inbox.hold_number(edit self, number: Int, birthday: Birthday) {
   if @birthdays.has(number) { return }
-  @birthdays[number] = birthday
+  @tie_number(number, birthday)
   _ = @set_aside.add(number)
   _ = @held.add(number)
 }
@@ -275,18 +280,6 @@ pub fn Inbox.screen(edit self) -> List<Card> {
   caught
 }
 
-// Rules out every card for a birthday, including those that come later. That's both the birthday
-// that this number is filed under and the one `named` with it. Returns false if there's neither.
-pub fn Inbox.withdraw(edit self, number: Int, named: Birthday?) -> Bool {
-  claim if (old self).birthdays.get(number) is some(known) { result and @withdrawn.has(known) }
-  claim if named is some(birthday) { result and @withdrawn.has(birthday) }
-
-  known = (@birthdays.get(number) else named) else return false
-  @birthdays[number] = known
-  _ = @withdrawn.add(known)
-  if named is some(birthday) { _ = @withdrawn.add(birthday) }
-  true
-}
-
-// Rules out these birthdays too, since they're a withdrawn child's under other surnames.
-pub fn Inbox.withdraw_all(edit self, birthdays: Set<Birthday>) { @withdrawn.add_all(birthdays) }
+// Rules out every card for a birthday, including those that come later. withdrawals.stet decides
+// which birthdays those are.
+pub fn Inbox.mark_withdrawn(edit self, birthday: Birthday) { _ = @withdrawn.add(birthday) }

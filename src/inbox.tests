@@ -34,18 +34,3 @@ test "an old card that's read again isn't a card for the next birthday" {
   expect inbox.add(form.to_card(2, date("2028-01-01"))) == :unchanged
   expect inbox.add(form.to_card(3, date("2028-01-01"))) == :added
 }
-
-test "a withdrawal covers repeats and later cards" {
-  var inbox = inbox_with_repeat()
-  expect inbox.withdraw(each(1, 2), each(none, some(mia())))
-  expect inbox.add(card(each(1, 3), "Mia")) == :withdrawn
-  expect inbox.card_for(mia()) is none
-}
-
-test "a withdrawal under the wrong number still covers the child that it names" {
-  var inbox = inbox_with_repeat()
-  _ = inbox.add(card(3, "Leo"))
-  expect not inbox.withdraw(9, none)
-  expect inbox.withdraw(each(3, 9), mia())
-  expect inbox.card_for(mia()) is none
-}

@@ -13,6 +13,7 @@ import ./report
 import ./schedule { Schedule }
 import ./sheet
 import ./start { Start }
+import ./withdrawals
 
 // Fills a children's channel's short breaks with viewers' birthday greetings.
 type Command =
@@ -41,6 +42,7 @@ const run_failed: u8 = 2
 
 // There's one way to do each of these, so the claims on that way hold for the whole program.
 claim never uses Inbox.add except [card_file.take_in]
+claim never uses Inbox.mark_withdrawn except [withdrawals.rule_out, withdrawals.Withdrawals.spread]
 claim never uses Schedule.record_log except [playout.take_log]
 claim never uses io.save except [folder.write_desk, folder.write_page]
 claim never uses folder.write_page except [folder.save]

@@ -7,18 +7,11 @@ import ./inbox { Inbox }
 pub type Namesakes {
   numbers: Map<Description, List<Int>> = Map(),  // These are just of filed cards.
   birthdays: Map<Description, Set<Birthday>> = Map(),
-  withdrawn: Set<Description> = Set(),  // Every birthday with one of these has been withdrawn.
 }
 
-data Description { family: Text, name_and_date: Text }
+pub data Description { family: Text, name_and_date: Text }
 
-// What stops a card with a yes from being filed.
-pub type Obstacle = withdrawn(Alias) | namesake(Card) | number_taken
-
-// This also follows up the inbox's withdrawals, which an older desk hasn't done.
-pub fn Namesakes.of(edit inbox: Inbox) -> Namesakes {
-  claim inbox.only_adds_withdrawals(old inbox)
-
+pub fn Namesakes.of(inbox: Inbox) -> Namesakes {
   var namesakes = Namesakes {}
   for _, filed in inbox.permitted {
     for card in filed { namesakes.note(card) }
@@ -28,7 +21,6 @@ pub fn Namesakes.of(edit inbox: Inbox) -> Namesakes {
     for alias in aliases { namesakes.note_alias(alias) }
   }
 
-  for birthday in inbox.withdrawn.keys() { namesakes.withdraw(edit inbox, birthday) }
   namesakes
 }
 
@@ -41,42 +33,23 @@ pub fn Namesakes.note(edit self, filed: Card) {
   }
 }
 
-fn Namesakes.note_alias(edit self, alias: Alias) {
+pub fn Namesakes.note_alias(edit self, alias: Alias) {
   if describe(alias) is some(described) {
     _ = @birthdays.get_or_insert(described, Set()).add(alias.birthday)
   }
-}
-
-// Keeps the alias of a line that isn't filed. If that ties a withdrawn child to another surname,
-// they're withdrawn under it too.
-pub fn Namesakes.keep(edit self, edit inbox: Inbox, alias: Alias) {
-  claim inbox.only_adds_withdrawals(old inbox)
-
-  is_withdrawn = @is_withdrawn(inbox, alias)
-  if alias.family is none and not is_withdrawn { return }
-  inbox.keep_alias(alias)
-  @note_alias(alias)
-  if is_withdrawn { @withdraw(edit inbox, alias.birthday) }
-}
-
-// Withdraws a birthday under every surname that its child has come with.
-fn Namesakes.withdraw(edit self, edit inbox: Inbox, birthday: Birthday) {
-  claim inbox.only_adds_withdrawals(old inbox)
-
-  inbox.withdraw_all(reach(@birthdays, inbox, birthday, edit @withdrawn))
 }
 
 // Returns true if a card is filed for this birthday, under any of its child's surnames.
 pub fn Namesakes.has_filed(self, inbox: Inbox, birthday: Birthday) -> Bool {
   var followed = Set<Description>()
   inbox.has_filed(birthday)
-    or reach(@birthdays, inbox, birthday, edit followed).any(each => inbox.has_filed(each))
+    or @linked_to(inbox, birthday, edit followed).any(each => inbox.has_filed(each))
 }
 
 // Returns the birthdays that a chain of descriptions ties to the first, including that one. It
 // doesn't go through a description that has been followed before.
-fn reach(
-  birthdays: Map<Description, Set<Birthday>>,
+pub fn Namesakes.linked_to(
+  self,
   inbox: Inbox,
   first: Birthday,
   edit followed: Set<Description>,
@@ -87,33 +60,13 @@ fn reach(
     for alias in inbox.aliases_of(birthday) {
       described = describe(alias) else continue
       if not followed.add(described) { continue }
-      for other in birthdays[described] {
+      for other in @birthdays[described] {
         if inbox.has_alias(Alias { ..alias, birthday: other }) { pending.push(other) }
       }
     }
   }
 
   reached
-}
-
-pub fn Namesakes.obstacle(self, inbox: Inbox, card: Card) -> Obstacle? {
-  // A line from an old file stays with the year that its number was filed under.
-  numbered = inbox.birthdays.get(card.number) else card.birthday
-  alias = Card { ..card, birthday: Birthday { ..card.birthday, year: numbered.year } }.alias()
-  if not @is_withdrawn(inbox, alias) {
-    if @find(inbox, alias, apart_from: card.number) is some(other) { return :namesake(other) }
-    return if inbox.is_taken(card) { :number_taken } else { none }
-  }
-
-  // The number may be this child's under another surname.
-  is_own_number = not inbox.is_taken(card)
-    or (card.family is not none and inbox.has_alias(Alias { ..alias, birthday: numbered }))
-  if is_own_number { :withdrawn(alias) } else { :number_taken }
-}
-
-fn Namesakes.is_withdrawn(self, inbox: Inbox, alias: Alias) -> Bool {
-  inbox.withdrawn.has(alias.birthday)
-    or (describe(alias) is some(described) and @withdrawn.has(described))
 }
 
 // Returns the card that's read for this child, under this surname or else their family's other.
@@ -124,7 +77,7 @@ pub fn Namesakes.card_in_use(self, inbox: Inbox, alias: Alias) -> Card? {
 }
 
 // Returns a filed card that seems to be for this child, but is taken for another.
-fn Namesakes.find(self, inbox: Inbox, alias: Alias, apart_from: Int? = none) -> Card? {
+pub fn Namesakes.find(self, inbox: Inbox, alias: Alias, apart_from: Int? = none) -> Card? {
   for number in try @numbers.get(try describe(alias)) {
     other = inbox.card_numbered(number) else continue
     if apart_from == number or other.family != alias.family { continue }
@@ -134,6 +87,6 @@ fn Namesakes.find(self, inbox: Inbox, alias: Alias, apart_from: Int? = none) -> 
   none
 }
 
-fn describe(alias: Alias) -> Description? {
+pub fn describe(alias: Alias) -> Description? {
   Description { family: try alias.family, name_and_date: alias.name_and_date }
 }

@@ -66,7 +66,7 @@ test "a greeting leaves the script if any of its children loses permission" {
   var desk = ada_then_twins(30)
   desk.inbox.remove(1)
   expect numbers(desk) == [2]
-  expect desk.inbox.withdraw(2, none)
+  desk.inbox.mark_withdrawn(desk.inbox.birthdays[2])
   expect numbers(desk) == []
 }
 

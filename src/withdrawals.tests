@@ -1,13 +1,36 @@
 // These tests send withdrawals for a child whose family gives more than one surname.
 import ./desk { Desk }
-import ./inbox { Inbox }
 import ./runs { send, take_lines }
-import ./samples { date }
+import ./samples { card, date }
 
 const stopped = "isn't used: permission for this birthday was withdrawn"
 
 const jones = "1,Mia,Jones,2022-01-07,F1,yes"
 const smith_jones = "2,Mia,Smith-Jones,2022-01-07,F1,yes"
+
+fn mias_birthday() -> Birthday { card(1, "Mia").birthday }
+
+fn inbox_with_repeat() -> Inbox {
+  var inbox = Inbox.new()
+  _ = take_lines(edit inbox, "2,Mia,Jones,2022-01-07,,yes\n1,MIA,Jones,2022-01-07,,yes")
+  inbox
+}
+
+test "a withdrawal covers repeats and later cards" {
+  var inbox = inbox_with_repeat()
+  expect rule_out(edit inbox, each(1, 2), each(none, some(mias_birthday())))
+  later = each(1, 3)
+  expect take_lines(edit inbox, "{later},Mia,Jones,2022-01-07,,yes") == [Notice(later, :withdrawn)]
+  expect inbox.card_for(mias_birthday()) is none
+}
+
+test "a withdrawal under the wrong number still covers the child that it names" {
+  var inbox = inbox_with_repeat()
+  _ = inbox.add(card(3, "Leo"))
+  expect not rule_out(edit inbox, 9, none)
+  expect rule_out(edit inbox, each(3, 9), mias_birthday())
+  expect inbox.card_for(mias_birthday()) is none
+}
 
 test "a withdrawn child isn't used under her family's other surname" {
   var desk = Desk.new()
