@@ -3,12 +3,12 @@ import time { Date }
 import ./cards { Alias, Birthday, Card }
 import ./inbox { Inbox }
 import ./lookalikes { Lookalikes }
-import ./names
 import ./namesakes { Namesakes }
 import ./sheet
 import ./notices { Notice, Reason, left_out, towns_after_messages }
 import ./surnames { Surnames }
 import ./withdrawals { Withdrawals }
+import ./corrections { screen_earlier_version }
 import ./entries { Entry, read_entries }
 
 // What one line did. If it stops its card, the run looks for another that its child still has.
@@ -267,7 +267,7 @@ fn take_card(
       withdrawals.keep_alias_and_spread(edit inbox, edit namesakes, alias)
     }
 
-    return refuse(edit inbox, entry, :flawed(flaw))
+    return take_refused(edit inbox, entry, :flawed(flaw))
   }
 
   if obstacle_to(inbox, namesakes, withdrawals, card) is some(obstacle) {
@@ -359,11 +359,11 @@ fn turn_away(
       inbox.hold_number(card.number, other.birthday)
       withdrawals.keep_alias_and_spread(edit inbox, edit namesakes, other.alias())
       withdrawals.keep_alias_and_spread(edit inbox, edit namesakes, card.alias())
-      refuse(edit inbox, entry, :namesake(other.number))
+      take_refused(edit inbox, entry, :namesake(other.number))
     }
     :number_taken => {
       withdrawals.keep_alias_and_spread(edit inbox, edit namesakes, card.alias())
-      refuse(edit inbox, entry, :number_taken)
+      take_refused(edit inbox, entry, :number_taken)
     }
   }
 }
@@ -377,9 +377,8 @@ fn remarks(card: Card, today: Date) -> List<Notice> {
   }
 }
 
-// The card's earlier version stays in use, as far as it doesn't have this line's surname. One that
-// was filed under a placeholder doesn't, since it was never screened for a real one.
-fn refuse(edit inbox: Inbox, entry: Entry, reason: Reason) -> Outcome {
+// Takes a yes whose card is set aside. Its line may have been a correction to one that's filed.
+fn take_refused(edit inbox: Inbox, entry: Entry, reason: Reason) -> Outcome {
   claim every card: Card {
     if inbox.allows(card) {
       (old inbox).allows(card)
@@ -388,25 +387,13 @@ fn refuse(edit inbox: Inbox, entry: Entry, reason: Reason) -> Outcome {
   }
 
   refusal = Notice(entry.number, :set_aside(reason))
-  earlier = inbox.card_numbered(entry.number) else return Outcome { notices: [refusal] }
-
-  // A correction has to be checked again, and its check doesn't cover what was sent before.
-  is_checked = entry.form.is_checked and earlier.is_checked
-  surname = entry.form.given_surname()
-  if entry.form.has_placeholder_of(earlier)
-      or names.name_or_town_has_surname(earlier.first_name, surname, is_checked) {
-    inbox.put_aside(entry.number)
-    return Outcome { notices: [refusal], stops_card: true }
+  match screen_earlier_version(edit inbox, entry) {
+    none => Outcome { notices: [refusal] }
+    some(:whole_card) => Outcome { notices: [refusal], stops_card: true }
+    some(:extras(message, town)) => {
+      Outcome { notices: [refusal] + left_out(entry.number, message, town) }
+    }
   }
-
-  loses_message = names.message_has_surname(earlier.message, surname)
-  loses_town = names.name_or_town_has_surname(earlier.town, surname, is_checked)
-  if loses_message or loses_town {
-    rest = if loses_town { earlier.without_town() } else { earlier }
-    _ = inbox.add(if loses_message { rest.without_message() } else { rest })
-  }
-
-  Outcome { notices: [refusal] + left_out(entry.number, loses_message, loses_town) }
 }
 
 // Says what the screen did to a card, which is given as it was before.

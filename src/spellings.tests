@@ -2,6 +2,14 @@
 import unicode
 import ./runs { Source, after_giving, after_runs, mia }
 
+test "the child's surname is left out of a message that spells it another way" {
+  (surname, word) = each(("Kelly", "the kellies"), ("Müller", "the muellers"), ("Fox", "foxfamily"))
+  outcome = after_runs(["1,Mia,{surname},2022-01-07,,yes,love from {word}"])
+  expect outcome.spoken() == "Happy birthday to Mia, who is 5 today!"
+  expect outcome.notices
+    == ["1 has a message that may reveal a surname, so the message is left out"]
+}
+
 table Letter | in_surname: Str | in_message: Str {
   k          | "k"             | "k"
   l          | "L"             | "l"

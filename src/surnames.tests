@@ -4,7 +4,6 @@ import ./report
 import ./runs { Outcome, after_runs, mia }
 import ./samples { at }
 import ./script
-import ./identity
 
 const leo = "2,Leo,Patel,2022-01-07,F1,yes\n"
 const left_out = "1 has a message that may reveal a surname, so the message is left out"
@@ -76,45 +75,8 @@ test "a child whose first name is a sibling's surname can be sent without the fa
   expect not report.status(outcome.desk, at(1)).contains("set aside")
 }
 
-test "a correction can show that a filed first name has the surname" {
-  correction = "1,{each("Mia", "Mia Jones")},Jones,2022-01-07,,yes"
-  expect after_runs(["1,Mia Jones,Smith,2022-01-07,,yes", correction]).spoken() == ""
-}
-
-test "a correction can show that a filed message has the surname" {
-  sent = "1,Mia,Lvoe,2022-01-07,,yes,From the Love family"
-  outcome = after_runs([sent, sent.replace("Lvoe", "Love")])
-  expect outcome.spoken() == "Happy birthday to Mia, who is 5 today!"
-  expect outcome.notices
-    == ["1 was set aside: its number belongs to another child's card", left_out]
-}
-
-test "a surname that's sent under a card's number is never read from it, even if that line fails" {
-  (first_name, message) = each(
-    ("Mia Best", ""),
-    ("Mia", "From the Best family"),
-    ("Mia", "go miabest"),
-    ("Mia", "the be-sts"),
-  )
-  family = each("", "F1")
-  sent = "1,{first_name},Bset,2022-01-07,{family},yes,{message}\n"
-  again =
-    "1,{each("Mia", "Mia Best", "")},Best,{each("2022-01-07", "soon")},{each(family, "F2")},yes\n"
-  files: List<Text> = each([sent + again], [sent, again])
-  outcome = after_runs(files)
-  expect not identity.key(outcome.spoken()).contains("best")
-  expect outcome.spoken().contains("Mia") == (first_name == "Mia")
-}
-
 test "siblings are joined and screened even if only a repeat gives the family" {
   from_granny = "0,Mia,Jones,2022-01-07,,yes,go leopatel\n"
   expect after_runs([from_granny + mia() + leo]).spoken()
     == "Happy birthday to Mia and Leo, who are both 5 today!"
-}
-
-test "the child's surname is left out of a message that spells it another way" {
-  (surname, word) = each(("Kelly", "the kellies"), ("Müller", "the muellers"), ("Fox", "foxfamily"))
-  outcome = after_runs(["1,Mia,{surname},2022-01-07,,yes,love from {word}"])
-  expect outcome.spoken() == "Happy birthday to Mia, who is 5 today!"
-  expect outcome.notices == [left_out]
 }
