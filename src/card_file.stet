@@ -288,7 +288,6 @@ fn take_card(
     :added | :corrected => remarks(card, today)
     :repeats(other) => [Notice(number, :repeats(other))] + remarks(card, today)
     :unchanged => []
-    :withdrawn | :number_taken => panic("the card has no obstacle")
   }
 
   Outcome { notices }
@@ -316,6 +315,8 @@ fn obstacle_to(
   withdrawals: Withdrawals,
   card: Card,
 ) -> Obstacle? {
+  claim if result is none { inbox.can_file(card) }
+
   // A line from an old file stays with the year that its number was filed under.
   numbered = inbox.birthdays.get(card.number) else card.birthday
   alias = Card { ..card, birthday: Birthday { ..card.birthday, year: numbered.year } }.alias()

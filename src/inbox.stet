@@ -35,7 +35,7 @@ pub type Inbox {
 
 pub Inbox is Json
 
-pub type Receipt = added | repeats(other: Int) | unchanged | corrected | withdrawn | number_taken
+pub type Receipt = added | repeats(other: Int) | unchanged | corrected
 
 pub fn Inbox.new() -> Inbox { Inbox {} }
 
@@ -143,6 +143,11 @@ pub fn Inbox.is_taken(self, card: Card) -> Bool {
     and (known.child != card.birthday.child or known.year <= card.born.year)
 }
 
+// Returns false if the card's number is another child's, or its birthday has been withdrawn.
+pub fn Inbox.can_file(self, card: Card) -> Bool {
+  not @is_taken(card) and not @withdrawn.has(@birthdays.get(card.number) else card.birthday)
+}
+
 // Whether the card is allowed, or would be with the town or message that was taken off it.
 pub spec fn Inbox.allows_version_of(self, card: Card) -> Bool {
   any whole: Card { @allows(whole) and card.is_version_of(whole) }
@@ -163,14 +168,12 @@ pub spec fn Inbox.hides_family_surnames(self) -> Bool {
 
 // Files a card that has permission. It replaces an earlier version with the same number.
 pub fn Inbox.add(edit self, take card: Card) -> Receipt {
+  proved require @can_file(card)
   claim every other: Card {
     if @allows(other) {
-      (old self).allows(other)
-        or (result != :number_taken and other == Card { ..old card, birthday: other.birthday })
+      (old self).allows(other) or other == Card { ..old card, birthday: other.birthday }
     }
   }
-
-  if @is_taken(card) { return :number_taken }
 
   // An old file may be read again when the next birthday has become the nearest.
   if @birthdays.get(card.number) is some(known) { card.birthday = known }
@@ -178,7 +181,6 @@ pub fn Inbox.add(edit self, take card: Card) -> Receipt {
   @birthdays[card.number] = card.birthday
   _ = @set_aside.swap_remove(card.number)
   _ = @held.swap_remove(card.number)
-  if @withdrawn.has(card.birthday) { return :withdrawn }
 
   edit filed = @permitted.get_or_insert(card.birthday, [])
   if filed.find_where(other => other.number == card.number) is some(at) {
