@@ -1,5 +1,6 @@
 import ./runs { take_lines, worded }
 import ./samples { card, date, today }
+import ./sheet
 
 const mia = "1,Mia,Jones,2022-01-07,,Yes\n"
 
