@@ -1,11 +1,12 @@
-// Takes a file of cards into the inbox.
+// Takes a file of cards into the inbox. It reads the lines, files or stops their cards, screens the
+// inbox for surnames, and then points out any child who was stopped but is still in use.
 import time { Date }
 import ./cards { Card }
 import ./entries { Entry, read_entries }
 import ./filing { Taken, honors_withdrawals, is_safe_card_of, take_cards }
 import ./inbox { Inbox }
-import ./namesakes { Namesakes }
 import ./notices { Notice, left_out, towns_after_messages }
+import ./stops { children_still_named, children_still_used }
 import ./surnames { Surnames }
 
 pub fn take_in(edit inbox: Inbox, text: Str, today: Date) -> List<Notice> {
@@ -53,60 +54,6 @@ pub fn take_in(edit inbox: Inbox, text: Str, today: Date) -> List<Notice> {
   by_number = children_still_used(inbox, stopped + caught.map(card => card.number), today)
   by_name = children_still_named(inbox, namesakes, entries, Set.of(by_number), today)
   towns_after_messages(notices + screenings) + by_number + by_name
-}
-
-// Returns a notice for each of these cards that's out of use while its child has another.
-fn children_still_used(inbox: Inbox, numbers: [Int], today: Date) -> List<Notice> {
-  claim every number in numbers {
-    if inbox.used_instead_of(number, today) is some(other) {
-      result.has(Notice(number, :still_used(other.number)))
-    }
-  }
-
-  Set.of(numbers).filter_map(number => {
-    other = try inbox.used_instead_of(number, today)
-    Notice(number, :still_used(other.number))
-  })
-}
-
-// Returns a notice for each line without a yes whose child has a card in use, unless that has been
-// `told` already.
-fn children_still_named(
-  inbox: Inbox,
-  namesakes: Namesakes,
-  entries: [Entry],
-  told: Set<Notice>,
-  today: Date,
-) -> List<Notice> {
-  claim every entry in entries {
-    if entry.permission != :yes
-        and entry.form.birthday(today) returns named
-        and inbox.card_for(named) is some(other) {
-      result.has(Notice(entry.number, :still_named(other.number)))
-        or told.has(Notice(entry.number, :still_used(other.number)))
-    }
-  }
-
-  var notices = Set<Notice>()
-  for at, entry in entries {
-    invariant every done in entries[..at] {
-      if done.permission != :yes
-          and done.form.birthday(today) returns named
-          and inbox.card_for(named) is some(other) {
-        notices.has(Notice(done.number, :still_named(other.number)))
-          or told.has(Notice(done.number, :still_used(other.number)))
-      }
-    }
-
-    if entry.permission == :yes { continue }
-    alias = entry.form.alias(today) else continue
-    other = namesakes.card_in_use(inbox, alias) else continue
-    if not told.has(Notice(entry.number, :still_used(other.number))) {
-      _ = notices.add(Notice(entry.number, :still_named(other.number)))
-    }
-  }
-
-  notices.keys()
 }
 
 // A card is usable only if its last line says yes, or if it has no line and was usable before.

@@ -1,8 +1,8 @@
 // Reads a file of cards into entries, one for each line.
-import ./cards
+import ./cards { Form }
 import ./sheet
 
-pub data Entry { number: Int, permission: Permission, form: cards.Form }
+pub data Entry { number: Int, permission: Permission, form: Form }
 
 pub type Permission = yes | no | withdrawn | not_understood
 
@@ -10,7 +10,7 @@ pub fn read_entries(text: Str) -> List<Entry> {
   sheet.rows(text, ["card", "first_name", "surname", "born", "permission"]).map(row => Entry {
     number: row.cell("card").parse_digits(10) else fail row.mistake("card has to be a number"),
     permission: read_permission(row.cell("permission")),
-    form: cards.Form {
+    form: Form {
       first_name: row.cell("first_name"),
       surname: row.cell("surname"),
       born: row.cell("born"),

@@ -1,10 +1,11 @@
-// These tests send withdrawals for a child whose family gives more than one surname.
+// These tests send withdrawals, and look at which cards they stop and what the run says.
 import ./desk { Desk }
-import ./runs { send, take_lines }
+import ./runs { after_runs, send, take_lines }
 import ./samples { card, date }
 
 const stopped = "isn't used: permission for this birthday was withdrawn"
 
+const mia = "1,Mia,Jones,2022-01-07,,yes\n"
 const jones = "1,Mia,Jones,2022-01-07,F1,yes"
 const smith_jones = "2,Mia,Smith-Jones,2022-01-07,F1,yes"
 
@@ -108,6 +109,41 @@ test "a withdrawal that stops no filed card still asks to be checked" {
   var inbox = Inbox.new()
   lines = "1,Mia,Jones,2022-01-07,F1,withdrawn\n2,Mia,Smith,2022-01-07,F1,withdrawn"
   expect take_lines(edit inbox, lines).map(notice => notice.needs_fixing()) == [true, true]
+}
+
+test "a withdrawal that misses its child isn't reported as done" {
+  expect after_runs([mia + "2,Mia Jones,Jones,2022-01-07,,withdrawn"]).notices
+    == ["2 is withdrawn, but matches no card on file: check the name and date, or use its number"]
+}
+
+test "however a withdrawal is typed, it stops the child or asks to be checked" {
+  number = each(1, 2)
+  first_name = each("Mia", "MÍA", "Mia Jones", "Amelia", "")
+  surname = each("Jones", "Smith-Jones", "")
+  born = each("2022-01-07", "2021-01-07", "2022-07-01", "2027-01-07", "7/1/22")
+  var inbox = Inbox.new()
+  line = "{number},{first_name},{surname},{born},,withdrawn"
+  notices = take_lines(edit inbox, mia + line)
+  is_stopped = inbox.card_for(mias_birthday()) is none
+  is_a_card = first_name is "Mia" | "MÍA" | "Amelia" and surname != "" and born != "7/1/22"
+  is_mias = first_name != "Amelia" and surname == "Jones" and born is "2022-01-07" | "2021-01-07"
+  has_wrong_number = number == 1 and is_a_card and not is_mias
+  expect is_stopped or number != 1
+  expect notices.any(notice => notice.needs_fixing()) == (has_wrong_number or not is_stopped)
+}
+
+test "a withdrawal that comes before its card still stops it, and is only a flaw once" {
+  var inbox = Inbox.new()
+  early = "2,Mia,Jones,2022-01-07,,withdrawn\n"
+  notices = take_lines(edit inbox, early + early + mia)
+  expect notices.map(notice => notice.needs_fixing()) == [true, false, false]
+  expect notices[1].text() == notices[0].text() and inbox.card_for(mias_birthday()) is none
+}
+
+test "a withdrawal under the number from before a name was mended asks to be checked" {
+  var inbox = Inbox.new()
+  _ = take_lines(edit inbox, "2,Mai,Jones,2022-01-07,,yes\n2,,,,,no\n" + mia)
+  expect take_lines(edit inbox, "2,,,,,withdrawn")[0].needs_fixing()
 }
 
 table Child | first_name: Str | born: Str {
