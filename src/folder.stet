@@ -4,11 +4,18 @@ import error
 import io
 import json
 import ./desk { Desk }
-import ./schedule { Break }
 import ./script
 import ./start { Start }
 
 pub data Written { name: Text, is_revised: Bool }
+
+// What a run does with a break's page.
+type Change =
+  | leave
+  | write(Text)
+  | revise(Text)  // An earlier printing may be in the announcer's hands.
+  | remove_logged
+  | remove_stray
 
 pub fn create(folder: Path) {
   io.make_folders("{folder}/scripts")
@@ -58,44 +65,61 @@ pub fn save(folder: Path, desk: Desk, now: Start) -> List<Written> {
 
   io.make_folders("{folder}/scripts")
   existing = Set.of(io.list_names("{folder}/scripts"))
-  var pages = List<(Written, Text)>(), logged = List<Text>()
-  for start in desk.schedule.breaks.keys().sorted() {
-    invariant every (written, text) in pages { is_page(desk, written.name, text) }
-    invariant every (written, _) in pages {
-      is_still_to_start(desk, written.name, now) or not existing.has(written.name)
-    }
-
+  changes = desk.schedule.breaks.keys().sorted().map(start => {
     name = page_name(start)
-    has_started = start <= now
+    (name, change_for(folder, desk, start, now, existing.has(name), was_cut_short))
+  })
 
-    // This page is the record that the log is filled in from, whatever has changed since.
-    if has_started and existing.has(name) {
-      if desk.schedule.breaks[start].is_logged { logged.push(name) }
-      continue
-    }
-
-    page = if needs_page(desk.schedule.breaks[start], start, now) {
-      some(script.page(desk, start))
-    } else {
-      none
-    }
-
-    if existing.has(name) {
-      is_current = page is some(text) and io.read("{folder}/scripts/{name}") == text.bytes
-      if is_current and not was_cut_short { continue }
-      remove_page(folder, name)
-    }
-
-    if page is some(text) {
-      is_revised = not has_started and (existing.has(name) or was_cut_short)
-      pages.push((Written { name, is_revised }, text))
-    }
+  // A page that's out of date goes before the desk is saved, and a logged one only afterward.
+  for (name, change) in changes {
+    if change is :revise(_) | :remove_stray and existing.has(name) { remove_page(folder, name) }
   }
 
   write_desk(folder, desk)
-  for name in logged { remove_page(folder, name) }
-  for (written, text) in pages { write_page(folder, written.name, text) }
-  pages.map(((written, _)) => written)
+  for (name, change) in changes {
+    if change is :remove_logged { remove_page(folder, name) }
+  }
+
+  var written = List<Written>()
+  for (name, change) in changes {
+    if change is :write(text) | :revise(text) {
+      write_page(folder, name, text)
+      written.push(Written { name, is_revised: change is :revise(_) })
+    }
+  }
+
+  written
+}
+
+// Decides what becomes of one break's page, which may or may not be on disk. It changes nothing.
+fn change_for(
+  folder: Path,
+  desk: Desk,
+  start: Start,
+  now: Start,
+  is_on_disk: Bool,
+  was_cut_short: Bool,
+) -> Change {
+  booked = desk.schedule.breaks[start]
+
+  // A started break's page is the record to fill in the log from, whatever has changed since.
+  if start <= now {
+    if is_on_disk {
+      return if booked.is_logged { :remove_logged } else { :leave }
+    }
+
+    return if booked.needs_log() { :write(script.page(desk, start)) } else { :leave }
+  }
+
+  // A draft has no page, and nor has a logged break if the clock was put back.
+  if not booked.is_issued() or booked.is_logged {
+    return if is_on_disk { :remove_stray } else { :leave }
+  }
+
+  text = script.page(desk, start)
+  differs = is_on_disk and io.read("{folder}/scripts/{page_name(start)}") != text.bytes
+  if differs or was_cut_short { return :revise(text) }
+  if is_on_disk { :leave } else { :write(text) }
 }
 
 // Notes that the operator has been told which pages `save` wrote.
@@ -115,11 +139,6 @@ spec fn is_still_to_start(desk: Desk, name: Str, now: Start) -> Bool {
 
 spec fn is_logged(desk: Desk, name: Str) -> Bool {
   any start, booked in desk.schedule.breaks { name == page_name(start) and booked.is_logged }
-}
-
-// A draft has no page. One stays until its break is logged, since the log goes by its numbers.
-fn needs_page(booked: Break, start: Start, now: Start) -> Bool {
-  booked.needs_log() or (booked.is_issued() and start > now and not booked.is_logged)
 }
 
 fn page_name(start: Start) -> Text { "{start.date}_{start.clock_text().replace(":", "")}.txt" }
