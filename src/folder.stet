@@ -65,10 +65,16 @@ pub fn save(folder: Path, desk: Desk, now: Start) -> List<Written> {
 
   io.make_folders("{folder}/scripts")
   existing = Set.of(io.list_names("{folder}/scripts"))
-  changes = desk.schedule.breaks.keys().sorted().map(start => {
+  var changes = List<(Text, Change)>()
+  for start in desk.schedule.breaks.keys().sorted() {
+    invariant every (name, change) in changes {
+      is_safe(change, desk, name, now, existing.has(name))
+    }
+
     name = page_name(start)
-    (name, change_for(folder, desk, start, now, existing.has(name), was_cut_short))
-  })
+    change = change_for(folder, desk, start, now, existing.has(name), was_cut_short)
+    changes.push((name, change))
+  }
 
   // A page that's out of date goes before the desk is saved, and a logged one only afterward.
   for (name, change) in changes {
@@ -100,6 +106,8 @@ fn change_for(
   is_on_disk: Bool,
   was_cut_short: Bool,
 ) -> Change {
+  claim if succeeds { is_safe(result, desk, page_name(start), now, is_on_disk) }
+
   booked = desk.schedule.breaks[start]
 
   // A started break's page is the record to fill in the log from, whatever has changed since.
@@ -124,6 +132,17 @@ fn change_for(
 
 // Notes that the operator has been told which pages `save` wrote.
 pub fn mark_reported(folder: Path) { io.remove("{folder}/unreported") }
+
+// What `save`'s claims need of a change to the page with this name.
+spec fn is_safe(change: Change, desk: Desk, name: Str, now: Start, is_on_disk: Bool) -> Bool {
+  match change {
+    :leave => true
+    :write(text) => is_page(desk, name, text) and not is_on_disk
+    :revise(text) => is_page(desk, name, text) and is_still_to_start(desk, name, now)
+    :remove_logged => is_logged(desk, name)
+    :remove_stray => is_still_to_start(desk, name, now)
+  }
+}
 
 spec fn is_page(desk: Desk, name: Str, text: Str) -> Bool {
   any start, _ in desk.schedule.breaks {
