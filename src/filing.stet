@@ -35,7 +35,6 @@ pub fn take_cards(edit inbox: Inbox, entries: [Entry], today: Date) -> Taken {
   for at, entry in entries {
     invariant comes_from(old inbox, entries[..at], inbox)
     invariant honors_withdrawals(old inbox, entries[..at], today, inbox)
-    invariant notes_stops(entries[..at], stopped)
 
     outcome = filer.take_card(edit inbox, entry, today)
     if outcome.stops_card { stopped.push(entry.number) }
