@@ -1,7 +1,7 @@
 # Notes
 
 ## Open questions
-None.
+None. Some of the limits in README.md fall short of the rules below. They're faults still to mend, and not exceptions to the rules.
 
 ## Rules that must always hold
 1. No child is greeted twice for one birthday.
@@ -25,7 +25,7 @@ None.
 - A run asks about a look-alike only once, even if its report is lost, and never about a correction. It names the lowest number that the card looks like.
 - Family references are the same if they have the same letters and digits, so 1-23 and 12-3 are joined as siblings.
 - Of several cards for one birthday, the lowest number with permission is read. One with a family reference comes before any without.
-- A card is set aside if its family already has one with permission for the same first name and birthday, under another surname. Its number is then taken for that child's, so it can be sent again with that surname, or withdrawn. If that child has been withdrawn, the card gets the withdrawal's notice instead.
+- A new card is set aside if its family already has one with permission for the same first name and birthday, under another surname. Its number is then taken for that child's, so it can be sent again with that surname, or withdrawn. If that child has been withdrawn, the card gets the withdrawal's notice instead. A correction is refused in the same way, which doesn't stop the card that's filed.
 - A card's number stays with its child. To mend a name or a birthday, stop that card with `no` and use a new number. The desk takes that for another child, so check first that the old card hasn't aired.
 - A correction that's set aside leaves the earlier version in use, unless that one's first name includes the line's surname. Its message or town is left out if that does. The earlier version keeps its own check, but its first name and town are only judged as checked if the correction is checked too.
 - A stopped card is reported with the child's card for the same birthday, or else for one that can still be greeted. That goes for a filed card that's set aside too. A look-alike isn't named, so Tom's card isn't when Thomas's is stopped.
@@ -37,7 +37,7 @@ None.
 - That reference may be on the withdrawal's line, or on any line for a child and birthday that it stops, even one that said `no` or was set aside. A filed card's reference stops counting if it's corrected to another, but not if a correction leaves it blank.
 - A withdrawal only lasts into the next year if its line is sent again once the next birthday is the nearest. It then stops that year's cards too, for good.
 - A card that has never had permission isn't kept, so `status` doesn't list it. A hash of its surname is, to keep that surname off the air. If it has a family reference, so are hashes of that and of the child, for a withdrawal to follow.
-- Emoji are removed from messages.
+- Emoji are removed from messages, apart from those that stand for digits or letters.
 - The desk keeps first names, dates of birth, towns and messages, and never forgets them. Surnames and family references are kept only as hashes, which someone with the file could guess.
 
 ### Surnames
@@ -57,7 +57,7 @@ None.
 - Like a first name, a town loses its emoji and extra spaces. One that can't be used isn't kept.
 - A stranger's surname doesn't count in a town, or one viewer called York would cost a whole city its name.
 - Punctuation alone counts as a blank family or town, and a blank town gets no notice.
-- A town that can't be used is reported when a left-out message would be: as its card is filed or changed, or a later line gives the surname that's in it. That comes after the notice for the card's message, and doesn't affect the exit code.
+- A town that can't be used is reported when a left-out message would be: as its card is filed or what's kept of it changes, or a later line gives the surname that's in it. That comes after the notice for the card's message, and doesn't affect the exit code.
 - Only case is ignored in comparing siblings' towns, so Stoke on Trent isn't Stoke-on-Trent. A shared town is said once, before the first ", who", as the first child's card spells it.
 - A new town is a correction like any other, so a card whose birthday is no longer near is said to have come too late, even if it aired, for as long as that birthday is the nearest.
 - Towns play no part in spotting repeats, look-alikes or siblings, and a card doesn't borrow its repeat's town. `status` doesn't show them.
@@ -67,7 +67,7 @@ None.
 - In each of those groups, the birthday itself is tried first, then the three days after, then the three before. Ties go to the lower card number, and a card takes the day's first break with room.
 - The wait before early days are tried goes for children who missed out too.
 - If a child who missed out or was dropped is joined early to a sibling, the greeting is read with that child's group. Its place is chosen in the sibling's turn.
-- A greeting that has an issued place is never displaced by another child's new card, or by a town or a message. Later runs add to a script until its break starts.
+- A greeting that has an issued place is never displaced by a waiting child, or by a town or a message. A repeat that comes to be read counts as a correction, so it can cut one. Later runs add to a script until its break starts.
 - Waiting siblings share a greeting if both birthdays are near the break. They wait for room together, unless none of the day's breaks could hold them even if it were empty. A child who missed out last year doesn't wait: if no near day has room for them together, that child takes a gap alone.
 - Siblings are joined however far apart their cards came, unless one already has an issued place.
 - A sibling shares the first choice of a child who missed out, when they're greeted together. So their longer greeting can take the last room from another child who missed out.
@@ -92,8 +92,8 @@ None.
 - A greeting is cut if it loses its permission, or no longer fits even without messages. It gets no other break until this one is logged, since an old page may be read.
 - The children cut from an issued break that's canceled or shortened wait until it has started and is logged. So they miss out if it's their last near day, even though earlier breaks are empty. Only `status` says who was cut.
 - If a break's log never comes, its greetings get no other place, and don't count as aired.
-- A greeting whose permission comes back returns to its script, even if that cuts one that took its time meanwhile. A corrected age can also make a greeting longer, and so cut another.
-- If a joined greeting loses a child, the others stay in that script under a new number.
+- A greeting whose permission comes back returns to its script only if it fits after those that are read before it. It may then cut a later one. A child whose siblings have had a new number comes back alone, after them. A corrected age can also make a greeting longer, and so cut another.
+- If a joined greeting loses a child, the others stay in that break under a new number. That puts them last in their group, so they're cut if no room is left.
 - A later log line can add to what aired, which takes those children out of other scripts. Nothing can take back what aired.
 - No run asks for the log of a script with no greetings, so its file stays until it's logged as `none` or deleted by hand.
 - A started break's script that's missing is written from the cards as they now stand, if the break needs its log. So it may lack a greeting that aired.

@@ -2,7 +2,7 @@
 
 Families send a children's channel more birthday cards than its announcers can read. This command fills the channel's short breaks with those greetings. Each run takes new cards, upcoming breaks and the log of what aired, and writes a timed script for each break.
 
-A child is greeted once, within three days of the birthday, with a parent's permission and without a surname. Siblings share a greeting, and children who missed out last year get first choice of places. The program can't catch every slip in a card, so read [Limits](#limits) before you put its scripts on air.
+It sets out to greet each child once, within three days of the birthday, with a parent's permission and without a surname. Siblings share a greeting, and children who missed out last year get first choice of places. The program can't catch every slip in a card, so read [Limits](#limits) before you put its scripts on air.
 
 ## A morning's work
 Run these commands from the project's folder. The first builds the program, as tmp/main. The second starts a *desk*, which is the folder that remembers everything between runs. You only do that once.
@@ -79,7 +79,7 @@ The three files are UTF-8 CSV with a header row. The columns may come in any ord
 | | `permission` | `yes` if a parent's permission is recorded. `no` or a blank stops this card, and `withdrawn` stops every card for this birthday, for good. Anything else stops this card, and has to be typed in again. |
 | | `family` (optional) | A reference that just these siblings share. Case and punctuation are ignored. Siblings' cards are screened for each other's surnames. |
 | | `town` (optional) | Where the child lives, which is read after their name. See Towns, below. |
-| | `message` (optional) | What to read after the greeting. It's left out if it may reveal a surname or a phone number. |
+| | `message` (optional) | What to read after the greeting. It's left out if the screen finds what may be a surname or a phone number. |
 | | `other_names` (optional) | First names or other capitalized words that the message may use. |
 | | `checked` (optional) | `yes` if a person has read this line and found no surname in its first name, town or message. A correction has to say so again. |
 | `--breaks` | `break` | When it starts, such as 2027-01-07 08:25. |
@@ -139,6 +139,34 @@ The desk remembers the last time that it was given, so other runs that day don't
 The three days before a birthday are only tried once some break is listed for the birthday or later. A child may still be joined early to a sibling's greeting.
 
 That rule only looks at the latest break on the desk, even one of 0 seconds, and takes every day up to it as fully listed. So list breaks in date order, a whole day at a time. One that's far ahead, or has a mistyped year, lets every birthday before it be greeted early, and canceling it doesn't undo that. A child whose birthday is full may also be greeted early, if the days after it aren't listed yet. And if the channel will be off the air, list a break of 0 seconds after the gap, or the children with birthdays in it won't get the days before.
+
+## Limits
+These are the known bugs and gaps, with what you can do about each where there's a way.
+
+### What can wrongly reach the air
+- **Two stray quotes can swallow a withdrawal.** If one opens a message and another ends a later one, the lines between them are lost, and the only notice is that a message is left out. Send withdrawals in a run of their own, and check that each gets its notice.
+- **A family's second card for one child is still read** after the correction that gave it the reference is "set aside". Stop that card with `no`.
+- **A child who has aired is scripted again** if the card is stopped and sent under a new surname. Look at `status` before you stop a card, since it won't show afterward that the card aired.
+- **A web address, "miss patel" and a checked "Miss Patel" are read.** The screen also misses "granny patel", "Granny Love", a spelling such as "kowalska" for Kowalski, a street, a phone number in words, and a stranger's surname in a first name or town. It takes a checked line at its word, and can't tell that the two names were swapped. Read each script, and send the card again without those words.
+- **A `yes` below a `no` puts the card back in use,** though the run still says that it "isn't used". Put the newest lines last.
+- **One child can be taken for two.** No run asks about cards whose dates of birth differ, or whose names both do. Tom and Thomas with one family reference are taken for twins, and so are Leo and "Mia and Leo". Look through `status`, and stop one with `no`.
+- **Other slips are taken at face value.** A parent's date of birth gives "who is 45 today", and the message "none" is read. A family of "not known" makes siblings of all who share it. A header such as `family ref` is ignored, so siblings aren't joined or screened for each other's surnames. Mend the file and send it again, but note that a joined greeting stays joined once it's issued, without being screened for the other family's surname.
+- **Some text is garbled or mistimed.** An apostrophe that's typed as ´ or a backtick becomes a space, 4½ becomes "41⁄2", and "I ❤️ you" becomes "I you". A keycap emoji stays, and ™ can cost the whole message. Words that are parted only by dots or long dashes are timed too short. Type these as plain words with spaces.
+
+### Who can miss a greeting
+- **A change to one card can cut a child from a full script.** Stopping a sibling or sending a repeat with another age or spelling can do that, and a child whose permission comes back may stay cut. Only `status` says who was cut. Lengthen the break if you can.
+- **A child is held until their break is logged,** even if it's canceled, so they can miss their last day. Log every break promptly, and keep later ones as drafts.
+- **Time can go unused.** A town or a message isn't left out to make room for a waiting child, and a greeting that was booked without them never gains them. Siblings may wait in vain for room together, and a joined greeting is never split. While the breaks are drafts, you can send the cards again without the town, message or family.
+- **A mistyped year sticks.** If a card comes with this year under `born`, or with last year in `--now`, it's filed for the wrong year's birthday, and a correction doesn't move it. Stop it with `no`, and use a new number.
+- **A line under the wrong number can stop another child.** After a `withdrawn`, nothing brings that birthday back. A `yes` for Mia James under James Smith's number sets his card aside, until you send his line again.
+- **Two children can be taken for one,** if they share a birthday and their names differ in no more than an accent. They get one greeting, and a withdrawal stops both. Add a middle name to one card, under a new number.
+- **Some real names are set aside, even on a checked line.** That happens to Lucas De Luca, whose first name is a surname plus an S, and to 인우 with the surname 이. Ivy Andrew likewise loses the town St Andrews. Use another name that the child goes by.
+
+### Files, reports and speed
+- **A correction replaces the whole card,** so a file without the optional columns wipes them with no notice. Send every column. A file is refused if two columns have one name, even unused ones, so rename one.
+- **Some notices are missing.** There's none if a corrected message or town still can't be used, or if last year's card is corrected for this year's birthday, which needs a new number. Nor is there one if the log shows that a child aired twice or after a withdrawal. Check the script and `status`.
+- **Sending an old file again can raise false alarms.** A card that aired may be said to have come too late, and one whose surname was mended may be "set aside" each time. Leave out the lines that are settled.
+- **Thousands of lines for one child are slow.** 8,000 withdrawals with different references took 12 seconds, and 20,000 repeats with one reference were stopped after eight minutes. Thousands of cards for one family are slow too. Take such a flood out of the file first.
 
 ## An older desk
 A desk that an earlier version saved still opens, but don't go back to that version afterward. If it's from before drafts, all its breaks count as issued. Its cards stay as they were filed until you do these three things:
