@@ -212,7 +212,7 @@ The proofs stop short of these jobs, which are **only tested**:
 - Splitting text into words, and ignoring case and accents. So is the rest of the surname screen: plurals of short surnames, surnames that are split up or spelled another way, EdLi, other families' surnames, the surname on a refused correction, and guessing at unknown ones.
 - Telling that two cards are for one child or one family, which birthday a card or a withdrawal covers, following a withdrawal to a child's other surnames, warning that a withdrawal matches no card, and working out a birthday's date. The proofs take cards with different names for different children.
 - Which words mean no surname or no family, asking about cards that look alike, and what a checked line lets through.
-- Naming the card that's still used when one is set aside, is for another year or has another surname, pointing out a number that belongs to another child, and printing the notices with the right exit code.
+- Naming the card that's still used when one is set aside, is for another year or has another surname, pointing out a number that belongs to another child, and wording and printing the notices with the right exit code.
 - The time estimate, the wording of a greeting, and a page's heading, timings, optional mark and line breaks.
 - That a good card is accepted and finds a place, that it's booked with its message when there's room, joining siblings, and giving first choice to children who missed out.
 - Finding a booked greeting's cards, and keeping a child on the page when a run plans again or a sibling's card is stopped.

@@ -31,6 +31,8 @@ pub fn screen_earlier_version(edit inbox: Inbox, entry: Entry) -> Loss? {
 
   loses_message = names.message_has_surname(earlier.message, surname)
   loses_town = names.name_or_town_has_surname(earlier.town, surname, is_checked)
+
+  // A withdrawn card can't be filed again, and is never read anyway.
   if (loses_message or loses_town) and inbox.can_file(earlier) {
     rest = if loses_town { earlier.without_town() } else { earlier }
     _ = inbox.add(if loses_message { rest.without_message() } else { rest })
