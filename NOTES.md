@@ -46,7 +46,8 @@ None. Some of the limits in README.md fall short of the rules below. They're fau
 - To count in a first name or a town, a surname of up to three letters, or any on a checked line, has to be a word of its own or start at a capital, as in "Ed Ward" and EdLi. So Olivia Li is greeted. So is Paula Paul, whose name only adds an A. A plural counts as the word, and in a script without capitals the surname counts anywhere.
 - The family's surnames are all that any line has given with its reference, and they apply to cards that are already filed or scripted too. To greet a child whose first name is a sibling's surname, or after a first name was typed as a surname, send the card with a new family reference.
 - A surname that was only given on an earlier line for the child counts as a stranger's, so a town or a checked message may have it. That happens if the card is sent again after a refused correction, or has no family reference while a stopped repeat had one.
-- In a message, checked or not, the child's and family's surnames are found in any case, as plurals, split up, or inside another word if they have more than three letters. So Edward Ward's can't say "Edward". That goes for each part with a final y as ies, or with all of its ä, ö and ü as ae, oe and ue. Even a short one is found where it's run into a following "family", as in "thefoxfamily". Any other surname that the desk has been told is only found as a whole word or with s or es, so one viewer called Star costs every unchecked card "our little star".
+- In a message, checked or not, the child's and family's surnames are found in any case, as plurals, split up, or inside another word if they have more than three letters. So Edward Ward's message can't say "Edward". Each part is also looked for with a final y as ies, or with all of its ä, ö and ü as ae, oe and ue. Even a short one is found where it's run into a following "family", as in "thefoxfamily". Those spellings aren't looked for in a first name or a town.
+- Any other surname that the desk has been told is only found in a message as a whole word or with s or es. So one viewer called Star costs every unchecked card "our little star". Words that were typed under `surname` by mistake count too, for good.
 - A word in a script without capitals counts as capitalized. A check lasts into later runs.
 - A message with too many digits gets the same notice as for a surname, and each sibling's message is counted apart. "5 today, 7.1" is read, but "5 today, 7.1.27" isn't, and nor is any date with slashes.
 - A message that passes the screen is read without waiting for a person to pass it. So a surname from outside the family gets through if it's an everyday word such as Love, if it was typed in as a first name, or if it's in lower case and is unknown, split up or inside another word, as in "love from granny patel". So does the child's own, if it has up to three letters and is run into a word without a capital, other than a following "family". A street in lower case is read too.
@@ -65,7 +66,7 @@ None. Some of the limits in README.md fall short of the rules below. They're fau
 ### Places
 - Children who missed out last year choose first, then dropped cards, and then the rest. Missing out means having had a card with permission that never aired, even one that came too late.
 - In each of those groups, the birthday itself is tried first, then the three days after, then the three before. Ties go to the lower card number, and a card takes the day's first break with room.
-- The wait before early days are tried goes for children who missed out too.
+- Even for a child who missed out, the days before the birthday are only tried once a break is listed for it or later.
 - If a child who missed out or was dropped is joined early to a sibling, the greeting is read with that child's group. Its place is chosen in the sibling's turn.
 - A greeting that has an issued place is never displaced by a waiting child, or by a town or a message. A repeat that comes to be read counts as a correction, so it can cut one. Later runs add to a script until its break starts.
 - Waiting siblings share a greeting if both birthdays are near the break. They wait for room together, unless none of the day's breaks could hold them even if it were empty. A child who missed out last year doesn't wait: if no near day has room for them together, that child takes a gap alone.

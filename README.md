@@ -122,7 +122,7 @@ Like a first name, a town may have letters, spaces, hyphens, periods and apostro
 If a script no longer fits, towns and messages are left out before any child is. A greeting's town and all its messages are read or left out together.
 
 ## A daily routine with drafts
-A place is final once its break is *issued*, which gives it a script. A desk issues every break as soon as it's listed, until it's given `--issue-until`. From then on, breaks after that time are *drafts*. They have no script, and each run plans them afresh, so there's still room for a dropped card, a child who missed out or a late sibling.
+Once a break is *issued*, it has a script, and its children get no other place until it's logged. A desk issues every break as soon as it's listed, until it's given `--issue-until`. From then on, breaks after that time are *drafts*. They have no script, and each run plans them afresh, so there's still room for a dropped card, a child who missed out or a late sibling.
 
 Each morning, before the first break, send the new cards, yesterday's log and the breaks for the next few days, and issue just today's:
 
